@@ -1,0 +1,13 @@
+// The straight lines that a sign is drawn with. y grows downward, as it does on the screen.
+
+pub data Point { x: Int, y: Int }
+
+// Strokes only ever meet at their ends, so a line that another one joins is written as two.
+pub data Stroke { a: Point, b: Point }
+
+// Returns the strokes of a line that's drawn through these corners without lifting the pen.
+pub fn through(corners: [Point]) -> List<Stroke> {
+  var strokes = List<Stroke>()
+  for i in 1..corners.size { strokes.push(Stroke { a: corners[i - 1], b: corners[i] }) }
+  strokes
+}
