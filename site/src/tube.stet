@@ -26,8 +26,39 @@ pub fn Tube.is_ring(self) -> Bool { @start() == @end() }
 // Every point that the tube passes, in order, from its start to its end.
 pub fn Tube.corners(self) -> List<Point> { [@start()] + @steps.map(step => step.to()) }
 
+// How many times the tube runs along this stroke, in either direction.
+pub spec fn Tube.uses(self, stroke: Stroke) -> Int { @steps.count(step => step.stroke == stroke) }
+
+pub spec fn Tube.passes(self, point: Point) -> Bool {
+  any step in @steps { step.from() == point or step.to() == point }
+}
+
+// The points at which another tube could be fused on. A ring can be opened anywhere.
+pub spec fn Tube.opens_at(self, point: Point) -> Bool {
+  if @is_ring() { @passes(point) } else { point == @start() or point == @end() }
+}
+
+// The two share no end, and if either is a ring, they don't touch at all.
+pub spec fn are_separate(first: Tube, second: Tube) -> Bool {
+  every point: Point {
+    if first.is_ring() or second.is_ring() {
+      not (first.passes(point) and second.passes(point))
+    } else {
+      not (first.opens_at(point) and second.opens_at(point))
+    }
+  }
+}
+
 // Returns one tube that runs along the strokes of both, or none if they have to stay two.
 pub fn fuse(first: Tube, second: Tube) -> Tube? {
+  claim if result is some(fused) {
+    every stroke: Stroke {
+      fused.uses(stroke) == first.uses(stroke) + second.uses(stroke)
+    }
+  }
+
+  claim if result is none { are_separate(first, second) }
+
   if first.end() == second.start() { return first.followed_by(second) }
   if first.end() == second.end() { return first.followed_by(second.reversed()) }
   if first.start() == second.end() { return second.followed_by(first) }
@@ -44,12 +75,22 @@ fn Tube.followed_by(self, next: Tube) -> Tube {
 }
 
 fn Tube.reversed(self) -> Tube {
+  claim result.start() == @end() and result.end() == @start()
+  claim every stroke: Stroke { result.uses(stroke) == @uses(stroke) }
+
   Tube { steps: @steps.reversed().map(step => Step { ..step, is_backward: not step.is_backward }) }
 }
 
 // Goes once round the ring at the first point that the two share, and then carries on.
 fn Tube.with_detour(self, ring: Tube) -> Tube? {
   require ring.is_ring()
+  claim if result is some(fused) {
+    every stroke: Stroke { fused.uses(stroke) == @uses(stroke) + ring.uses(stroke) }
+  }
+
+  claim if result is none {
+    every point: Point { not (@passes(point) and ring.passes(point)) }
+  }
 
   for at, corner in @corners() {
     entry = ring.steps.find_where(step => step.from() == corner) else continue
