@@ -5,6 +5,12 @@ pub data Point { x: Int, y: Int }
 // Strokes only ever meet at their ends, so a line that another one joins is written as two.
 pub data Stroke { a: Point, b: Point }
 
+pub fn Point.moved(self, offset: Point) -> Point { Point { x: @x + offset.x, y: @y + offset.y } }
+
+pub fn Stroke.moved(self, offset: Point) -> Stroke {
+  Stroke { a: @a.moved(offset), b: @b.moved(offset) }
+}
+
 // Returns the strokes of a line that's drawn through these corners without lifting the pen.
 pub fn through(corners: [Point]) -> List<Stroke> {
   var strokes = List<Stroke>()
