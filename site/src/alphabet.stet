@@ -12,7 +12,8 @@ pub const notch = 2
 
 pub type Word = Text where 1 <= it.size <= 7 and it.bytes.all(letter => letter is 'A'..='Z')
 
-pub data Glyph { width: Int, strokes: List<Stroke> }
+// `corners` has the number of strokes that meet at each point.
+pub data Glyph { width: Int, strokes: List<Stroke>, corners: Map<Point, Int> }
 
 // Each lists the corners that the pen passes, as x,y, and the pen is lifted at a semicolon. A point
 // where two lines meet has to be a corner of both.
@@ -51,8 +52,16 @@ pub fn glyph_of(letter: u8) -> read Glyph { glyphs[letter - 'A'] }
 
 fn read_glyph(drawing: Str) -> Glyph {
   lines = drawing.split(';').list().map(line => line.words().list().map(read_point))
-  width = lines.flat_map(corners => corners.map(corner => corner.x)).max() else panic("no corners")
-  Glyph { width, strokes: lines.flat_map(corners => through(corners)) }
+  strokes = lines.flat_map(line => through(line))
+  var corners = Map<Point, Int>(), width = 0
+  for stroke in strokes {
+    for corner in [stroke.a, stroke.b] {
+      corners.get_or_insert(corner, 0) += 1
+      width = max(width, corner.x)
+    }
+  }
+
+  Glyph { width, strokes, corners }
 }
 
 fn read_point(text: Str) -> Point {
