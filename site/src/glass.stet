@@ -1,0 +1,57 @@
+// Draws a sign's glass, in the sign's own units.
+import ./alphabet { glyph_of }
+import ./picture {
+  frame_height, frame_top, letter_left, notch_height, spot_of, strokes_path, tube_path, word_width,
+}
+import ./sign { Sign }
+
+const color_count = 10
+
+// The class that gives a tube its color, wherever it's shown.
+pub fn gas(index: Int) -> HtmlName { "gas-{index % color_count}" }
+
+// The sign as it is on the bench: bare letters that slide, and the tubes laid over them.
+pub view Workings(sign: Sign) {
+  <g class="workings">
+    <Guides sign={sign}/>
+    for index, height in sign.heights key index {
+      x = letter_left(sign.word, index)
+      <path
+        class="letter"
+        d={strokes_path(glyph_of(sign.word[index]).strokes)}
+        style.transform="translate({x}px, {F64(-height) * notch_height}px)"
+      />
+    }
+
+    // The key starts the fade again, so that the tubes appear once the letter has arrived.
+    <g class="route" key={sign.heights}>
+      for point in sign.contacts() key (point.x, point.y) {
+        <circle class="contact" cx={spot_of(point).x} cy={spot_of(point).y} r="5"/>
+      }
+
+      for index, tube in sign.tubes key index {
+        <g class="tube {gas(index)}">
+          <path d={tube_path(tube)}/>
+          for i, end in [tube.start(), tube.end()] key i {
+            <circle class="tip" cx={spot_of(end).x} cy={spot_of(end).y} r="2.5"/>
+          }
+        </g>
+      }
+    </g>
+  </g>
+}
+
+// Letters can only touch on the lines between them, at the heights that are dotted.
+view Guides(sign: Sign) {
+  for index in 1..sign.word.size {
+    x = letter_left(sign.word, index)
+    <line
+      class="seam"
+      x1={x}
+      x2={x}
+      y1={frame_top}
+      y2={frame_top + frame_height + 1.0}
+      stroke-dasharray="0 {notch_height}"
+    />
+  }
+}

@@ -1,0 +1,30 @@
+// Steps and readings that the page tests share.
+import test_tabs { BrowserTab, css }
+
+pub fn heights(tab: BrowserTab) -> List<Int> {
+  List.filled_by(tab.count(css(".slider")), index => {
+    tab.attribute(css("#letter-{index}"), "aria-valuenow")?.to_int() else panic("no height")
+  })
+}
+
+// Hangs the letters at these heights, by the arrow keys.
+pub fn hang(tab: BrowserTab, wanted: [Int]) {
+  for index, height in heights(tab) {
+    key = if wanted[index] > height { "up" } else { "down" }
+    for _ in 0..(wanted[index] - height).abs() { tab.press_in(css("#letter-{index}"), key) }
+  }
+}
+
+// The corners of a tube's path: where it starts, the point of each bend, and where it ends.
+pub fn corners_of(path: Str) -> List<Text> {
+  parts = path.words().list()
+  bends = parts.filter(part => part.starts_with("Q"))
+  ([parts[0]] + bends + [parts[parts.size - 1]]).map(part => "{part[1..].replace(".0", "")}")
+}
+
+// The corners of each tube that's drawn on the bench.
+pub fn drawn_tubes(tab: BrowserTab) -> List<List<Text>> {
+  List.filled_by(tab.count(css(".route .tube")), index => {
+    corners_of(tab.attribute(css(".route .tube.gas-{index} path"), "d") else panic("no path"))
+  })
+}

@@ -1,0 +1,21 @@
+// The picture of the club, with the sign on its wall.
+import ./bench
+import ./glass { Workings }
+import ./picture { place, scene_height, scene_width }
+import ./rails { Rails }
+
+pub view Stage() {
+  <div class="stage">
+    <svg
+      viewBox="0 0 {scene_width} {scene_height}"
+      role="img"
+      aria-label="The sign {bench.sign.word}, in {bench.sign.tubes.size.with_noun("tube", "tubes")}"
+    >
+      <rect class="board" x="36" y="20" width="728" height="308" rx="14"/>
+      <g transform={place(bench.sign.word).transform()} key={bench.sign.word}>
+        <Workings sign={bench.sign}/>
+      </g>
+    </svg>
+    <Rails/>
+  </div>
+}
