@@ -2,7 +2,16 @@
 
 @palette { color: #ff4f9a }
 
-:root { --radius: 10px; }
+:root {
+  --radius: 10px;
+  --panel: #151126;
+  --edge: #2c2646;
+  --soft: #aaa5c8;
+  --pink: #ff4f9a;
+  --gold: #ffc247;
+  --mint: #6ef0b0;
+  --serif: "Iowan Old Style", "Palatino Linotype", Palatino, Georgia, "Liberation Serif", serif;
+}
 
 body { background: #0a0814; }
 
@@ -17,5 +26,3 @@ body { background: #0a0814; }
 .gas-7 { --gas: #5c85ff; }
 .gas-8 { --gas: #d6f542; }
 .gas-9 { --gas: #f9a8e4; }
-
-.club { max-width: 1240px; margin: 0 auto; padding: 0 20px 48px; background: none; }

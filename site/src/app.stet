@@ -1,16 +1,23 @@
 import site
-import ./bench
+import ./desk { Desk }
+import ./order { Order, Words }
 import ./stage { Stage }
 
 const config = site.Config { base: "./" }
 
 view Page() {
   <div class="club dark">
-    <header><h1>"One Tube of Neon"</h1></header>
+    <header>
+      <h1>"One Tube of " <em>"Neon"</em></h1>
+      <p class="wide-only">
+        "Slide the letters until they touch, and light the word with very few tubes."
+      </p>
+    </header>
     <main>
+      <Order/>
       <Stage/>
-      <p class="count">{bench.sign.tubes.size.with_noun("tube", "tubes")}</p>
-      <button disabled={bench.sign.is_level()} on.click={bench.level()}>"Level"</button>
+      <Desk/>
+      <Words/>
     </main>
   </div>
 }

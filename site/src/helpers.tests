@@ -28,3 +28,7 @@ pub fn drawn_tubes(tab: BrowserTab) -> List<List<Text>> {
     corners_of(tab.attribute(css(".route .tube.gas-{index} path"), "d") else panic("no path"))
   })
 }
+
+pub fn choose(tab: BrowserTab, word: Str) { tab.click(css(".word b", text: word)) }
+
+pub fn advice(tab: BrowserTab) -> Text { tab.texts(css(".advice")).join(" ") }

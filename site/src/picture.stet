@@ -23,9 +23,9 @@ pub const scene_width = 800.0
 pub const scene_height = 520.0
 
 // The part of the scene that letters can be in.
-const board_middle = Spot { x: 400.0, y: 174.0 }
+const board_middle = Spot { x: 400.0, y: 186.0 }
 const board_width = 670.0
-const board_height = 236.0
+const board_height = 264.0
 
 pub fn spot_of(point: Point) -> Spot {
   Spot { x: F64(point.x) * grid_width, y: F64(point.y) * grid_height }

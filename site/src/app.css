@@ -1,0 +1,27 @@
+/* On a short screen the page narrows, so that the picture and the desk both stay in sight. */
+.club {
+  max-width: clamp(960px, (100dvh - 205px) * 800 / 520 + 340px, 1500px);
+  margin: 0 auto;
+  padding: 0 20px 48px;
+  background: none;
+}
+
+header { display: flex; align-items: center; gap: 20px; height: 62px; }
+header p { margin: 0; color: var(--soft); }
+
+h1 { margin: 0; font: italic 600 1.6rem var(--serif); letter-spacing: 0; white-space: nowrap; }
+h1 em { color: #ffe3f0; text-shadow: 0 0 4px var(--pink), 0 0 16px var(--pink), 0 0 32px var(--pink); }
+
+main {
+  display: grid;
+  grid-template: "stage order" auto "stage words" 1fr "desk words" auto / minmax(0, 1fr) 280px;
+  gap: 12px 20px;
+}
+
+@media (max-width: 860px) {
+  .club { padding: 0 10px 32px; }
+  header { height: 54px; }
+  header p { display: none; }
+  h1 { font-size: 1.35rem; }
+  main { grid-template: "order" "stage" "desk" "words" / minmax(0, 1fr); gap: 10px; }
+}

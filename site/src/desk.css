@@ -1,0 +1,36 @@
+.desk {
+  grid-area: desk;
+  display: flex;
+  flex-wrap: wrap;
+  align-items: center;
+  justify-content: space-between;
+  gap: 8px 16px;
+  padding: 12px 18px;
+  border: 1px solid var(--edge);
+  border-radius: 16px;
+  background: var(--panel);
+}
+
+.advice { margin: 0; flex-basis: 100%; color: #d9d4f2; }
+.buttons { display: flex; gap: 6px; }
+
+.tally, .rack, .excess { display: flex; align-items: center; }
+.tally p { display: grid; margin: 0; width: 6.6rem; line-height: 1.15; }
+.tally small { color: var(--soft); }
+.count { font-size: 1.45rem; white-space: nowrap; }
+.within .count { color: var(--mint); }
+
+.rack { margin-right: 6px; padding: 2px 4px; border: 1.5px solid #6b6494; border-radius: 10px; }
+.within .rack { border-color: var(--mint); }
+
+.rod { display: grid; place-items: center; width: 24px; height: 42px; min-height: 0; padding: 0; }
+.rod::before { content: ""; width: 8px; height: 32px; border-radius: 4px; background: var(--gas); }
+.excess .rod::before { rotate: 12deg; opacity: 0.8; }
+.spare::before { border: 1px dashed #6b6494; }
+
+@media (max-width: 860px) {
+  .desk { padding: 10px 12px; }
+  .advice { min-height: 3em; }
+  .buttons { order: 1; flex: 1; }
+  .excess .rod { width: 20px; }
+}

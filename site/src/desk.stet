@@ -1,0 +1,35 @@
+// The strip under the picture: the tubes that are in use, the bender's advice, and the buttons.
+import icons { Icon }
+import ./bench
+import ./glass { gas }
+import ./verdict { advice, tubes }
+
+pub view Desk() {
+  <section class="desk" aria-label="Workbench">
+    <Tally count={bench.sign.tubes.size} budget={bench.night.budget()}/>
+    <div class="buttons">
+      <button class="ghost" disabled={bench.sign.is_level()} on.click={bench.level()}>
+        <Icon name={icons.rotate_ccw}/>
+        "Level"
+      </button>
+    </div>
+    <p class="advice" role="status">{advice(bench.verdict, bench.sign, bench.night.budget())}</p>
+  </section>
+}
+
+// The rack has a slot for each tube in the budget, and the rest stand outside it.
+view Tally(count: Int, budget: Int) {
+  <div class="tally" class.within={count <= budget}>
+    <p><strong class="count">{tubes(count)}</strong> <small>"budget {budget}"</small></p>
+    <div class="rack">
+      for index in 0..budget {
+        if index < count { <Rod index={index}/> } else { <span class="rod spare"></span> }
+      }
+    </div>
+    <div class="excess">
+      for index in budget..count { <Rod index={index}/> }
+    </div>
+  </div>
+}
+
+view Rod(index: Int) { <span class="rod {gas(index)}"></span> }

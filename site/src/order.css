@@ -1,0 +1,46 @@
+.order {
+  grid-area: order;
+  padding: 12px 16px 16px;
+  border-radius: 4px;
+  background: linear-gradient(160deg, #f6ead0, #e9d5ab);
+  color: #2b1b24;
+  text-align: center;
+}
+
+.night { margin: 0; font-size: 0.8rem; font-weight: 700; letter-spacing: 0.18em; text-transform: uppercase; }
+h2 { margin: 4px 0 8px; font: italic 700 1.6rem/1.15 var(--serif); color: inherit; }
+.budget { margin: 0; padding-top: 10px; border-top: 1px dashed #2b1b2466; }
+.budget strong { color: #a5114f; }
+
+.words { grid-area: words; display: flex; flex-direction: column; gap: 10px; }
+ul { display: grid; gap: 6px; margin: 0; padding: 0; list-style: none; }
+li { margin: 0; }
+.odds { margin: 0; color: var(--soft); font-size: 0.875rem; text-align: center; text-wrap: balance; }
+
+.word {
+  display: flex;
+  align-items: center;
+  justify-content: space-between;
+  gap: 6px;
+  width: 100%;
+  height: 42px;
+  padding: 0 14px;
+  border: 1px solid var(--edge);
+  border-radius: var(--radius);
+  background: var(--panel);
+}
+
+.word b { letter-spacing: 0.14em; }
+.word small { margin: 0; color: var(--soft); white-space: nowrap; }
+.word:hover { border-color: #5a5288; }
+.word[aria-pressed="true"] { border-color: #d9d4ff; background: #262045; }
+.hopeless b { color: #8d88ad; text-decoration: line-through; }
+
+@media (max-width: 860px) {
+  .order { padding: 6px 12px 8px; }
+  h2 { margin: 0 0 2px; font-size: 1.3rem; }
+  .budget { padding: 0; border: none; }
+  ul { grid-template-columns: 1fr 1fr; }
+  .word { padding: 0 10px; }
+  .word b { letter-spacing: 0.06em; }
+}

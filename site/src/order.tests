@@ -1,0 +1,49 @@
+import test_tabs { css, open_tab }
+import ./helpers { advice, choose, hang, heights }
+
+with test_tabs
+
+test "the order gives the subject, the budget, and what each word takes while it's level" {
+  tab = open_tab("/")
+  expect tab.is_visible("Sounds of jazz")
+  expect tab.texts(css(".budget")) == ["The bender has 3 tubes."]
+  expect tab.texts(css(".word")) == [
+    "BLUES 6 tubes", "CROON 4 tubes", "ENCORE 7 tubes", "JAZZ 5 tubes",
+    "MURMUR 5 tubes", "RIFF 5 tubes", "SWING 5 tubes", "TUNE 6 tubes",
+  ]
+  expect tab.texts(css(".odds"))
+    == ["4 of these words can meet the budget, and one needs only a single tube."]
+}
+
+test "each word keeps its letters where they were left" {
+  tab = open_tab("/")
+  hang(tab, [0, 1, -2, 0, 0])
+  choose(tab, "JAZZ")
+  expect heights(tab) == [0, 0, 0, 0] and tab.texts(css(".count")) == ["5 tubes"]
+  expect tab.texts(css(".word[aria-pressed=true]")) == ["JAZZ 5 tubes"]
+  expect tab.texts(css(".word"))[0] == "BLUES 4 tubes"
+  choose(tab, "BLUES")
+  expect heights(tab) == [0, 1, -2, 0, 0]
+}
+
+test "the advice and the rack follow a word from too many tubes to its best" {
+  tab = open_tab("/")
+  choose(tab, "JAZZ")
+  expect advice(tab).starts_with("2 tubes too many.")
+  expect tab.count(css(".rack .rod")) == 3 and tab.count(css(".excess .rod")) == 2
+  hang(tab, [0, 2, 1, 1])
+  expect advice(tab) == "Within budget! Light it, or keep going: JAZZ can take fewer still."
+  expect tab.count(css(".spare")) == 0 and tab.count(css(".excess .rod")) == 0
+  hang(tab, [0, 2, 1, -1])
+  expect advice(tab) == "Within budget, and as few as JAZZ can take. Light it!"
+  expect tab.count(css(".spare")) == 1
+}
+
+test "a word is crossed off once its best turns out to be too many" {
+  tab = open_tab("/")
+  choose(tab, "TUNE")
+  expect tab.count(css(".hopeless")) == 0
+  hang(tab, [0, -1, -2, 0])
+  expect advice(tab) == "TUNE can’t be bent from fewer than 4. Try another word."
+  expect tab.texts(css(".hopeless")) == ["TUNE needs 4"]
+}

@@ -1,0 +1,31 @@
+// What the bender makes of a sign.
+import ./night { Choice, Night }
+import ./sign { Sign }
+
+pub type Verdict = too_many | hopeless | good | perfect
+
+// `choice` is the sign's word on tonight's list. A word is only called hopeless once the player has
+// found its best, so that the verdict gives nothing away.
+pub fn judge(night: Night, choice: Choice, sign: Sign) -> Verdict {
+  claim (result is :good | :perfect) == night.accepts(sign)
+
+  is_best = sign.tubes.size <= choice.fewest
+  if night.accepts(sign) {
+    if is_best { :perfect } else { :good }
+  } else {
+    if is_best { :hopeless } else { :too_many }
+  }
+}
+
+pub fn tubes(count: Int) -> Text { count.with_noun("tube", "tubes") }
+
+pub fn advice(verdict: Verdict, sign: Sign, budget: Int) -> Text {
+  count = sign.tubes.size
+  match verdict {
+    :too_many =>
+      "{tubes(count - budget)} too many. Slide letters up or down until ringed ends meet."
+    :hopeless => "{sign.word} can’t be bent from fewer than {count}. Try another word."
+    :good => "Within budget! Light it, or keep going: {sign.word} can take fewer still."
+    :perfect => "Within budget, and as few as {sign.word} can take. Light it!"
+  }
+}
