@@ -1,4 +1,2 @@
 .stage { grid-area: stage; position: relative; overflow: hidden; border-radius: 16px; background: #1a1226; }
 .stage > svg { display: block; width: 100%; }
-
-.board { fill: #0b0a18; stroke: #37324f; stroke-width: 3; }

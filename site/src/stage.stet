@@ -3,6 +3,7 @@ import ./bench
 import ./glass { Workings }
 import ./picture { place, scene_height, scene_width }
 import ./rails { Rails }
+import ./street { Street }
 import ./verdict { tubes }
 
 pub view Stage() {
@@ -12,7 +13,7 @@ pub view Stage() {
       role="img"
       aria-label="The sign {bench.sign.word}, in {tubes(bench.sign.tubes.size)}"
     >
-      <rect class="board" x="36" y="18" width="728" height="336" rx="14"/>
+      <Street is_open={bench.night.accepts(bench.sign)} is_playing={false}/>
       <g transform={place(bench.sign.word).transform()} key={bench.sign.word}>
         <Workings sign={bench.sign}/>
       </g>
