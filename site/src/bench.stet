@@ -1,5 +1,6 @@
 // Tonight's order, and the signs that are being worked on for it.
 import ./night { Night }
+import ./show
 import ./sign { Sign }
 import ./verdict { judge }
 
@@ -12,7 +13,15 @@ pub var chosen: Size = 0
 pub live sign = @drafts[@chosen]
 pub live verdict = judge(@night, @night.choices[@chosen], @sign)
 
-pub fn choose(index: Size) { @chosen = index }
+pub fn choose(index: Size) {
+  if index == @chosen { return }
+  @chosen = index
+  show.switch_off()
+}
+
+pub fn light() {
+  if @night.accepts(@sign) { show.play(@sign) }
+}
 
 pub fn slide(index: Size, height: Int) { hang(@sign.with_letter_at(index, height)) }
 
@@ -20,4 +29,9 @@ pub fn nudge(index: Size, notches: Int) { slide(index, @sign.heights[index] + no
 
 pub fn level() { hang(Sign.level(@sign.word)) }
 
-fn hang(moved: Sign) { @drafts[@chosen] = moved }
+// Moving a letter breaks the glass, so the light goes out.
+fn hang(moved: Sign) {
+  if moved.heights == @sign.heights { return }
+  @drafts[@chosen] = moved
+  show.switch_off()
+}

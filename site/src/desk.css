@@ -13,6 +13,9 @@
 
 .advice { margin: 0; flex-basis: 100%; color: #d9d4f2; }
 .buttons { display: flex; gap: 6px; }
+.buttons button { height: 42px; }
+.buttons .primary { min-width: 8rem; font-weight: 700; }
+.buttons .primary:enabled { box-shadow: 0 0 22px #ff4f9a80; }
 
 .tally, .rack, .excess { display: flex; align-items: center; }
 .tally p { display: grid; margin: 0; width: 6.6rem; line-height: 1.15; }

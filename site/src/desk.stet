@@ -2,9 +2,16 @@
 import icons { Icon }
 import ./bench
 import ./glass { gas }
-import ./verdict { advice, tubes }
+import ./show
+import ./verdict { advice, applause, tubes }
 
 pub view Desk() {
+  live message = match show.power {
+    :off => advice(bench.verdict, bench.sign, bench.night.budget())
+    :playing => "The saxophone takes one breath for each tube…"
+    :on => applause(bench.verdict, bench.sign, bench.night.budget())
+  }
+
   <section class="desk" aria-label="Workbench">
     <Tally count={bench.sign.tubes.size} budget={bench.night.budget()}/>
     <div class="buttons">
@@ -12,8 +19,16 @@ pub view Desk() {
         <Icon name={icons.rotate_ccw}/>
         "Level"
       </button>
+      <button
+        class="primary"
+        disabled={not bench.night.accepts(bench.sign)}
+        on.click={bench.light()}
+      >
+        <Icon name={icons.music}/>
+        if show.power is :off { "Light it" } else { "Play again" }
+      </button>
     </div>
-    <p class="advice" role="status">{advice(bench.verdict, bench.sign, bench.night.budget())}</p>
+    <p class="advice" role="status">{@message}</p>
   </section>
 }
 

@@ -1,12 +1,19 @@
 path, line { fill: none; stroke-linecap: round; stroke-linejoin: round; }
 
 .seam { stroke: #4b4870; stroke-width: 1.5; }
-.letter { stroke: #77749c; stroke-width: 1.6; transition: transform 110ms ease-out; }
+.letter { stroke: #5d5a82; stroke-width: 1.1; transition: transform 110ms ease-out; }
 
 .route { animation: settle 240ms ease-in; }
 .contact { fill: #ffffff1f; stroke: #ffffff66; stroke-width: 0.5; }
 .tube path { stroke: color-mix(in oklab, var(--gas) 78%, #4a4868); stroke-width: 2.8; }
 .tip { fill: #0b0a18; stroke: color-mix(in oklab, var(--gas) 60%, white); stroke-width: 1.4; }
+
+.neon path { stroke: var(--gas); }
+.neon .unlit { stroke: #3a3758; stroke-width: 2.8; }
+.haze { filter: url(#haze); stroke-width: 10; opacity: 0.75; }
+.glow { filter: url(#glow); stroke-width: 5; }
+.body { stroke-width: 3.2; }
+.core path { stroke: color-mix(in oklab, var(--gas) 18%, white); stroke-width: 1.5; }
 
 @keyframes settle { 0%, 35% { opacity: 0; } }
 

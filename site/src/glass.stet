@@ -55,3 +55,39 @@ view Guides(sign: Sign) {
     />
   }
 }
+
+// The sign with gas in it. `shares` says how much of each tube is lit, from its start.
+pub view Neon(sign: Sign, shares: [F64]) {
+  <g class="neon">
+    for index, tube in sign.tubes key index {
+      <path class="unlit" d={tube_path(tube)}/>
+    }
+
+    for layer in Layer.all {
+      <g class={layer.name}>
+        for index, tube in sign.tubes if shares[index] > 0.0 key index {
+          <path
+            class={gas(index)}
+            d={tube_path(tube)}
+            pathLength="1"
+            stroke-dasharray="{shares[index].to_fixed(3)} 2"
+          />
+        }
+      </g>
+    }
+  </g>
+}
+
+type Layer = haze | glow | body | core
+
+// The blurs that every Neon on the page refers to.
+pub view NeonFilters() {
+  <defs>
+    <filter id="haze" filterUnits="userSpaceOnUse" x="-40" y="-72" width="540" height="208">
+      <feGaussianBlur stdDeviation="10"/>
+    </filter>
+    <filter id="glow" filterUnits="userSpaceOnUse" x="-40" y="-72" width="540" height="208">
+      <feGaussianBlur stdDeviation="2.4"/>
+    </filter>
+  </defs>
+}

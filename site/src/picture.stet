@@ -22,6 +22,9 @@ pub const frame_height = F64(letter_height + 2 * reach * notch) * grid_height
 pub const scene_width = 800.0
 pub const scene_height = 520.0
 
+// Where the breath leaves the saxophone.
+pub const bell = Spot { x: 144.0, y: 419.0 }
+
 // The part of the scene that letters can be in.
 const board_middle = Spot { x: 400.0, y: 186.0 }
 const board_width = 670.0

@@ -23,6 +23,9 @@
 .nudge.up { top: auto; bottom: 100%; }
 .nudge:disabled { opacity: 0.2; }
 
+/* A lit sign is shown without its arrows, until someone reaches for one. */
+.resting .rail:not(:hover) .nudge { opacity: 0; }
+
 @media (hover: hover) {
   .slider:hover { background: #ffffff0a; }
   .rail:hover .nudge:enabled { color: white; }

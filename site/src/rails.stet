@@ -5,13 +5,20 @@ import ./bench
 import ./picture {
   Spot, frame_height, frame_top, letter_left, notch_height, place, scene_height, scene_width,
 }
+import ./show
 import ./sign { Height, reach }
 
 // A pointer that's holding a letter, and where the two were when it took hold.
 data Grip { pointer: Int, y: F64, height: Height }
 
 pub view Rails() {
-  <div class="rails" key={bench.sign.word} role="group" aria-label="Letters">
+  <div
+    class="rails"
+    class.resting={show.power is not :off}
+    key={bench.sign.word}
+    role="group"
+    aria-label="Letters"
+  >
     for index, height in bench.sign.heights key index {
       <Rail word={bench.sign.word} index={index} height={height}/>
     }

@@ -1,23 +1,57 @@
 // The picture of the club, with the sign on its wall.
 import ./bench
-import ./glass { Workings }
+import ./glass { Neon, NeonFilters, Workings }
 import ./picture { place, scene_height, scene_width }
 import ./rails { Rails }
+import ./show
+import ./solo { Phrase }
 import ./street { Street }
 import ./verdict { tubes }
 
 pub view Stage() {
+  live state = if show.power is :on { "lit" } else { "unlit" }
+
   <div class="stage">
     <svg
       viewBox="0 0 {scene_width} {scene_height}"
       role="img"
-      aria-label="The sign {bench.sign.word}, in {tubes(bench.sign.tubes.size)}"
+      aria-label="The sign {bench.sign.word}, {@state}, in {tubes(bench.sign.tubes.size)}"
     >
-      <Street is_open={bench.night.accepts(bench.sign)} is_playing={false}/>
+      <NeonFilters/>
+      <Street is_open={show.power is :on} is_playing={show.power is :playing}/>
       <g transform={place(bench.sign.word).transform()} key={bench.sign.word}>
-        <Workings sign={bench.sign}/>
+        match show.power {
+          :off => <Workings sign={bench.sign}/>
+          :playing => <Neon
+            sign={bench.sign}
+            shares={show.phrases.map(it => it.lit_share(show.time))}
+          />
+          :on => <Neon sign={bench.sign} shares={bench.sign.tubes.map(_ => 1.0)}/>
+        }
       </g>
+      if show.power is :playing {
+        for index, phrase in show.phrases if phrase.starts <= show.time < phrase.ends key index {
+          <Breath phrase={phrase} time={show.time}/>
+        }
+      }
     </svg>
     <Rails/>
   </div>
+}
+
+view Breath(phrase: Phrase, time: F64) {
+  live head = phrase.head(time)
+
+  <g class="breath" fill="url(#breath)">
+    <radialGradient id="breath">
+      <stop offset="0" stop-color="#fffdf0"/>
+      <stop offset="0.3" stop-color="#ffd77a" stop-opacity="0.7"/>
+      <stop offset="1" stop-color="#ff9d2e" stop-opacity="0"/>
+    </radialGradient>
+    for puff in phrase.puffs(time) key puff.id {
+      <circle class="puff" cx={puff.spot.x} cy={puff.spot.y} r={puff.radius}/>
+    }
+
+    <circle class="head" cx={@head.x} cy={@head.y} r="24"/>
+  </g>
 }

@@ -1,8 +1,5 @@
 // The scenery: the club's wall and windows, and the saxophonist on the sidewalk.
-import ./picture { Spot, scene_height, scene_width }
-
-// Where the breath leaves the saxophone.
-pub const bell = Spot { x: 146.0, y: 421.0 }
+import ./picture { scene_height, scene_width }
 
 // The club opens once its sign is lit.
 pub view Street(is_open: Bool, is_playing: Bool) {

@@ -29,3 +29,14 @@ pub fn advice(verdict: Verdict, sign: Sign, budget: Int) -> Text {
     :perfect => "Within budget, and as few as {sign.word} can take. Light it!"
   }
 }
+
+pub fn applause(verdict: Verdict, sign: Sign, budget: Int) -> Text {
+  count = sign.tubes.size
+  if count == 1 {
+    return "One tube of neon! {sign.word} is lit in a single breath."
+  }
+
+  spare = if count < budget { ", and {budget - count} to spare" } else { "" }
+  rest = if verdict is :perfect { "The club is open!" } else { "It can be done with fewer." }
+  "{sign.word} is lit with {tubes(count)}{spare}. {rest}"
+}

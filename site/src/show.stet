@@ -1,0 +1,32 @@
+// Whether the sign is lit, and the solo that lights it.
+import ./sign { Sign }
+import ./solo { Phrase, phrases_for }
+
+pub type Power = off | playing | on
+
+pub var power = Power.off
+pub var phrases = List<Phrase>()
+pub var time = 0.0
+
+pub action play(sign: Sign) {
+  restart if running
+
+  @power = :playing
+  @phrases = phrases_for(sign)
+  @time = 0.0
+  var last_frame = await Window.next_frame()
+  while @phrases.any(phrase => @time < phrase.ends) {
+    now = await Window.next_frame()
+
+    // A hidden tab gets no frames, and the solo waits for it.
+    @time += min(now - last_frame, 100.0) / 1000.0
+    last_frame = now
+  }
+
+  @power = :on
+}
+
+pub fn switch_off() {
+  play.stop()
+  @power = :off
+}

@@ -1,0 +1,83 @@
+import test_tabs { BrowserTab, css, open_tab, wait }
+import ./helpers { advice, choose, corners_of, drawn_tubes, hang }
+
+with test_tabs
+
+fn start_lighting_blues() -> BrowserTab {
+  tab = open_tab("/")
+  tab.set_frame_rate(10)
+  hang(tab, [0, 1, -2, 0, -1])
+  tab.click("Light it")
+  tab
+}
+
+fn is_dark(tab: BrowserTab) -> Bool {
+  tab.count(css(".neon, .breath, .open")) == 0 and tab.count(css(".route")) == 1
+}
+
+test "a sign can't be lit while it's a tube over the budget" {
+  tab = open_tab("/")
+  hang(tab, [0, 1, -2, 0, 0])
+  expect tab.is_disabled("Light it")
+  tab.click("Lower letter 5, S")
+  expect tab.is_enabled("Light it") and is_dark(tab)
+}
+
+test "the breath lights the tubes in turn, along the route that was shown, and the club opens" {
+  tab = open_tab("/")
+  tab.set_frame_rate(10)
+  hang(tab, [0, 1, -2, 0, -1])
+  route = drawn_tubes(tab)
+  tab.click("Light it")
+  wait(1s)
+  expect tab.count(css(".core path")) == 1 and tab.count(css(".breath")) == 1
+  expect tab.attribute(css(".core path"), "stroke-dasharray") != "1.000 2"
+  expect tab.count(css(".open")) == 0
+  wait(9s)
+  expect advice(tab) == "BLUES is lit with 3 tubes. The club is open!"
+  expect tab.count(css(".open")) == 1 and tab.count(css(".breath")) == 0
+  for index, tube in route {
+    expect corners_of(tab.attribute(css(".core .gas-{index}"), "d") else "") == tube
+    expect tab.attribute(css(".core .gas-{index}"), "stroke-dasharray") == "1.000 2"
+  }
+}
+
+test "moving a letter or changing the word stops the solo for good" {
+  tab = start_lighting_blues()
+  wait(1s)
+  if each(true, false) { tab.click("Raise letter 5, S") } else { choose(tab, "JAZZ") }
+  expect is_dark(tab)
+  wait(10s)
+  expect is_dark(tab) and tab.is_disabled("Light it")
+}
+
+test "a press that moves nothing leaves the sign lit" {
+  tab = start_lighting_blues()
+  wait(10s)
+  tab.press_in("Height of letter 3, U", "down")
+  choose(tab, "BLUES")
+  expect tab.count(css(".open")) == 1
+}
+
+test "playing again in the middle of a solo starts it over" {
+  tab = start_lighting_blues()
+  wait(5s)
+  tab.click("Play again")
+  wait(1s)
+  expect tab.count(css(".core path")) == 1
+}
+
+test "the applause says how the sign compares with the budget and with its best" {
+  tab = open_tab("/")
+  tab.set_frame_rate(10)
+  (word, heights, said) = each(
+    ("JAZZ", [0, 2, 1, 1][..], "JAZZ is lit with 3 tubes. It can be done with fewer."),
+    ("JAZZ", [0, 2, 1, -1][..], "JAZZ is lit with 2 tubes, and 1 to spare. The club is open!"),
+    ("MURMUR", [2, -2, 2, 2, -2, 2][..], "One tube of neon! MURMUR is lit in a single breath."),
+  )
+  choose(tab, word)
+  hang(tab, heights)
+  tab.click("Light it")
+  wait(12s)
+  expect advice(tab) == said
+}
