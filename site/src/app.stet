@@ -1,6 +1,8 @@
+import icons { Icon }
 import site
 import ./desk { Desk }
 import ./order { Order, Words }
+import ./sax
 import ./stage { Stage }
 
 const config = site.Config { base: "./" }
@@ -12,6 +14,13 @@ view Page() {
       <p class="wide-only">
         "Slide the letters until they touch, and light the word with very few tubes."
       </p>
+      <button
+        class="ghost icon sound"
+        aria-label={if sax.is_muted { "Turn the sound on" } else { "Turn the sound off" }}
+        on.click={sax.toggle_mute()}
+      >
+        <Icon name={if sax.is_muted { icons.volume_x } else { icons.volume_2 }}/>
+      </button>
     </header>
     <main>
       <Order/>

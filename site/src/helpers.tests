@@ -1,5 +1,15 @@
 // Steps and readings that the page tests share.
-import test_tabs { BrowserTab, css }
+import test_tabs { BrowserTab, css, open_blank_tab }
+
+// With no sound and few frames, a solo can be played in the simulated browser, which is far
+// quicker.
+pub fn open_quiet_tab(address: Str = "/") -> BrowserTab {
+  tab = open_blank_tab()
+  tab.store(:local, "muted", "true")
+  tab.visit(address)
+  tab.set_frame_rate(10)
+  tab
+}
 
 pub fn heights(tab: BrowserTab) -> List<Int> {
   List.filled_by(tab.count(css(".slider")), index => {

@@ -28,7 +28,8 @@ pub const bell = Spot { x: 144.0, y: 419.0 }
 // The part of the scene that letters can be in.
 const board_middle = Spot { x: 400.0, y: 186.0 }
 const board_width = 670.0
-const board_height = 264.0
+pub const board_height = 264.0
+pub const board_bottom = board_middle.y + board_height / 2.0
 
 pub fn spot_of(point: Point) -> Spot {
   Spot { x: F64(point.x) * grid_width, y: F64(point.y) * grid_height }

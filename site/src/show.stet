@@ -1,4 +1,6 @@
 // Whether the sign is lit, and the solo that lights it.
+import ./melody { melody_for }
+import ./sax
 import ./sign { Sign }
 import ./solo { Phrase, phrases_for }
 
@@ -14,6 +16,8 @@ pub action play(sign: Sign) {
   @power = :playing
   @phrases = phrases_for(sign)
   @time = 0.0
+  sax.warm_up()
+  var notes_left = melody_for(@phrases).reversed()
   var last_frame = await Window.next_frame()
   while @phrases.any(phrase => @time < phrase.ends) {
     now = await Window.next_frame()
@@ -21,6 +25,10 @@ pub action play(sign: Sign) {
     // A hidden tab gets no frames, and the solo waits for it.
     @time += min(now - last_frame, 100.0) / 1000.0
     last_frame = now
+    while notes_left.last() is some(note) and note.starts <= @time {
+      sax.blow(note)
+      _ = notes_left.pop()
+    }
   }
 
   @power = :on

@@ -1,11 +1,10 @@
 import test_tabs { BrowserTab, css, open_tab, wait }
-import ./helpers { advice, choose, corners_of, drawn_tubes, hang }
+import ./helpers { advice, choose, corners_of, drawn_tubes, hang, open_quiet_tab }
 
 with test_tabs
 
 fn start_lighting_blues() -> BrowserTab {
-  tab = open_tab("/")
-  tab.set_frame_rate(10)
+  tab = open_quiet_tab()
   hang(tab, [0, 1, -2, 0, -1])
   tab.click("Light it")
   tab
@@ -24,8 +23,7 @@ test "a sign can't be lit while it's a tube over the budget" {
 }
 
 test "the breath lights the tubes in turn, along the route that was shown, and the club opens" {
-  tab = open_tab("/")
-  tab.set_frame_rate(10)
+  tab = open_quiet_tab()
   hang(tab, [0, 1, -2, 0, -1])
   route = drawn_tubes(tab)
   tab.click("Light it")
@@ -68,8 +66,7 @@ test "playing again in the middle of a solo starts it over" {
 }
 
 test "the applause says how the sign compares with the budget and with its best" {
-  tab = open_tab("/")
-  tab.set_frame_rate(10)
+  tab = open_quiet_tab()
   (word, heights, said) = each(
     ("JAZZ", [0, 2, 1, 1][..], "JAZZ is lit with 3 tubes. It can be done with fewer."),
     ("JAZZ", [0, 2, 1, -1][..], "JAZZ is lit with 2 tubes, and 1 to spare. The club is open!"),
@@ -80,4 +77,20 @@ test "the applause says how the sign compares with the budget and with its best"
   tab.click("Light it")
   wait(12s)
   expect advice(tab) == said
+}
+
+test "a solo plays to its end with the sound on" {
+  set_time_limit(120s)
+  tab = start_lighting_blues()
+  tab.click("Turn the sound on")
+  wait(10s)
+  expect tab.count(css(".open")) == 1 and tab.browser_messages().is_empty()
+}
+
+test "muting is remembered" {
+  tab = open_tab("/")
+  tab.click("Turn the sound off")
+  tab.reload()
+  tab.click("Turn the sound on")
+  expect tab.is_visible("Turn the sound off")
 }
