@@ -1,26 +1,52 @@
 // Tonight's order, and the signs that are being worked on for it.
+import storage
+import ./album { Album, Entry }
 import ./night { Night }
 import ./show
 import ./sign { Sign }
 import ./verdict { judge }
 
+live saved = storage.slot("album", Album {})
+pub live album = @saved.value
+
 pub var night = Night(1)
 
 // Each of tonight's words keeps its letters where they were left.
-pub var drafts = @night.choices.map(choice => Sign.level(choice.word))
+pub var drafts = starting_drafts(@night, @album)
 pub var chosen: Size = 0
 
 pub live sign = @drafts[@chosen]
 pub live verdict = judge(@night, @night.choices[@chosen], @sign)
 
+// For each of tonight's words, the best sign that was lit or that showed it to be hopeless.
+pub live finished = @night.choices.map(choice => @album.find(@night.number, choice.word)?.sign())
+pub live lit_count = @finished.count(found => found is some(kept) and @night.accepts(kept))
+
+fn starting_drafts(for_night: Night, kept: Album) -> List<Sign> {
+  for_night.choices.map(choice => {
+    kept.find(for_night.number, choice.word)?.sign() else Sign.level(choice.word)
+  })
+}
+
+task light_saved_sign { restore_light() }
+
 pub fn choose(index: Size) {
   if index == @chosen { return }
   @chosen = index
-  show.switch_off()
+  restore_light()
 }
 
+// A sign that has been lit before is still on when someone comes back to it.
+fn restore_light() {
+  was_lit = @finished[@chosen]?.heights == @sign.heights and @night.accepts(@sign)
+  if was_lit { show.switch_on() } else { show.switch_off() }
+}
+
+// The sign is saved first, so that leaving in the middle of the solo loses nothing.
 pub fn light() {
-  if @night.accepts(@sign) { show.play(@sign) }
+  if not @night.accepts(@sign) { return }
+  keep(is_lit: true)
+  show.play(@sign)
 }
 
 pub fn slide(index: Size, height: Int) { hang(@sign.with_letter_at(index, height)) }
@@ -34,4 +60,10 @@ fn hang(moved: Sign) {
   if moved.heights == @sign.heights { return }
   @drafts[@chosen] = moved
   show.switch_off()
+  if @verdict is :hopeless { keep(is_lit: false) }
+}
+
+fn keep(is_lit: Bool) {
+  entry = Entry { night: @night.number, word: @sign.word, heights: @sign.heights, is_lit }
+  @saved.change(it => it.keep(entry))
 }

@@ -42,3 +42,9 @@ pub fn drawn_tubes(tab: BrowserTab) -> List<List<Text>> {
 pub fn choose(tab: BrowserTab, word: Str) { tab.click(css(".word b", text: word)) }
 
 pub fn advice(tab: BrowserTab) -> Text { tab.texts(css(".advice")).join(" ") }
+
+pub fn light_word(tab: BrowserTab, word: Str, wanted: [Int]) {
+  choose(tab, word)
+  hang(tab, wanted)
+  tab.click("Light it")
+}

@@ -30,3 +30,9 @@ test "the first night's words stay as they are, since people have saved signs fo
   expect Night(1).choices.map(choice => "{choice.word} {choice.fewest}").join(", ")
     == "BLUES 3, CROON 2, ENCORE 5, JAZZ 2, MURMUR 1, RIFF 4, SWING 4, TUNE 4"
 }
+
+test "every word can be improved by sliding, so that none is judged before it's been tried" {
+  for word in subjects.flat_map(subject => subject.words) {
+    expect best_near(Sign.level(word)).tubes.size < Sign.level(word).tubes.size
+  }
+}

@@ -35,6 +35,8 @@ li { margin: 0; }
 .word:hover { border-color: #5a5288; }
 .word[aria-pressed="true"] { border-color: #d9d4ff; background: #262045; }
 .hopeless b { color: #8d88ad; text-decoration: line-through; }
+.lit b { color: #ffe3f0; text-shadow: 0 0 3px var(--pink), 0 0 12px var(--pink), 0 0 20px var(--pink); }
+.lit small, .odds strong { color: var(--mint); }
 
 @media (max-width: 860px) {
   .order { padding: 6px 12px 8px; }

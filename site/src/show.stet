@@ -38,3 +38,8 @@ pub fn switch_off() {
   play.stop()
   @power = :off
 }
+
+pub fn switch_on() {
+  play.stop()
+  @power = :on
+}

@@ -53,8 +53,8 @@ pub const subjects: List<Subject> = [
   subject(
     "Stormy weather",
     """
-      BALMY BREEZE CALM CLOUD COLD CUMULUS FLASH FLURRY FROST GALE GLOOM GUST HAZE MIST POUR
-      RAIN SHOWER SLEET SNOW SQUALL STORM SUN SUNNY THAW
+      BALMY BREEZE CALM CLOUD COLD CUMULUS DRIZZLE FLASH FLURRY FROST GALE GLOOM GUST HAZE
+      MIST POUR SHOWER SLEET SNOW SQUALL STORM SUN SUNNY THAW
       """,
   ),
   subject(

@@ -1,0 +1,48 @@
+// The signs that someone has finished with, which are kept between visits.
+import json { Json }
+import ./alphabet { Word }
+import ./night { NightNumber }
+import ./sign { Height, Sign }
+
+// A sign that isn't lit is the best that its word can do, and was still over the budget. Only the
+// heights are saved, so a count of tubes is always worked out afresh.
+pub data Entry { night: NightNumber, word: Word, heights: List<Height>, is_lit: Bool }
+  where heights.size == word.size
+
+Entry is Json
+
+pub fn Entry.sign(self) -> Sign { Sign(@word, @heights) }
+
+pub fn Entry.is_for(self, night: NightNumber, word: Str) -> Bool {
+  @night == night and @word == word
+}
+
+// The newest entry is last.
+pub data Album { entries: List<Entry> = [] }
+
+Album is Json
+
+pub fn Album.find(self, night: NightNumber, word: Str) -> Entry? {
+  @entries.last_where(entry => entry.is_for(night, word))
+}
+
+// Keeps this sign in place of its word's earlier one, unless that took fewer tubes.
+pub fn Album.keep(edit self, entry: Entry) {
+  // Nothing that was kept is lost, except to a sign for the same word that's at least as good.
+  claim every earlier in old @entries {
+    @entries.has(earlier) or (@entries.has(entry) and entry.replaces(earlier))
+  }
+
+  claim any kept in @entries { kept.is_for(entry.night, entry.word) }
+
+  if @entries.any(kept => kept.is_for(entry.night, entry.word) and not entry.replaces(kept)) {
+    return
+  }
+
+  @entries.retain(kept => not kept.is_for(entry.night, entry.word))
+  @entries.push(entry)
+}
+
+fn Entry.replaces(self, other: Entry) -> Bool {
+  other.is_for(@night, @word) and @sign().tubes.size <= other.sign().tubes.size
+}

@@ -1,0 +1,76 @@
+import test_tabs { css, wait }
+import ./helpers { advice, heights, light_word, open_quiet_tab }
+
+with test_tabs
+
+test "a sign is still lit after a reload, even one in the middle of its solo" {
+  tab = open_quiet_tab()
+  light_word(tab, "BLUES", [0, 1, -2, 0, -1])
+  wait(1s)
+  tab.reload()
+  expect heights(tab) == [0, 1, -2, 0, -1] and tab.count(css(".open")) == 1
+  expect tab.texts(css(".word.lit")) == ["BLUES lit with 3"]
+  helpers.choose(tab, "JAZZ")
+  expect tab.count(css(".open")) == 0
+  helpers.choose(tab, "BLUES")
+  expect tab.count(css(".open")) == 1
+}
+
+test "a sign that's within the budget doesn't count until it's lit" {
+  tab = open_quiet_tab()
+  helpers.hang(tab, [0, 1, -2, 0, -1])
+  helpers.choose(tab, "JAZZ")
+  helpers.choose(tab, "BLUES")
+  expect tab.count(css(".word.lit, .open")) == 0 and tab.is_enabled("Light it")
+}
+
+test "the list counts each lit word once, at its best" {
+  tab = open_quiet_tab()
+  light_word(tab, "JAZZ", [0, 2, 1, -1])
+  light_word(tab, "JAZZ", [0, 2, 1, 1])
+  expect tab.texts(css(".word.lit")) == ["JAZZ lit with 2"]
+  expect tab.texts(css(".odds strong")) == ["You’ve lit 1."]
+  light_word(tab, "BLUES", [0, 1, -2, 0, -1])
+  light_word(tab, "CROON", [0, 1, -1, -1, 0])
+  light_word(tab, "MURMUR", [2, -2, 2, 2, -2, 2])
+  expect tab.texts(css(".odds strong")) == ["You’ve lit them all!"]
+}
+
+test "a hopeless word stays crossed off, and isn't counted as lit" {
+  tab = open_quiet_tab()
+  helpers.choose(tab, "TUNE")
+  helpers.hang(tab, [0, -1, -2, 0])
+  tab.click("Level")
+  tab.reload()
+  expect tab.texts(css(".hopeless")) == ["TUNE needs 4"] and tab.count(css(".odds strong")) == 0
+}
+
+test "two tabs each light a sign, and both are kept" {
+  (one, other) = (open_quiet_tab(), open_quiet_tab())
+  light_word(one, "BLUES", [0, 1, -2, 0, -1])
+  light_word(other, "JAZZ", [0, 2, 1, -1])
+  wait(10s)
+  for tab in [one, other] {
+    expect tab.texts(css(".word.lit")) == ["BLUES lit with 3", "JAZZ lit with 2"]
+  }
+}
+
+test "a saved sign that's damaged, or over the budget, isn't shown as lit" {
+  tab = open_quiet_tab()
+  damaged = each("[0,0]", "[0,9,0,0,0]", "[0,0,0,0,0]")
+  tab.store(
+    :local,
+    "album",
+    `{"entries":[{"night":1,"word":"BLUES","is_lit":true,"heights":` + damaged + "}]}",
+  )
+  tab.reload()
+  expect tab.count(css(".word.lit, .open")) == 0 and advice(tab).starts_with("3 tubes too many.")
+}
+
+test "a sign still lights when it can't be saved" {
+  tab = open_quiet_tab()
+  tab.set_storage_full(true)
+  light_word(tab, "BLUES", [0, 1, -2, 0, -1])
+  wait(10s)
+  expect tab.count(css(".open")) == 1
+}
