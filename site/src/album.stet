@@ -26,6 +26,12 @@ pub fn Album.find(self, night: NightNumber, word: Str) -> Entry? {
   @entries.last_where(entry => entry.is_for(night, word))
 }
 
+// Where someone left off.
+pub fn Album.latest_night(self) -> NightNumber { @entries.last()?.night else 1 }
+
+// The lit signs, newest first.
+pub fn Album.lit(self) -> List<Entry> { @entries.filter(entry => entry.is_lit).reversed() }
+
 // Keeps this sign in place of its word's earlier one, unless that took fewer tubes.
 pub fn Album.keep(edit self, entry: Entry) {
   // Nothing that was kept is lost, except to a sign for the same word that's at least as good.

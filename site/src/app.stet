@@ -1,6 +1,7 @@
 import icons { Icon }
 import site
 import ./desk { Desk }
+import ./gallery { Gallery }
 import ./order { Order, Words }
 import ./sax
 import ./stage { Stage }
@@ -8,7 +9,7 @@ import ./stage { Stage }
 const config = site.Config { base: "./" }
 
 view Page() {
-  <div class="club dark">
+  <div id="club" class="club dark">
     <header>
       <h1>"One Tube of " <em>"Neon"</em></h1>
       <p class="wide-only">
@@ -27,6 +28,7 @@ view Page() {
       <Stage/>
       <Desk/>
       <Words/>
+      <Gallery/>
     </main>
   </div>
 }

@@ -1,7 +1,8 @@
 // Tonight's order, and the signs that are being worked on for it.
+import router
 import storage
 import ./album { Album, Entry }
-import ./night { Night }
+import ./night { Night, NightNumber }
 import ./show
 import ./sign { Sign }
 import ./verdict { judge }
@@ -9,11 +10,11 @@ import ./verdict { judge }
 live saved = storage.slot("album", Album {})
 pub live album = @saved.value
 
-pub var night = Night(1)
+pub var night = Night(night_in_address() else @album.latest_night())
 
 // Each of tonight's words keeps its letters where they were left.
 pub var drafts = starting_drafts(@night, @album)
-pub var chosen: Size = 0
+pub var chosen = starting_choice(@night, @album)
 
 pub live sign = @drafts[@chosen]
 pub live verdict = judge(@night, @night.choices[@chosen], @sign)
@@ -28,7 +29,45 @@ fn starting_drafts(for_night: Night, kept: Album) -> List<Sign> {
   })
 }
 
+// The word that was lit most recently, or else the first.
+fn starting_choice(for_night: Night, kept: Album) -> Size {
+  latest = kept.entries.last_where(entry => entry.is_lit and entry.night == for_night.number)
+  for_night.choices.find_where(choice => latest?.word == choice.word) else 0
+}
+
+// The address always names the night, so that it can be reloaded or sent to a friend.
+task follow_address {
+  restart on router.url
+
+  if night_in_address() is some(number) {
+    open(number)
+  } else {
+    router.replace(link_to(@night.number))
+  }
+}
+
 task light_saved_sign { restore_light() }
+
+pub fn link_to(number: Int) -> Href { "?night={number}" }
+
+fn night_in_address() -> NightNumber? { NightNumber.of(try router.query("night")?.to_int()) }
+
+fn open(number: NightNumber) {
+  if number == @night.number { return }
+  @night = Night(number)
+  @drafts = starting_drafts(@night, @album)
+  @chosen = starting_choice(@night, @album)
+  restore_light()
+}
+
+// Puts a sign from the album back on the wall.
+pub fn revisit(entry: Entry) {
+  if entry.night != @night.number { router.push(link_to(entry.night)) }
+  open(entry.night)
+  @chosen = @night.choices.find_where(choice => choice.word == entry.word) else return
+  @drafts[@chosen] = entry.sign()
+  restore_light()
+}
 
 pub fn choose(index: Size) {
   if index == @chosen { return }

@@ -15,6 +15,8 @@ path, line { fill: none; stroke-linecap: round; stroke-linejoin: round; }
 .body { stroke-width: 3.2; }
 .core path { stroke: color-mix(in oklab, var(--gas) 18%, white); stroke-width: 1.5; }
 
+.portrait { display: block; width: 100%; aspect-ratio: 2; }
+
 @keyframes settle { 0%, 35% { opacity: 0; } }
 
 @media (prefers-reduced-motion: reduce) {

@@ -58,17 +58,19 @@ view Guides(sign: Sign) {
 
 // The sign with gas in it. `shares` says how much of each tube is lit, from its start.
 pub view Neon(sign: Sign, shares: [F64]) {
+  live paths = sign.tubes.map(tube_path)
+
   <g class="neon">
-    for index, tube in sign.tubes key index {
-      <path class="unlit" d={tube_path(tube)}/>
+    for index, path in @paths key index {
+      <path class="unlit" d={path}/>
     }
 
     for layer in Layer.all {
       <g class={layer.name}>
-        for index, tube in sign.tubes if shares[index] > 0.0 key index {
+        for index, path in @paths if shares[index] > 0.0 key index {
           <path
             class={gas(index)}
-            d={tube_path(tube)}
+            d={path}
             pathLength="1"
             stroke-dasharray="{shares[index].to_fixed(3)} 2"
           />
@@ -76,6 +78,17 @@ pub view Neon(sign: Sign, shares: [F64]) {
       </g>
     }
   </g>
+}
+
+// A lit sign as a picture of its own.
+pub view Portrait(sign: Sign) {
+  <svg
+    class="portrait"
+    viewBox="-24 {frame_top - 20.0} {word_width(sign.word) + 48.0} {frame_height + 40.0}"
+    aria-hidden="true"
+  >
+    <Neon sign={sign} shares={sign.tubes.map(_ => 1.0)}/>
+  </svg>
 }
 
 type Layer = haze | glow | body | core

@@ -7,7 +7,11 @@
   text-align: center;
 }
 
-.night { margin: 0; font-size: 0.8rem; font-weight: 700; letter-spacing: 0.18em; text-transform: uppercase; }
+nav { display: grid; grid-template-columns: 40px 1fr 40px; align-items: center; margin: -6px -10px -4px; }
+nav a { display: grid; place-items: center; height: 32px; border-radius: 6px; color: inherit; font-size: 1.2rem; }
+nav a:hover { background: #2b1b241a; }
+
+.night { grid-column: 2; margin: 0; font-size: 0.8rem; font-weight: 700; letter-spacing: 0.18em; text-transform: uppercase; }
 h2 { margin: 4px 0 8px; font: italic 700 1.6rem/1.15 var(--serif); color: inherit; }
 .budget { margin: 0; padding-top: 10px; border-top: 1px dashed #2b1b2466; }
 .budget strong { color: #a5114f; }
@@ -16,6 +20,8 @@ h2 { margin: 4px 0 8px; font: italic 700 1.6rem/1.15 var(--serif); color: inheri
 ul { display: grid; gap: 6px; margin: 0; padding: 0; list-style: none; }
 li { margin: 0; }
 .odds { margin: 0; color: var(--soft); font-size: 0.875rem; text-align: center; text-wrap: balance; }
+
+.onward { height: 42px; margin-top: auto; border-color: var(--gold); color: var(--gold); }
 
 .word {
   display: flex;

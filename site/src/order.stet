@@ -1,11 +1,28 @@
 // The club's order for the night, and the words to choose from.
+import icons { Icon }
 import ./bench
-import ./night { Choice }
+import ./night { Choice, last_night }
 import ./verdict { tubes }
 
 pub view Order() {
   <section class="order" aria-label="Tonight’s order">
-    <p class="night">"Night {bench.night.number}"</p>
+    <nav aria-label="Nights">
+      if bench.night.number > 1 {
+        <a
+          class="earlier"
+          href={bench.link_to(bench.night.number - 1)}
+          aria-label="The night before"
+        >
+          <Icon name={icons.chevron_left}/>
+        </a>
+      }
+      <p class="night">"Night {bench.night.number}"</p>
+      if bench.night.number < last_night {
+        <a href={bench.link_to(bench.night.number + 1)} aria-label="The night after">
+          <Icon name={icons.chevron_right}/>
+        </a>
+      }
+    </nav>
     <h2>{bench.night.subject}</h2>
     <p class="budget">"The bender has " <strong>{tubes(bench.night.budget())}</strong> "."</p>
   </section>
@@ -35,6 +52,12 @@ pub view Words() {
         </strong>
       }
     </p>
+    if bench.lit_count > 0 and bench.night.number < last_night {
+      <a class="button onward" href={bench.link_to(bench.night.number + 1)}>
+        "On to night {bench.night.number + 1}"
+        <Icon name={icons.arrow_right}/>
+      </a>
+    }
   </section>
 }
 

@@ -1,5 +1,5 @@
-import test_tabs { css, open_tab }
-import ./helpers { advice, choose, hang, heights }
+import test_tabs { css, open_tab, wait }
+import ./helpers { advice, choose, hang, heights, light_word, open_quiet_tab }
 
 with test_tabs
 
@@ -46,4 +46,39 @@ test "a word is crossed off once its best turns out to be too many" {
   hang(tab, [0, -1, -2, 0])
   expect advice(tab) == "TUNE can’t be bent from fewer than 4. Try another word."
   expect tab.texts(css(".hopeless")) == ["TUNE needs 4"]
+}
+
+test "lighting a sign leads on to the next night, and Back returns to it" {
+  tab = open_quiet_tab()
+  expect tab.address() == "/?night=1"
+  expect not tab.is_visible("On to night 2") and not tab.is_visible("The night before")
+  light_word(tab, "JAZZ", [0, 2, 1, -1])
+  tab.click("On to night 2")
+  wait(10s)
+  expect tab.is_visible("The night sky") and tab.count(css(".open, .word.lit")) == 0
+  expect tab.is_visible("The night before")
+  tab.back()
+  expect tab.is_visible("Sounds of jazz") and heights(tab) == [0, 2, 1, -1]
+  expect tab.count(css(".open")) == 1
+}
+
+test "an address opens its night, with that night's budget" {
+  tab = open_tab("/?night=3")
+  expect tab.is_visible("Night creatures") and tab.is_visible("budget 2")
+  expect tab.texts(css(".budget")) == ["The bender has 2 tubes."]
+    and tab.count(css(".rack .rod")) == 2
+  expect tab.is_visible("The night after")
+  tab.visit("/?night=9999")
+  expect tab.is_visible("Night 9999") and not tab.is_visible("The night after")
+}
+
+test "an address with no usable night opens the one where the player left off" {
+  tab = open_quiet_tab()
+  tab.store(
+    :local,
+    "album",
+    `{"entries":[{"night":4,"word":"CAB","is_lit":true,"heights":[0,0,0]}]}`,
+  )
+  tab.visit(each("/", "/?night=0", "/?night=10000", "/?night=soon"))
+  expect tab.is_visible("The big city") and tab.address() == "/?night=4"
 }

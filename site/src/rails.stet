@@ -15,7 +15,7 @@ pub view Rails() {
   <div
     class="rails"
     class.resting={show.power is not :off}
-    key={bench.sign.word}
+    key={(bench.night.number, bench.sign.word)}
     role="group"
     aria-label="Letters"
   >

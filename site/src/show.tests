@@ -11,7 +11,7 @@ fn start_lighting_blues() -> BrowserTab {
 }
 
 fn is_dark(tab: BrowserTab) -> Bool {
-  tab.count(css(".neon, .breath, .open")) == 0 and tab.count(css(".route")) == 1
+  tab.count(css(".stage .neon, .breath, .open")) == 0 and tab.count(css(".route")) == 1
 }
 
 test "a sign can't be lit while it's a tube over the budget" {
@@ -28,15 +28,15 @@ test "the breath lights the tubes in turn, along the route that was shown, and t
   route = drawn_tubes(tab)
   tab.click("Light it")
   wait(1s)
-  expect tab.count(css(".core path")) == 1 and tab.count(css(".breath")) == 1
-  expect tab.attribute(css(".core path"), "stroke-dasharray") != "1.000 2"
+  expect tab.count(css(".stage .core path")) == 1 and tab.count(css(".breath")) == 1
+  expect tab.attribute(css(".stage .core path"), "stroke-dasharray") != "1.000 2"
   expect tab.count(css(".open")) == 0
   wait(9s)
   expect advice(tab) == "BLUES is lit with 3 tubes. The club is open!"
   expect tab.count(css(".open")) == 1 and tab.count(css(".breath")) == 0
   for index, tube in route {
-    expect corners_of(tab.attribute(css(".core .gas-{index}"), "d") else "") == tube
-    expect tab.attribute(css(".core .gas-{index}"), "stroke-dasharray") == "1.000 2"
+    expect corners_of(tab.attribute(css(".stage .core .gas-{index}"), "d") else "") == tube
+    expect tab.attribute(css(".stage .core .gas-{index}"), "stroke-dasharray") == "1.000 2"
   }
 }
 
@@ -62,7 +62,7 @@ test "playing again in the middle of a solo starts it over" {
   wait(5s)
   tab.click("Play again")
   wait(1s)
-  expect tab.count(css(".core path")) == 1
+  expect tab.count(css(".stage .core path")) == 1
 }
 
 test "the applause says how the sign compares with the budget and with its best" {

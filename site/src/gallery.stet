@@ -1,0 +1,47 @@
+// Every sign that has been lit, on any night.
+import ./album { Entry }
+import ./bench
+import ./glass { Portrait }
+import ./verdict { tubes }
+
+// The glow is costly to paint, so older signs wait until they're asked for.
+const signs_at_a_time = 12
+
+pub view Gallery() {
+  var shown = signs_at_a_time
+  live entries = bench.album.lit()
+
+  <section class="gallery">
+    <h2>"Your signs"</h2>
+    if @entries.is_empty() {
+      <p>"Each sign that you light will hang here."</p>
+    } else {
+      <ul>
+        for index, entry in @entries if index < @shown key index { <li><Card entry={entry}/></li> }
+      </ul>
+    }
+    if @entries.size > @shown {
+      <button class="more" on.click={@shown += signs_at_a_time}>"Show older signs"</button>
+    }
+  </section>
+}
+
+view Card(entry: Entry) {
+  live sign = entry.sign()
+
+  <button
+    class="plain keepsake"
+    class.single={@sign.tubes.size == 1}
+    on.click={
+      bench.revisit(entry)
+      Window.scroll_to("club")
+    }
+  >
+    <Portrait sign={@sign}/>
+    <span class="caption">
+      <b>{entry.word}</b>
+      " "
+      <span>"Night {entry.night} · {tubes(@sign.tubes.size)}"</span>
+    </span>
+  </button>
+}
