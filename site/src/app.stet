@@ -1,5 +1,6 @@
 import icons { Icon }
 import site
+import widgets/tooltips
 import ./desk { Desk }
 import ./gallery { Gallery }
 import ./order { Order, Words }
@@ -30,5 +31,6 @@ view Page() {
       <Words/>
       <Gallery/>
     </main>
+    <tooltips.Tooltips/>
   </div>
 }

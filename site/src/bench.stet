@@ -2,6 +2,7 @@
 import router
 import storage
 import ./album { Album, Entry }
+import ./bender { Aid, hint_for }
 import ./night { Night, NightNumber }
 import ./show
 import ./sign { Sign }
@@ -15,6 +16,7 @@ pub var night = Night(night_in_address() else @album.latest_night())
 // Each of tonight's words keeps its letters where they were left.
 pub var drafts = starting_drafts(@night, @album)
 pub var chosen = starting_choice(@night, @album)
+pub var aid = Aid.nothing
 
 pub live sign = @drafts[@chosen]
 pub live verdict = judge(@night, @night.choices[@chosen], @sign)
@@ -46,7 +48,7 @@ task follow_address {
   }
 }
 
-task light_saved_sign { restore_light() }
+task present_first_sign { present() }
 
 pub fn link_to(number: Int) -> Href { "?night={number}" }
 
@@ -57,7 +59,7 @@ fn open(number: NightNumber) {
   @night = Night(number)
   @drafts = starting_drafts(@night, @album)
   @chosen = starting_choice(@night, @album)
-  restore_light()
+  present()
 }
 
 // Puts a sign from the album back on the wall.
@@ -66,17 +68,18 @@ pub fn revisit(entry: Entry) {
   open(entry.night)
   @chosen = @night.choices.find_where(choice => choice.word == entry.word) else return
   @drafts[@chosen] = entry.sign()
-  restore_light()
+  present()
 }
 
 pub fn choose(index: Size) {
   if index == @chosen { return }
   @chosen = index
-  restore_light()
+  present()
 }
 
-// A sign that has been lit before is still on when someone comes back to it.
-fn restore_light() {
+// Shows the chosen sign with nothing pointed out. It's still on if it has been lit before.
+fn present() {
+  @aid = :nothing
   was_lit = @finished[@chosen]?.heights == @sign.heights and @night.accepts(@sign)
   if was_lit { show.switch_on() } else { show.switch_off() }
 }
@@ -84,8 +87,22 @@ fn restore_light() {
 // The sign is saved first, so that leaving in the middle of the solo loses nothing.
 pub fn light() {
   if not @night.accepts(@sign) { return }
+  @aid = :nothing
   keep(is_lit: true)
   show.play(@sign)
+}
+
+pub fn ask_for_hint() {
+  if hint_for(@sign) is some(hint) { point_out(:hint(hint)) }
+}
+
+pub fn toggle_tracing(tube: Size) {
+  if @aid == :tracing(tube) { present() } else { point_out(:tracing(tube)) }
+}
+
+fn point_out(wanted: Aid) {
+  @aid = wanted
+  show.switch_off()
 }
 
 pub fn slide(index: Size, height: Int) { hang(@sign.with_letter_at(index, height)) }
@@ -99,6 +116,9 @@ fn hang(moved: Sign) {
   if moved.heights == @sign.heights { return }
   @drafts[@chosen] = moved
   show.switch_off()
+
+  // A hint may take several nudges to follow, so it stays for as long as it's still the next step.
+  if not (@aid is :hint(hint) and hint_for(moved) == hint) { @aid = :nothing }
   if @verdict is :hopeless { keep(is_lit: false) }
 }
 

@@ -24,6 +24,9 @@ pub fn best_near(sign: Sign) -> Sign {
 
 pub data Hint { index: Size, height: Height }
 
+// What the bender is pointing out: where a letter should go, or the way that one tube runs.
+pub type Aid = nothing | hint(Hint) | tracing(Size)
+
 // Returns a letter to move on the way to the fewest tubes, or none if the sign is already there.
 pub fn hint_for(sign: Sign) -> Hint? {
   for index, height in best_near(sign).heights {

@@ -28,6 +28,7 @@
 
 .rod { display: grid; place-items: center; width: 24px; height: 42px; min-height: 0; padding: 0; }
 .rod::before { content: ""; width: 8px; height: 32px; border-radius: 4px; background: var(--gas); }
+.rod[aria-pressed="true"]::before { box-shadow: 0 0 0 2px white, 0 0 12px 3px var(--gas); }
 .excess .rod::before { rotate: 12deg; opacity: 0.8; }
 .spare::before { border: 1px dashed #6b6494; }
 

@@ -3,11 +3,15 @@ import icons { Icon }
 import ./bench
 import ./glass { gas }
 import ./show
-import ./verdict { advice, applause, tubes }
+import ./verdict { advice, applause, describe_hint, describe_tube, tubes }
 
 pub view Desk() {
   live message = match show.power {
-    :off => advice(bench.verdict, bench.sign, bench.night.budget())
+    :off => match bench.aid {
+      :nothing => advice(bench.verdict, bench.sign, bench.night.budget())
+      :hint(hint) => describe_hint(hint, bench.sign)
+      :tracing(tube) => describe_tube(tube, bench.sign)
+    }
     :playing => "The saxophone takes one breath for each tube…"
     :on => applause(bench.verdict, bench.sign, bench.night.budget())
   }
@@ -15,6 +19,14 @@ pub view Desk() {
   <section class="desk" aria-label="Workbench">
     <Tally count={bench.sign.tubes.size} budget={bench.night.budget()}/>
     <div class="buttons">
+      <button
+        class="ghost"
+        disabled={bench.verdict is :hopeless | :perfect}
+        on.click={bench.ask_for_hint()}
+      >
+        <Icon name={icons.lightbulb}/>
+        "Hint"
+      </button>
       <button class="ghost" disabled={bench.sign.is_level()} on.click={bench.level()}>
         <Icon name={icons.rotate_ccw}/>
         "Level"
@@ -47,4 +59,12 @@ view Tally(count: Int, budget: Int) {
   </div>
 }
 
-view Rod(index: Int) { <span class="rod {gas(index)}"></span> }
+view Rod(index: Int) {
+  <button
+    class="plain rod {gas(index)}"
+    aria-label="Trace tube {index + 1}"
+    data-tip="Trace tube {index + 1}"
+    aria-pressed={bench.aid == :tracing(index)}
+    on.click={bench.toggle_tracing(index)}
+  ></button>
+}

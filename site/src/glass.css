@@ -7,6 +7,9 @@ path, line { fill: none; stroke-linecap: round; stroke-linejoin: round; }
 .contact { fill: #ffffff1f; stroke: #ffffff66; stroke-width: 0.5; }
 .tube path { stroke: color-mix(in oklab, var(--gas) 78%, #4a4868); stroke-width: 2.8; }
 .tip { fill: #0b0a18; stroke: color-mix(in oklab, var(--gas) 60%, white); stroke-width: 1.4; }
+.faded { opacity: 0.16; }
+.tube .spark { stroke: white; stroke-width: 1.8; stroke-dasharray: 1 2; animation: trace linear infinite; }
+.wanted { stroke: white; stroke-width: 1.5; stroke-dasharray: 0 3; animation: beckon 800ms infinite alternate; }
 
 .neon path { stroke: var(--gas); }
 .neon .unlit { stroke: #3a3758; stroke-width: 2.8; }
@@ -17,9 +20,11 @@ path, line { fill: none; stroke-linecap: round; stroke-linejoin: round; }
 
 .portrait { display: block; width: 100%; aspect-ratio: 2; }
 
+@keyframes trace { from { stroke-dashoffset: 1; } 85%, to { stroke-dashoffset: 0; } }
+@keyframes beckon { to { opacity: 0.45; } }
 @keyframes settle { 0%, 35% { opacity: 0; } }
 
 @media (prefers-reduced-motion: reduce) {
   .letter { transition: none; }
-  .route { animation: none; }
+  .route, .wanted { animation: none; }
 }

@@ -1,9 +1,11 @@
 // Draws a sign's glass, in the sign's own units.
-import ./alphabet { glyph_of }
+import ./alphabet { Word, glyph_of }
+import ./bender { Aid }
 import ./picture {
   frame_height, frame_top, letter_left, notch_height, spot_of, strokes_path, tube_path, word_width,
 }
-import ./sign { Sign }
+import ./sign { Height, Sign }
+import ./tube { Tube }
 
 const color_count = 10
 
@@ -11,16 +13,11 @@ const color_count = 10
 pub fn gas(index: Int) -> HtmlName { "gas-{index % color_count}" }
 
 // The sign as it is on the bench: bare letters that slide, and the tubes laid over them.
-pub view Workings(sign: Sign) {
+pub view Workings(sign: Sign, aid: Aid = :nothing) {
   <g class="workings">
     <Guides sign={sign}/>
     for index, height in sign.heights key index {
-      x = letter_left(sign.word, index)
-      <path
-        class="letter"
-        d={strokes_path(glyph_of(sign.word[index]).strokes)}
-        style.transform="translate({x}px, {F64(-height) * notch_height}px)"
-      />
+      <Letter class="letter" word={sign.word} index={index} height={height}/>
     }
 
     // The key starts the fade again, so that the tubes appear once the letter has arrived.
@@ -30,15 +27,38 @@ pub view Workings(sign: Sign) {
       }
 
       for index, tube in sign.tubes key index {
-        <g class="tube {gas(index)}">
-          <path d={tube_path(tube)}/>
-          for i, end in [tube.start(), tube.end()] key i {
-            <circle class="tip" cx={spot_of(end).x} cy={spot_of(end).y} r="2.5"/>
-          }
+        <g class="tube {gas(index)}" class.faded={aid is :tracing(traced) and traced != index}>
+          <Glass tube={tube} is_traced={aid == :tracing(index)}/>
         </g>
       }
     </g>
+    if aid is :hint(hint) {
+      <Letter class="wanted" word={sign.word} index={hint.index} height={hint.height}/>
+    }
   </g>
+}
+
+view Letter(word: Word, index: Size, height: Height, ...path) {
+  <path
+    d={strokes_path(glyph_of(word[index]).strokes)}
+    style.transform="translate({letter_left(word, index)}px, {F64(-height) * notch_height}px)"
+    ...
+  />
+}
+
+view Glass(tube: Tube, is_traced: Bool) {
+  <path d={tube_path(tube)}/>
+  if is_traced {
+    <path
+      class="spark"
+      d={tube_path(tube)}
+      pathLength="1"
+      style.animation-duration="{tube.steps.size * 220}ms"
+    />
+  }
+  for i, end in [tube.start(), tube.end()] key i {
+    <circle class="tip" cx={spot_of(end).x} cy={spot_of(end).y} r="2.5"/>
+  }
 }
 
 // Letters can only touch on the lines between them, at the heights that are dotted.

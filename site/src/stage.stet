@@ -21,7 +21,7 @@ pub view Stage() {
       <Street is_open={show.power is :on} is_playing={show.power is :playing}/>
       <g transform={place(bench.sign.word).transform()} key={bench.sign.word}>
         match show.power {
-          :off => <Workings sign={bench.sign}/>
+          :off => <Workings sign={bench.sign} aid={bench.aid}/>
           :playing => <Neon
             sign={bench.sign}
             shares={show.phrases.map(it => it.lit_share(show.time))}

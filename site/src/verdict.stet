@@ -1,4 +1,5 @@
 // What the bender makes of a sign.
+import ./bender { Hint }
 import ./night { Choice, Night }
 import ./sign { Sign }
 
@@ -28,6 +29,17 @@ pub fn advice(verdict: Verdict, sign: Sign, budget: Int) -> Text {
     :good => "Within budget! Light it, or keep going: {sign.word} can take fewer still."
     :perfect => "Within budget, and as few as {sign.word} can take. Light it!"
   }
+}
+
+pub fn describe_hint(hint: Hint, sign: Sign) -> Text {
+  rise = hint.height - sign.heights[hint.index]
+  way = "{rise.abs().with_noun("notch", "notches")} {if rise > 0 { "up" } else { "down" }}"
+  "The bender would move letter {hint.index + 1}, the {Char(sign.word[hint.index])}, {way}."
+}
+
+pub fn describe_tube(index: Size, sign: Sign) -> Text {
+  covered = sign.tubes[index].steps.size
+  "Tube {index + 1} covers {covered} of the sign’s {sign.strokes.size} strokes, in one unbroken line."
 }
 
 pub fn applause(verdict: Verdict, sign: Sign, budget: Int) -> Text {
