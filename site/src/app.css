@@ -8,7 +8,7 @@
 
 header { display: flex; align-items: center; gap: 20px; height: 62px; }
 header p { margin: 0; color: var(--soft); }
-.sound { margin-left: auto; }
+.tools { display: flex; margin-left: auto; }
 
 h1 { margin: 0; font: italic 600 1.6rem var(--serif); letter-spacing: 0; white-space: nowrap; }
 h1 em { color: #ffe3f0; text-shadow: 0 0 4px var(--pink), 0 0 16px var(--pink), 0 0 32px var(--pink); }

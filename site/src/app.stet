@@ -1,29 +1,43 @@
 import icons { Icon }
 import site
+import widgets/shortcuts
 import widgets/tooltips
+import ./bench
 import ./desk { Desk }
 import ./gallery { Gallery }
+import ./help { Help }
 import ./order { Order, Words }
 import ./sax
 import ./stage { Stage }
 
 const config = site.Config { base: "./" }
 
+type Shortcut = light | hint | help
+
+const commands = [
+  shortcuts.Command { id: Shortcut.light, label: "Light the sign", keys: "l" },
+  shortcuts.Command { id: Shortcut.hint, label: "Ask for a hint", keys: "h" },
+  shortcuts.Command { id: Shortcut.help, label: "How to play", keys: "?" },
+]
+
+var listener = shortcuts.Listener()
+var is_helping = false
+
+fn run(shortcut: Shortcut) {
+  match shortcut {
+    :light => bench.light()
+    :hint => bench.ask_for_hint()
+    :help => @is_helping = true
+  }
+}
+
 view Page() {
-  <div id="club" class="club dark">
-    <header>
-      <h1>"One Tube of " <em>"Neon"</em></h1>
-      <p class="wide-only">
-        "Slide the letters until they touch, and light the word with very few tubes."
-      </p>
-      <button
-        class="ghost icon sound"
-        aria-label={if sax.is_muted { "Turn the sound on" } else { "Turn the sound off" }}
-        on.click={sax.toggle_mute()}
-      >
-        <Icon name={if sax.is_muted { icons.volume_x } else { icons.volume_2 }}/>
-      </button>
-    </header>
+  <div
+    id="club"
+    class="club dark"
+    on.keydown={if @listener.press(event, commands) is some(id) { run(id) }}
+  >
+    <Masthead/>
     <main>
       <Order/>
       <Stage/>
@@ -31,6 +45,32 @@ view Page() {
       <Words/>
       <Gallery/>
     </main>
+    if @is_helping {
+      <Help on.close={@is_helping = false}><shortcuts.Sheet commands={commands}/></Help>
+    }
     <tooltips.Tooltips/>
   </div>
+}
+
+view Masthead() {
+  live sound_label = if sax.is_muted { "Turn the sound on" } else { "Turn the sound off" }
+
+  <header>
+    <h1>"One Tube of " <em>"Neon"</em></h1>
+    <p>"Slide the letters until they touch, and light the word with very few tubes."</p>
+    <div class="tools">
+      <button class="ghost" aria-label="How to play" on.click={@is_helping = true}>
+        <Icon name={icons.circle_question_mark}/>
+        <span class="wide-only">"How to play"</span>
+      </button>
+      <button
+        class="ghost icon"
+        aria-label={@sound_label}
+        data-tip={@sound_label}
+        on.click={sax.toggle_mute()}
+      >
+        <Icon name={if sax.is_muted { icons.volume_x } else { icons.volume_2 }}/>
+      </button>
+    </div>
+  </header>
 }

@@ -19,6 +19,7 @@ path, line { fill: none; stroke-linecap: round; stroke-linejoin: round; }
 .core path { stroke: color-mix(in oklab, var(--gas) 18%, white); stroke-width: 1.5; }
 
 .portrait { display: block; width: 100%; aspect-ratio: 2; }
+.diagram { display: block; width: 100%; aspect-ratio: 1; }
 
 @keyframes trace { from { stroke-dashoffset: 1; } 85%, to { stroke-dashoffset: 0; } }
 @keyframes beckon { to { opacity: 0.45; } }

@@ -2,7 +2,7 @@
 import ./alphabet { Word, glyph_of }
 import ./bender { Aid }
 import ./picture {
-  frame_height, frame_top, letter_left, notch_height, spot_of, strokes_path, tube_path, word_width,
+  frame_height, frame_top, letter_left, notch_height, spot_of, strokes_path, tube_path, view_box,
 }
 import ./sign { Height, Sign }
 import ./tube { Tube }
@@ -100,14 +100,16 @@ pub view Neon(sign: Sign, shares: [F64]) {
   </g>
 }
 
-// A lit sign as a picture of its own.
+// These two draw a sign as a picture of its own, lit or on the bench.
 pub view Portrait(sign: Sign) {
-  <svg
-    class="portrait"
-    viewBox="-24 {frame_top - 20.0} {word_width(sign.word) + 48.0} {frame_height + 40.0}"
-    aria-hidden="true"
-  >
+  <svg class="portrait" viewBox={view_box(sign.word, 20.0)} aria-hidden="true">
     <Neon sign={sign} shares={sign.tubes.map(_ => 1.0)}/>
+  </svg>
+}
+
+pub view Diagram(sign: Sign) {
+  <svg class="diagram" viewBox={view_box(sign.word, 12.0)} aria-hidden="true">
+    <Workings sign={sign}/>
   </svg>
 }
 

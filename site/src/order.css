@@ -1,6 +1,6 @@
 .order {
   grid-area: order;
-  padding: 12px 16px 16px;
+  padding: 12px 16px 10px;
   border-radius: 4px;
   background: linear-gradient(160deg, #f6ead0, #e9d5ab);
   color: #2b1b24;
@@ -15,6 +15,7 @@ nav a:hover { background: #2b1b241a; }
 h2 { margin: 4px 0 8px; font: italic 700 1.6rem/1.15 var(--serif); color: inherit; }
 .budget { margin: 0; padding-top: 10px; border-top: 1px dashed #2b1b2466; }
 .budget strong { color: #a5114f; }
+.peek { color: #5c4450; font-size: 0.8rem; text-decoration: underline; }
 
 .words { grid-area: words; display: flex; flex-direction: column; gap: 10px; }
 ul { display: grid; gap: 6px; margin: 0; padding: 0; list-style: none; }

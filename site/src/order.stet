@@ -1,10 +1,20 @@
 // The club's order for the night, and the words to choose from.
 import icons { Icon }
 import ./bench
+import ./help { HouseSign }
 import ./night { Choice, last_night }
 import ./verdict { tubes }
 
 pub view Order() {
+  var is_peeking = false
+
+  // Back can change the night behind the dialog, which would give that night's sign away.
+  task stop_peeking {
+    restart on bench.night.number
+
+    @is_peeking = false
+  }
+
   <section class="order" aria-label="Tonight’s order">
     <nav aria-label="Nights">
       if bench.night.number > 1 {
@@ -25,7 +35,9 @@ pub view Order() {
     </nav>
     <h2>{bench.night.subject}</h2>
     <p class="budget">"The bender has " <strong>{tubes(bench.night.budget())}</strong> "."</p>
+    <button class="link peek" on.click={@is_peeking = true}>"Peek at the bender’s own sign"</button>
   </section>
+  if @is_peeking { <HouseSign on.close={@is_peeking = false}/> }
 }
 
 pub view Words() {

@@ -64,6 +64,10 @@ pub fn Placement.in_scene(self, spot: Spot) -> Spot {
 
 pub fn Placement.transform(self) -> Text { "translate({@origin.text()}) scale({@scale})" }
 
+pub fn view_box(word: Word, margin: F64) -> Text {
+  "{-margin} {frame_top - margin} {word_width(word) + 2.0 * margin} {frame_height + 2.0 * margin}"
+}
+
 pub fn strokes_path(strokes: [Stroke]) -> Text {
   strokes.map(stroke => "M{spot_of(stroke.a).text()} L{spot_of(stroke.b).text()}").join(" ")
 }

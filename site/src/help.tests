@@ -1,0 +1,44 @@
+import test_tabs { css, wait }
+import ./helpers { hang, open_quiet_tab }
+
+with test_tabs
+
+test "the examples take the tubes that their captions say" {
+  tab = open_quiet_tab()
+  tab.click("How to play")
+  expect tab.texts(css("figcaption b")) == ["2 tubes.", "1 tube.", "2 tubes.", "1 tube."]
+  expect tab.count(css(".diagram .contact")) == 3
+  tab.click("Back to the sign")
+  expect tab.count(css("dialog")) == 0
+}
+
+test "the bender's own sign is one of the night's words, drawn with the budget's tubes" {
+  (night, budget) = each((1, 3), (3, 2))
+  tab = open_quiet_tab("/?night={night}")
+  words = tab.texts(css(".word b"))
+  tab.click("Peek at the bender’s own sign")
+  expect tab.count(css(".house .core path")) == budget
+  expect words.any(word => tab.has_text(css(".house"), "built {word} from {budget} tubes"))
+}
+
+test "going back doesn't give away another night's sign" {
+  tab = open_quiet_tab()
+  tab.click("The night after")
+  tab.click("Peek at the bender’s own sign")
+  tab.back()
+  expect tab.count(css("dialog")) == 0
+}
+
+test "the shortcuts work, but can't light a sign that's over the budget" {
+  tab = open_quiet_tab()
+  tab.press("l")
+  wait(1s)
+  expect tab.count(css(".neon")) == 0
+  tab.press("h")
+  expect tab.count(css(".wanted")) == 1
+  hang(tab, [0, 1, -2, 0, -1])
+  tab.press("l")
+  expect tab.count(css(".breath")) == 1
+  tab.press("?")
+  expect tab.is_visible("Back to the sign")
+}
