@@ -1,6 +1,6 @@
 @import "stet/look";
 
-@palette { color: #ff4f9a }
+@palette { color: #ff4f9a; gray: cool }
 
 :root {
   --radius: 10px;
@@ -8,19 +8,30 @@
   --edge: #2c2646;
   --soft: #aaa5c8;
   --pink: #ff4f9a;
+  --cyan: #35d6ff;
   --gold: #ffc247;
+  --green: #6ef08a;
+  --violet: #b28bff;
   --mint: #6ef0b0;
   --serif: "Iowan Old Style", "Palatino Linotype", Palatino, Georgia, "Liberation Serif", serif;
 }
 
 body { background: #0a0814; }
+dialog { border-color: var(--edge); background: var(--panel); }
+button.ghost:enabled:hover { background: #262045; }
 
-/* The colors of the tubes. The first three are the ones that get lit. */
-.gas-0 { --gas: #ff4f9a; }
-.gas-1 { --gas: #35d6ff; }
-.gas-2 { --gas: #ffc247; }
-.gas-3 { --gas: #6ef08a; }
-.gas-4 { --gas: #b28bff; }
+/* The colors of the tubes. Only the first three are ever lit, so each night puts others first. */
+.mood-0 { --first: var(--pink); --second: var(--cyan); --third: var(--gold); --fourth: var(--green); --fifth: var(--violet); }
+.mood-1 { --first: var(--cyan); --second: var(--gold); --third: var(--violet); --fourth: var(--pink); --fifth: var(--green); }
+.mood-2 { --first: var(--green); --second: var(--violet); --third: var(--gold); --fourth: var(--cyan); --fifth: var(--pink); }
+.mood-3 { --first: var(--gold); --second: var(--pink); --third: var(--cyan); --fourth: var(--violet); --fifth: var(--green); }
+.mood-4 { --first: var(--violet); --second: var(--green); --third: var(--pink); --fourth: var(--gold); --fifth: var(--cyan); }
+
+.gas-0 { --gas: var(--first); }
+.gas-1 { --gas: var(--second); }
+.gas-2 { --gas: var(--third); }
+.gas-3 { --gas: var(--fourth); }
+.gas-4 { --gas: var(--fifth); }
 .gas-5 { --gas: #ff7d47; }
 .gas-6 { --gas: #f2f0ff; }
 .gas-7 { --gas: #5c85ff; }

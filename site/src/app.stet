@@ -5,6 +5,7 @@ import widgets/tooltips
 import ./bench
 import ./desk { Desk }
 import ./gallery { Gallery }
+import ./glass { mood }
 import ./help { Help }
 import ./order { Order, Words }
 import ./sax
@@ -34,7 +35,7 @@ fn run(shortcut: Shortcut) {
 view Page() {
   <div
     id="club"
-    class="club dark"
+    class="club dark {mood(bench.night.number)}"
     on.keydown={if @listener.press(event, commands) is some(id) { run(id) }}
   >
     <Masthead/>

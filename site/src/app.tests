@@ -82,3 +82,14 @@ test "two fingers move two letters, and a canceled touch puts its letter back" {
   tab.cancel_touch()
   expect heights(tab) == [0, 0, 0, -1, 0]
 }
+
+test "a ring has no loose ends, and only letters that touch are marked as touching" {
+  tab = open_tab("/")
+  helpers.choose(tab, "CROON")
+
+  // The two Os touch and make one ring. C, R and N each stand alone.
+  expect drawn_tubes(tab).size == 4 and tab.count(css(".tip")) == 6
+  expect tab.count(css(".contact")) == 1
+  expect (tab.attribute(css(".contact"), "cx"), tab.attribute(css(".contact"), "cy"))
+    == (some("160"), some("32"))
+}

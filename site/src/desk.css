@@ -15,6 +15,7 @@
 .buttons { display: flex; gap: 6px; }
 .buttons button { height: 42px; }
 .buttons .primary { min-width: 8rem; font-weight: 700; }
+.buttons .primary:disabled { background: #2c2646; color: #d9d4f2; }
 .buttons .primary:enabled { box-shadow: 0 0 22px #ff4f9a80; }
 
 .tally, .rack, .excess { display: flex; align-items: center; }
@@ -36,5 +37,6 @@
   .desk { padding: 10px 12px; }
   .advice { min-height: 3em; }
   .buttons { order: 1; flex: 1; }
+  .buttons .primary { flex: 1; }
   .excess .rod { width: 20px; }
 }

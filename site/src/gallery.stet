@@ -1,7 +1,7 @@
 // Every sign that has been lit, on any night.
 import ./album { Entry }
 import ./bench
-import ./glass { Portrait }
+import ./glass { Portrait, mood }
 import ./verdict { tubes }
 
 // The glow is costly to paint, so older signs wait until they're asked for.
@@ -30,7 +30,7 @@ view Card(entry: Entry) {
   live sign = entry.sign()
 
   <button
-    class="plain keepsake"
+    class="plain keepsake {mood(entry.night)}"
     class.single={@sign.tubes.size == 1}
     on.click={
       bench.revisit(entry)

@@ -8,9 +8,13 @@ import ./sign { Height, Sign }
 import ./tube { Tube }
 
 const color_count = 10
+const mood_count = 5
 
 // The class that gives a tube its color, wherever it's shown.
 pub fn gas(index: Int) -> HtmlName { "gas-{index % color_count}" }
+
+// The class that picks a night's colors, for everything inside it.
+pub fn mood(night: Int) -> HtmlName { "mood-{(night - 1) % mood_count}" }
 
 // The sign as it is on the bench: bare letters that slide, and the tubes laid over them.
 pub view Workings(sign: Sign, aid: Aid = :nothing) {
@@ -56,7 +60,9 @@ view Glass(tube: Tube, is_traced: Bool) {
       style.animation-duration="{tube.steps.size * 220}ms"
     />
   }
-  for i, end in [tube.start(), tube.end()] key i {
+
+  // A ring can be opened anywhere, so it has no loose ends to mark.
+  for i, end in [tube.start(), tube.end()] if not tube.is_ring() key i {
     <circle class="tip" cx={spot_of(end).x} cy={spot_of(end).y} r="2.5"/>
   }
 }

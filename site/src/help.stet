@@ -14,7 +14,7 @@ pub view Help(children: view(), on.close) {
       "Pick a word, and drag its letters up or down until it takes few enough."
     </p>
     <div class="examples">
-      <Example sign={Sign.level("LU")}>"Every tube has two ends, which are ringed."</Example>
+      <Example sign={Sign.level("LU")}>"The loose ends of each tube are ringed."</Example>
       <Example sign={Sign("LU", [1, -2])}>
         "Bring two ends together, and two tubes become one."
       </Example>

@@ -22,7 +22,7 @@ ul { display: grid; gap: 6px; margin: 0; padding: 0; list-style: none; }
 li { margin: 0; }
 .odds { margin: 0; color: var(--soft); font-size: 0.875rem; text-align: center; text-wrap: balance; }
 
-.onward { height: 42px; margin-top: auto; border-color: var(--gold); color: var(--gold); }
+.onward { height: 42px; margin-top: auto; border-color: var(--gold); background: #ffc24714; color: var(--gold); }
 
 .word {
   display: flex;
@@ -38,7 +38,7 @@ li { margin: 0; }
 }
 
 .word b { letter-spacing: 0.14em; }
-.word small { margin: 0; color: var(--soft); white-space: nowrap; }
+.word small { margin: 0; padding: 0; line-height: 1; color: var(--soft); white-space: nowrap; }
 .word:hover { border-color: #5a5288; }
 .word[aria-pressed="true"] { border-color: #d9d4ff; background: #262045; }
 .hopeless b { color: #8d88ad; text-decoration: line-through; }

@@ -3,6 +3,7 @@ path { stroke-linecap: round; stroke-linejoin: round; }
 .board { fill: #0b0a18; stroke: #37324f; stroke-width: 3; }
 .bolt { fill: #37324f; }
 .sidewalk { fill: #14101f; }
+#neon-light stop { stop-color: var(--first); }
 .spill { opacity: 0; transition: opacity 900ms; }
 
 .pane { fill: #232148; transition: fill 900ms; }

@@ -7,7 +7,7 @@ pub view Street(is_open: Bool, is_playing: Bool) {
     <Paints/>
     <rect width={scene_width} height={scene_height} fill="url(#bricks)"/>
     <rect width={scene_width} height={scene_height} fill="url(#dusk)"/>
-    <ellipse class="spill" cx="400" cy="230" rx="520" ry="330" fill="url(#pink-light)"/>
+    <ellipse class="spill" cx="400" cy="230" rx="520" ry="330" fill="url(#neon-light)"/>
     <rect class="sidewalk" y="494" width={scene_width} height="26"/>
     <ellipse class="spill" cx="440" cy="506" rx="300" ry="14" fill="url(#warm-light)"/>
     <Pane x={214}><Dancers/></Pane>
@@ -33,9 +33,9 @@ view Paints() {
       <stop offset="0.4" stop-color="#0a0814" stop-opacity="0"/>
       <stop offset="1" stop-color="#0a0814" stop-opacity="0.75"/>
     </radialGradient>
-    <radialGradient id="pink-light">
-      <stop offset="0.45" stop-color="#ff4f9a" stop-opacity="0.5"/>
-      <stop offset="1" stop-color="#ff4f9a" stop-opacity="0"/>
+    <radialGradient id="neon-light">
+      <stop offset="0.45" stop-opacity="0.42"/>
+      <stop offset="1" stop-opacity="0"/>
     </radialGradient>
     <radialGradient id="warm-light">
       <stop offset="0" stop-color="#ffc98a" stop-opacity="0.6"/>
