@@ -16,7 +16,7 @@
   --serif: "Iowan Old Style", "Palatino Linotype", Palatino, Georgia, "Liberation Serif", serif;
 }
 
-body { background: #0a0814; }
+html, body { background: #0a0814; }
 dialog { border-color: var(--edge); background: var(--panel); }
 button.ghost:enabled:hover { background: #262045; }
 

@@ -15,14 +15,16 @@ h1 em { color: #ffe3f0; text-shadow: 0 0 4px var(--pink), 0 0 16px var(--pink), 
 
 main {
   display: grid;
-  grid-template: "stage order" auto "stage words" 1fr "desk words" auto / minmax(0, 1fr) 280px;
+  grid-template: "workshop order" auto "workshop words" 1fr / minmax(0, 1fr) 280px;
   gap: 12px 20px;
 }
+
+.workshop { grid-area: workshop; display: grid; grid-template-columns: minmax(0, 1fr); align-content: start; gap: 12px; }
 
 @media (max-width: 860px) {
   .club { padding: 0 10px 32px; }
   header { height: 54px; }
   header p { display: none; }
   h1 { font-size: 1.35rem; }
-  main { grid-template: "order" "stage" "desk" "words" / minmax(0, 1fr); gap: 10px; }
+  main { grid-template: "order" "workshop" "words" / minmax(0, 1fr); gap: 10px; }
 }

@@ -41,8 +41,10 @@ view Page() {
     <Masthead/>
     <main>
       <Order/>
-      <Stage/>
-      <Desk/>
+      <div class="workshop">
+        <Stage/>
+        <Desk/>
+      </div>
       <Words/>
       <Gallery/>
     </main>

@@ -1,4 +1,4 @@
-import test_tabs { css, open_tab }
+import test_tabs { css, open_tab, wait }
 import ./helpers { drawn_tubes, hang, heights }
 
 with test_tabs
@@ -92,4 +92,54 @@ test "a ring has no loose ends, and only letters that touch are marked as touchi
   expect tab.count(css(".contact")) == 1
   expect (tab.attribute(css(".contact"), "cx"), tab.attribute(css(".contact"), "cy"))
     == (some("160"), some("32"))
+}
+
+test "Escape gives up a drag, and the letter no longer follows" {
+  tab = open_tab("/")
+  rail = "Height of letter 2, L"
+  notch = tab.bounding_box(rail).height / 8.0
+  tab.point_at(rail, 20.0, 4.0 * notch)
+  tab.pointer_down()
+  tab.point_at(rail, 20.0, 2.0 * notch)
+  expect heights(tab) == [0, 2, 0, 0, 0]
+  tab.press("escape")
+  tab.point_at(rail, 20.0, 6.0 * notch)
+  tab.pointer_up()
+  expect heights(tab) == [0, 0, 0, 0, 0]
+}
+
+test "the arrow keys carry on from the letter that was last nudged" {
+  tab = open_tab("/")
+  tab.click("Lower letter 3, U")
+  tab.click("Lower letter 3, U")
+  tab.click("Lower letter 5, S")
+  tab.press("down")
+  expect heights(tab) == [0, 0, -2, 0, -2]
+}
+
+test "each rail lies over its letter, and the page fits the screen" {
+  set_time_limit(120s)
+  tab = open_tab("/")
+  tab.resize(each(320, 1366), 600)
+  helpers.choose(tab, "ENCORE")
+  hang(tab, [2, -2, 2, -2, -2, 2])
+  wait(1s)
+  rails = tab.bounding_boxes(css(".slider"))
+  letters = tab.bounding_boxes(css(".letter"))
+  for index, letter in letters {
+    expect (letter.x + letter.width / 2.0 - rails[index].x - rails[index].width / 2.0).abs() < 3.0
+  }
+
+  // The first letter is at the top of the frame, and the second is at the bottom.
+  expect (letters[0].y - rails[0].y).abs() < 3.0
+  expect (letters[1].y + letters[1].height - rails[1].y - rails[1].height).abs() < 3.0
+  expect not tab.overflows_horizontally(css("html"))
+    and not tab.overflows_horizontally(css(".desk"))
+}
+
+test "no run of clicks and reloads breaks the page" {
+  set_time_limit(120s)
+  tab = helpers.open_quiet_tab()
+  helpers.light_word(tab, "JAZZ", [0, 2, 1, -1])
+  tab.run_random_steps(150)
 }

@@ -1,5 +1,4 @@
 .desk {
-  grid-area: desk;
   display: flex;
   flex-wrap: wrap;
   align-items: center;
@@ -19,24 +18,28 @@
 .buttons .primary:enabled { box-shadow: 0 0 22px #ff4f9a80; }
 
 .tally, .rack, .excess { display: flex; align-items: center; }
-.tally p { display: grid; margin: 0; width: 6.6rem; line-height: 1.15; }
+.tally { flex: 1; min-width: 0; }
+.tally p { flex: none; display: grid; margin: 0; width: 6.6rem; line-height: 1.15; }
 .tally small { color: var(--soft); }
 .count { font-size: 1.45rem; white-space: nowrap; }
 .within .count { color: var(--mint); }
 
-.rack { margin-right: 6px; padding: 2px 4px; border: 1.5px solid #6b6494; border-radius: 10px; }
+.excess { min-width: 0; }
+.rack { flex: none; margin-right: 6px; padding: 2px 4px; border: 1.5px solid #6b6494; border-radius: 10px; }
 .within .rack { border-color: var(--mint); }
 
 .rod { display: grid; place-items: center; width: 24px; height: 42px; min-height: 0; padding: 0; }
 .rod::before { content: ""; width: 8px; height: 32px; border-radius: 4px; background: var(--gas); }
 .rod[aria-pressed="true"]::before { box-shadow: 0 0 0 2px white, 0 0 12px 3px var(--gas); }
+.excess .rod { flex: 0 1 24px; min-width: 0; }
 .excess .rod::before { rotate: 12deg; opacity: 0.8; }
 .spare::before { border: 1px dashed #6b6494; }
 
 @media (max-width: 860px) {
   .desk { padding: 10px 12px; }
+  .tally { flex-basis: 100%; }
   .advice { min-height: 3em; }
-  .buttons { order: 1; flex: 1; }
-  .buttons .primary { flex: 1; }
-  .excess .rod { width: 20px; }
+  .buttons { order: 1; flex: 1; gap: 2px; }
+  .buttons .ghost { padding-inline: 8px; }
+  .buttons .primary { flex: 1; min-width: 0; }
 }

@@ -91,6 +91,7 @@ view Slider(label: Str, index: Size, height: Height) {
     on.pointerdown={if event.button == 0 { @grip = Grip { pointer: event.id, y: event.y, height } }}
     on.pointermove={follow(event)}
     on.pointerup={if @grip?.pointer == event.id { @grip = none }}
+    on.lostpointercapture={if @grip?.pointer == event.id { @grip = none }}
     on.pointercancel={put_back()}
     on.keydown.escape={put_back()}
     on.keydown={press(index, event)}

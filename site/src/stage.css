@@ -1,4 +1,4 @@
-.stage { grid-area: stage; position: relative; overflow: hidden; border-radius: 16px; background: #1a1226; }
+.stage { position: relative; overflow: hidden; border-radius: 16px; background: #1a1226; }
 .stage > svg { display: block; width: 100%; }
 
 .puff { opacity: 0.75; }
