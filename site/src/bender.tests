@@ -1,3 +1,5 @@
+import ./subjects { subjects }
+
 type Letter = u8 where 'A' <= it <= 'Z'
 
 fn sign_of(letters: [(Letter, Height)]) -> Sign {
@@ -56,4 +58,10 @@ test "following the hints leads to the best sign" (letters: [(Letter, Height); 6
   }
 
   expect hint_for(sign) is none and sign.tubes.size == fewest
+}
+
+// The page tells people that a word can't take fewer, so this traces every arrangement.
+test "the bender knows the true best of every listed word" {
+  set_time_limit(240s)
+  for word in subjects[each(0..subjects.size)].words { expect is_truly_best(Sign.level(word)) }
 }
