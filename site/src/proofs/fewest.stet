@@ -68,13 +68,16 @@ proof fn end_is_forced(ours: [Tube], other: [Tube], at: Int, point: Point) {
     strokes_in(ours).count_of(stroke) == strokes_in(other).count_of(stroke)
   } by {
     uses_are_counted(ours, stroke)
+
+    // The same goes for theirs, so the two routes list the same strokes.
     uses_are_counted(other, stroke)
   }
 
   permutation_sum(strokes_in(ours), strokes_in(other), stroke => meets(stroke, point))
-  prove every i, tube in ours { i == at or ends_at(tube, point) == 0 }
   sum_differs_at(ours, at, tube => ends_at(tube, point), tube => 0)
   route_parity(ours, point)
+
+  // Just one of our tubes ends here, so an odd number of strokes meet, in their route too.
   route_parity(other, point)
 }
 
@@ -83,7 +86,6 @@ proof fn stroke_stays_on_ring(ours: [Tube], at: Int, stroke: Stroke) {
   require is_settled(ours), 0 <= at < ours.size, ours[at].is_ring(), uses(ours, stroke) > 0
   claim ours[at].passes(stroke.a) == ours[at].passes(stroke.b)
 
-  prove any tube in ours { tube.uses(stroke) > 0 }
   prove every tube in ours {
     if tube.uses(stroke) > 0 { tube.passes(stroke.a) and tube.passes(stroke.b) }
   }
@@ -107,6 +109,7 @@ proof fn tube_stays_on_ring(ours: [Tube], at: Int, theirs: Tube) {
   }
 }
 
+// At least two of their ends are among the points of each of our tubes.
 proof fn has_two_ends(ours: [Tube], other: [Tube], at: Int) {
   require is_settled(ours), are_same_strokes(ours, other), 0 <= at < ours.size
   claim other.sum(theirs => ends_on(ours[at], theirs)) >= 2
@@ -115,7 +118,6 @@ proof fn has_two_ends(ours: [Tube], other: [Tube], at: Int) {
   if tube.is_ring() {
     first = tube.steps[0].stroke
     prove uses(ours, first) > 0
-    prove any theirs in other { theirs.uses(first) > 0 }
     prove every theirs in other {
       if theirs.uses(first) > 0 { ends_on(tube, theirs) == 2 }
     } by {
@@ -125,20 +127,12 @@ proof fn has_two_ends(ours: [Tube], other: [Tube], at: Int) {
   } else {
     end_is_forced(ours, other, at, tube.start())
     end_is_forced(ours, other, at, tube.end())
-    prove other.sum(theirs => ends_on(tube, theirs))
-      == other.sum(theirs => ends_at(theirs, tube.start()))
-        + other.sum(theirs => ends_at(theirs, tube.end()))
   }
 }
 
 proof fn point_has_one_owner(ours: [Tube], point: Point) {
   require is_settled(ours)
   claim ours.sum(tube => Int(tube.opens_at(point))) <= 1
-
-  if ours.find_where(tube => tube.opens_at(point)) is some(at) {
-    prove every i, tube in ours { i == at or not tube.opens_at(point) }
-    sum_differs_at(ours, at, tube => Int(tube.opens_at(point)), tube => 0)
-  }
 }
 
 proof fn each_end_counts_once(ours: [Tube], theirs: Tube) {
@@ -149,6 +143,7 @@ proof fn each_end_counts_once(ours: [Tube], theirs: Tube) {
   if ours.size > 0 { each_end_counts_once(ours[..ours.size - 1], theirs) }
 }
 
+// Counts their ends in two ways: by our tubes, which get at least two each, and by their own.
 proof fn settled_is_fewest(ours: [Tube], other: [Tube]) {
   require is_settled(ours), are_same_strokes(ours, other)
   claim ours.size <= other.size
@@ -172,6 +167,4 @@ proof fn settled_is_fewest(ours: [Tube], other: [Tube]) {
   )
   sum_le(ours, tube => 2, tube => other.sum(theirs => ends_on(tube, theirs)))
   sum_le(other, theirs => ours.sum(tube => ends_on(tube, theirs)), theirs => 2)
-  sum_bounds(ours, tube => 2, 2, 2)
-  sum_bounds(other, theirs => 2, 2, 2)
 }
