@@ -1,4 +1,4 @@
-import test_tabs { css, open_tab, wait }
+import test_tabs { BrowserTab, css, open_tab, wait }
 import ./helpers { drawn_tubes, hang, heights }
 
 with test_tabs
@@ -31,6 +31,11 @@ test "the tubes that are drawn cover each stroke of the letters once" {
   tubes = drawn_tubes(tab)
   expect tubes.size == 3 and tab.count(css(".route .tip")) == 6
 
+  for index, tube in tubes {
+    expect center_of(tab, ".gas-{index} .tip:first-of-type") == tube[0]
+    expect center_of(tab, ".gas-{index} .tip:last-of-type") == tube[tube.size - 1]
+  }
+
   // These are worked out by hand, at 5 across and 8 down for each step of the letters' grid.
   expect strokes_in(tubes) == strokes_in(
     [
@@ -42,6 +47,10 @@ test "the tubes that are drawn cover each stroke of the letters once" {
       "260,16 245,0 225,0 210,16 225,32 245,32 260,48 245,64 225,64 210,48",
     ].map(line => line.words().list().map(corner => "{corner}"))
   )
+}
+
+fn center_of(tab: BrowserTab, circle: Str) -> Text {
+  ["cx", "cy"].map(name => tab.attribute(css(circle), name) else "").join(",")
 }
 
 fn strokes_in(lines: [List<Text>]) -> List<List<Text>> {
@@ -90,8 +99,7 @@ test "a ring has no loose ends, and only letters that touch are marked as touchi
   // The two Os touch and make one ring. C, R and N each stand alone.
   expect drawn_tubes(tab).size == 4 and tab.count(css(".tip")) == 6
   expect tab.count(css(".contact")) == 1
-  expect (tab.attribute(css(".contact"), "cx"), tab.attribute(css(".contact"), "cy"))
-    == (some("160"), some("32"))
+  expect center_of(tab, ".contact") == "160,32"
 }
 
 test "Escape gives up a drag, and the letter no longer follows" {

@@ -33,8 +33,9 @@ fn starting_drafts(for_night: Night, kept: Album) -> List<Sign> {
 
 // The word that was lit most recently, or else the first.
 fn starting_choice(for_night: Night, kept: Album) -> Size {
-  latest = kept.entries.last_where(entry => entry.is_lit and entry.night == for_night.number)
-  for_night.choices.find_where(choice => latest?.word == choice.word) else 0
+  latest =
+    kept.entries.last_where(entry => entry.is_lit and entry.night == for_night.number) else return 0
+  for_night.choices.find_where(choice => choice.word == latest.word) else 0
 }
 
 // The address always names the night, so that it can be reloaded or sent to a friend.

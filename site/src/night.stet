@@ -16,8 +16,8 @@ const aims = [3, 3, 2, 3, 2]
 // Each night has this many words that can meet the budget, and as many that can't.
 const words_of_each_kind = 4
 
-// This one opens the first night with BLUES, which is a fair first puzzle. Changing it changes
-// every night's words, and so drops the signs that people have saved.
+// This one opens the first night with BLUES, which is a fair first puzzle. Changing it, or a word
+// list, deals other words, and a saved sign can then no longer go back on its night's wall.
 const seed = 26
 
 // A word on the night's list, and the fewest tubes that it can take.

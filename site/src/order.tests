@@ -15,6 +15,10 @@ test "the order gives the subject, the budget, and what each word takes while it
     == ["4 of these words can meet the budget, and one needs only a single tube."]
 }
 
+test "a single tube is only promised when one of the words allows it" {
+  expect open_tab("/?night=11").texts(css(".odds")) == ["4 of these words can meet the budget."]
+}
+
 test "each word keeps its letters where they were left" {
   tab = open_tab("/")
   hang(tab, [0, 1, -2, 0, 0])
@@ -31,7 +35,9 @@ test "the advice and the rack follow a word from too many tubes to its best" {
   choose(tab, "JAZZ")
   expect advice(tab).starts_with("2 tubes too many.")
   expect tab.count(css(".rack .rod")) == 3 and tab.count(css(".excess .rod")) == 2
+  expect tab.count(css(".within")) == 0
   hang(tab, [0, 2, 1, 1])
+  expect tab.count(css(".within")) == 1
   expect advice(tab) == "Within budget! Light it, or keep going: JAZZ can take fewer still."
   expect tab.count(css(".spare")) == 0 and tab.count(css(".excess .rod")) == 0
   hang(tab, [0, 2, 1, -1])
