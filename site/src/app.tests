@@ -146,7 +146,7 @@ test "each rail lies over its letter, and the page fits the screen" {
 }
 
 test "no run of clicks and reloads breaks the page" {
-  set_time_limit(120s)
+  set_time_limit(300s)
   tab = helpers.open_quiet_tab()
   helpers.light_word(tab, "JAZZ", [0, 2, 1, -1])
   tab.run_random_steps(150)

@@ -32,7 +32,13 @@ pub fn trace(strokes: [Stroke]) -> List<Tube> {
   claim is_fewest(result, strokes)
 
   var route = List<Tube>()
-  for stroke in strokes { lay(edit route, Tube.along(stroke)) }
+  for laid, next in strokes {
+    // The route so far covers the strokes so far, and none of its tubes can be fused.
+    invariant covers(route, strokes[..laid]) and is_settled(route)
+
+    lay(edit route, Tube.along(next))
+  }
+
   prove every other: List<Tube> {
     if covers(other, strokes) { route.size <= other.size }
   } by {
