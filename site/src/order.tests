@@ -78,6 +78,17 @@ test "an address opens its night, with that night's budget" {
   expect tab.is_visible("Night 9999") and not tab.is_visible("The night after")
 }
 
+// The page runs as JavaScript, and night.tests only pins what native code deals.
+test "the page deals an address the same words, under their own subject" {
+  (night, subject, words) = each(
+    (12, "Dressed to the nines", "BERET CUFFS GLOVE JEWEL PEARLS SILK TUXEDO VELVET"),
+    (13, "Sounds of jazz", "JAM MURMUR PULSE SCALE SCAT SOUL SWING VAMP"),
+    (9999, "Night creatures", "CRANE FERRET GECKO GRUB HAWK HOUND PUMA WREN"),
+  )
+  tab = open_tab("/?night={night}")
+  expect tab.texts(css(".order h2")) == [subject] and tab.texts(css(".word b")).join(" ") == words
+}
+
 test "an address with no usable night opens the one where the player left off" {
   tab = open_quiet_tab()
   tab.store(
