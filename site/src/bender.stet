@@ -29,6 +29,15 @@ pub type Aid = nothing | hint(Hint) | tracing(Size)
 
 // Returns a letter to move on the way to the fewest tubes, or none if the sign is already there.
 pub fn hint_for(sign: Sign) -> Hint? {
+  // A hint moves one of the sign's own letters, to where it hangs in the bender's sign.
+  claim if result is some(hint) {
+    hint.index < sign.word.size
+      and hint.height != sign.heights[hint.index]
+      and hint.height == best_near(sign).heights[hint.index]
+  }
+
+  claim (result is none) == (best_near(sign).heights == sign.heights)
+
   for index, height in best_near(sign).heights {
     if height != sign.heights[index] { return Hint { index, height } }
   }

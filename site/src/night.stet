@@ -31,7 +31,21 @@ pub type Night {
   pub readonly house_sign: Sign,
 }
   claim 2 <= @house_sign.tubes.size <= 3
-  claim any choice in @choices { choice.word == @house_sign.word }
+  claim any choice in @choices {
+    choice.word == @house_sign.word and choice.fewest == @house_sign.tubes.size
+  }
+  // The subjects come round in turn, and each word is from the list of the one that's named.
+  claim @subject == subjects[(@number - 1) % subjects.size].title
+  claim every choice in @choices {
+    subjects[(@number - 1) % subjects.size].words.has(choice.word)
+  }
+  // A word's `fewest` is the count of a real sign, which the bender builds. bender.tests shows that
+  // no arrangement of a listed word beats it.
+  claim every choice in @choices { choice.fewest == benders_sign(choice.word).tubes.size }
+  // No word meets the budget before a letter has been moved.
+  claim every choice in @choices { Sign.level(choice.word).tubes.size > @house_sign.tubes.size }
+
+spec fn benders_sign(word: Word) -> Sign { best_near(Sign.level(word)) }
 
 pub fn Night.budget(self) -> Int { @house_sign.tubes.size }
 
@@ -52,6 +66,14 @@ pub proof fn can_be_won(night: Night) {
 
 // The choices that can meet the budget.
 pub fn Night.possible(self) -> List<Choice> {
+  // A word is promised just when the bender's sign for it is within the budget.
+  claim every choice in @choices {
+    result.has(choice) == (benders_sign(choice.word).tubes.size <= @budget())
+  }
+
+  claim every choice in result { @choices.has(choice) }
+  claim any choice in result { choice.word == @house_sign.word }
+
   @choices.filter(choice => choice.fewest <= @budget())
 }
 
@@ -71,6 +93,10 @@ pub fn Night.new(number: NightNumber) -> Night {
 // Builds each word's best sign, in a shuffled order. It leaves out a word that would meet the aim
 // before anyone had touched it.
 fn best_signs(words: [Word], aim: Int, number: NightNumber) -> List<Sign> {
+  claim every sign in result { words.has(sign.word) }
+  claim every sign in result { sign == benders_sign(sign.word) }
+  claim every sign in result { Sign.level(sign.word).tubes.size > aim }
+
   var level_signs = words.map(word => Sign.level(word)).filter(sign => sign.tubes.size > aim)
   var rng = random.stream(seed, number)
   rng.shuffle(edit level_signs)
@@ -79,6 +105,8 @@ fn best_signs(words: [Word], aim: Int, number: NightNumber) -> List<Sign> {
 
 // Picks the rest of the night's signs, including one that takes a single tube if there is one.
 fn deal_beside(house_sign: Sign, signs: [Sign]) -> List<Sign> {
+  claim every sign in result { signs.has(sign) }
+
   budget = house_sign.tubes.size
   others = signs.filter(sign => sign.word != house_sign.word)
   single = first(1, others.filter(sign => sign.tubes.size == 1))

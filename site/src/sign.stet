@@ -31,6 +31,7 @@ pub fn Sign.new(word: Word, heights: [Height]) -> Sign {
 
 pub fn Sign.level(word: Word) -> Sign {
   claim result.word == word
+  claim every height in result.heights { height == 0 }
 
   Sign(word, List.filled(word.size, Height(0)))
 }

@@ -9,6 +9,10 @@ pub type Verdict = too_many | hopeless | good | perfect
 // found its best, so that the verdict gives nothing away.
 pub fn judge(night: Night, choice: Choice, sign: Sign) -> Verdict {
   claim (result is :good | :perfect) == night.accepts(sign)
+  claim (result is :hopeless | :perfect) == (sign.tubes.size <= choice.fewest)
+
+  // Nobody is told to give up on a word that the night has promised can meet the budget.
+  claim if choice.word == sign.word and night.possible().has(choice) { result is not :hopeless }
 
   is_best = sign.tubes.size <= choice.fewest
   if night.accepts(sign) {
