@@ -11,7 +11,11 @@ pub data Entry { night: NightNumber, word: Word, heights: List<Height>, is_lit: 
 
 Entry is Json
 
-pub fn Entry.sign(self) -> Sign { Sign(@word, @heights) }
+pub fn Entry.sign(self) -> Sign {
+  claim result.word == @word and result.heights == @heights
+
+  Sign(@word, @heights)
+}
 
 pub fn Entry.is_for(self, night: NightNumber, word: Str) -> Bool {
   @night == night and @word == word
@@ -23,6 +27,8 @@ pub data Album { entries: List<Entry> = [] }
 Album is Json
 
 pub fn Album.find(self, night: NightNumber, word: Str) -> Entry? {
+  claim result == @entries.filter(entry => entry.night == night and entry.word == word).last()
+
   @entries.last_where(entry => entry.is_for(night, word))
 }
 
@@ -34,12 +40,26 @@ pub fn Album.lit(self) -> List<Entry> { @entries.filter(entry => entry.is_lit).r
 
 // Keeps this sign in place of its word's earlier one, unless that took fewer tubes.
 pub fn Album.keep(edit self, entry: Entry) {
-  // Nothing that was kept is lost, except to a sign for the same word that's at least as good.
-  claim every earlier in old @entries {
-    @entries.has(earlier) or (@entries.has(entry) and entry.replaces(earlier))
+  // A sign that's as good as any for its word takes their place, as the newest.
+  claim if (old @entries).any(
+    earlier => are_rivals(earlier, entry) and tubes_of(earlier) < tubes_of(entry)
+  ) {
+    identical(self, old self)
+  } else {
+    @entries == (old @entries).filter(earlier => not are_rivals(earlier, entry)) + [entry]
   }
 
-  claim any kept in @entries { kept.is_for(entry.night, entry.word) }
+  // Nothing that was kept is lost, except to a sign for the same word that's at least as good.
+  claim every earlier in old @entries {
+    @entries.has(earlier)
+      or (@entries.has(entry)
+        and are_rivals(entry, earlier)
+        and tubes_of(entry) <= tubes_of(earlier))
+  }
+
+  // Nobody's new record is forgotten.
+  claim @entries.has(entry)
+    or any kept in @entries { are_rivals(kept, entry) and tubes_of(kept) < tubes_of(entry) }
 
   if @entries.any(kept => kept.is_for(entry.night, entry.word) and not entry.replaces(kept)) {
     return
@@ -52,3 +72,10 @@ pub fn Album.keep(edit self, entry: Entry) {
 fn Entry.replaces(self, other: Entry) -> Bool {
   other.is_for(@night, @word) and @sign().tubes.size <= other.sign().tubes.size
 }
+
+// The claims use these, and not the code's own helpers, so that a slip in one of those shows.
+spec fn are_rivals(one: Entry, other: Entry) -> Bool {
+  one.night == other.night and one.word == other.word
+}
+
+spec fn tubes_of(entry: Entry) -> Int { entry.sign().tubes.size }

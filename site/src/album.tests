@@ -17,3 +17,12 @@ test "the same word on another night is another sign" {
   expect album.find(1, "JAZZ") == with_two and album.find(13, "JAZZ") == jazz(13, [0, 2, 1, 1])
   expect album.find(2, "JAZZ") is none
 }
+
+test "of two signs that take as many tubes, the later is kept, and becomes the newest" {
+  elsewhere = jazz(13, [0, 2, 1, 1])
+  lower = jazz(1, [-1, 1, 0, 0])
+  var album = Album { entries: [with_three, elsewhere] }
+  expect album.latest_night() == 13
+  album.keep(lower)
+  expect album.entries == [elsewhere, lower] and album.latest_night() == 1
+}
