@@ -1,7 +1,7 @@
 // The signs that someone has finished with, which are kept between visits.
 import json { Json }
 import ./alphabet { Word }
-import ./night { NightNumber }
+import ./night { Night, NightNumber }
 import ./sign { Height, Sign }
 
 // A sign that isn't lit is the best that its word can do, and was still over the budget. Only the
@@ -35,8 +35,26 @@ pub fn Album.find(self, night: NightNumber, word: Str) -> Entry? {
 // Where someone left off.
 pub fn Album.latest_night(self) -> NightNumber { @entries.last()?.night else 1 }
 
-// The lit signs, newest first.
-pub fn Album.lit(self) -> List<Entry> { @entries.filter(entry => entry.is_lit).reversed() }
+// The lit signs, newest first. What's saved may have been written by hand, so a sign only counts if
+// its night accepts it. Dealing a night takes a few milliseconds, so this stops once it has `most`.
+pub fn Album.lit(self, most: Size) -> List<Entry> {
+  spec earned = @entries.reversed().filter(entry => is_earned(entry))
+  claim result == earned[..min(most, earned.size)]
+
+  // No sign glows in the gallery with more tubes than the bender had that night.
+  claim every entry in result { tubes_of(entry) <= Night(entry.night).budget() }
+
+  newest_first = @entries.reversed()
+  var found = List<Entry>()
+  for seen, entry in newest_first {
+    invariant found == newest_first[..seen].filter(it => is_earned(it)) and found.size <= most
+
+    if found.size == most { break }
+    if entry.is_lit and Night(entry.night).accepts(entry.sign()) { found.push(entry) }
+  }
+
+  found
+}
 
 // Keeps this sign in place of its word's earlier one, unless that took fewer tubes.
 pub fn Album.keep(edit self, entry: Entry) {
@@ -79,3 +97,10 @@ spec fn are_rivals(one: Entry, other: Entry) -> Bool {
 }
 
 spec fn tubes_of(entry: Entry) -> Int { entry.sign().tubes.size }
+
+spec fn is_earned(entry: Entry) -> Bool {
+  entry.is_lit
+    and if Night(entry.night) returns night {
+      if entry.sign() returns sign { night.accepts(sign) }
+    }
+}

@@ -65,6 +65,7 @@ test "a saved sign that's damaged, or over the budget, isn't shown as lit" {
   )
   tab.reload()
   expect tab.count(css(".word.lit, .open")) == 0 and advice(tab).starts_with("3 tubes too many.")
+  expect tab.count(css(".neon")) == 0 and tab.is_visible("Each sign that you light will hang here.")
 }
 
 test "a sign still lights when it can't be saved" {

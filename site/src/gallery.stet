@@ -9,7 +9,9 @@ const signs_at_a_time = 12
 
 pub view Gallery() {
   var shown = signs_at_a_time
-  live entries = bench.album.lit()
+
+  // The one extra tells whether there are older signs.
+  live entries = bench.album.lit(@shown + 1)
 
   <section class="gallery">
     <h2>"Your signs"</h2>

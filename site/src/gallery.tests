@@ -1,4 +1,4 @@
-import test_tabs { css, wait }
+import test_tabs { BrowserTab, css, wait }
 import ./helpers { choose, hang, heights, light_word, open_quiet_tab }
 
 with test_tabs
@@ -27,13 +27,46 @@ test "a sign in the gallery goes back on the wall, from any night and whatever w
   expect tab.count(css(".open")) == 1
 }
 
+// The bender's own signs for the first thirteen nights.
+const house_signs = [
+  ("BLUES", "0,1,-2,0,-1"), ("STARS", "0,0,1,1,0"), ("LEMUR", "1,0,2,-2,2"), ("NEON", "-2,0,0,0"),
+  ("CORN", "0,-1,0,0"), ("BOSSA", "0,-1,-2,0,1"), ("STORM", "0,0,1,0,0"), ("GLASS", "0,-1,0,-1,1"),
+  ("SUGAR", "0,-1,-1,0,0"), ("SURF", "-1,-2,2,0"), ("REED", "0,-2,0,0"), ("JEWEL", "-2,0,-2,0,0"),
+  ("VAMP", "-2,0,0,0"),
+]
+
+fn lit_entry(night: Int, word: Str, heights: Str) -> Text {
+  `{"is_lit":true,` + "\"night\":{night},\"word\":\"{word}\",\"heights\":[{heights}]}"
+}
+
+fn house_entries(count: Size) -> List<Text> {
+  List.filled_by(count, i => lit_entry(i + 1, house_signs[i].0, house_signs[i].1))
+}
+
+fn store_album(tab: BrowserTab, entries: [Text]) {
+  tab.store(:local, "album", `{"entries":[` + entries.join(",") + "]}")
+}
+
 test "a long gallery shows its older signs when asked" {
   tab = open_quiet_tab()
-  entries =
-    List.filled_by(13, i => `{"word":"OWL","is_lit":true,"heights":[0,0,0],"night":` + "{i + 1}}")
-  tab.store(:local, "album", `{"entries":[` + entries.join(",") + "]}")
+  store_album(tab, house_entries(13))
   expect tab.count(css(".keepsake")) == 12
+  expect tab.texts(css(".caption")).first() == "VAMP Night 13 · 2 tubes"
   tab.click("Show older signs")
-  expect tab.texts(css(".caption")).last() == "OWL Night 1 · 2 tubes"
+  expect tab.texts(css(".caption")).last() == "BLUES Night 1 · 3 tubes"
+  expect not tab.is_visible("Show older signs")
+}
+
+test "a saved sign that its night wouldn't accept takes no place in the gallery" {
+  tab = open_quiet_tab()
+
+  // JAZZ takes 5 tubes. CRANE takes 3, on a night that has 2. OWL takes 2, but isn't on the list.
+  refused = each(
+    lit_entry(1, "JAZZ", "0,0,0,0"),
+    lit_entry(3, "CRANE", "-1,0,0,0,2"),
+    lit_entry(1, "OWL", "0,0,0"),
+  )
+  store_album(tab, [refused] + house_entries(12) + [refused])
+  expect tab.texts(css(".caption b")) == house_signs[..12].reversed().map(((word, _)) => "{word}")
   expect not tab.is_visible("Show older signs")
 }

@@ -17,7 +17,7 @@ const aims = [3, 3, 2, 3, 2]
 const words_of_each_kind = 4
 
 // This one opens the first night with BLUES, which is a fair first puzzle. Changing it, or a word
-// list, deals other words, and a saved sign can then no longer go back on its night's wall.
+// list, deals other words, and a saved sign whose word has gone is then no longer shown.
 const seed = 26
 
 // A word on the night's list, and the fewest tubes that it can take.
