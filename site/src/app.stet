@@ -7,11 +7,18 @@ import ./desk { Desk }
 import ./gallery { Gallery }
 import ./glass { mood }
 import ./help { Help }
+import ./night { Night }
 import ./order { Order, Words }
 import ./sax
+import ./show
 import ./stage { Stage }
 
 const config = site.Config { base: "./" }
+
+// No handler starts a solo, or switches the sign on, unless a night has just accepted a sign. For a
+// solo, it's the sign that's played.
+claim before show.play(played) { Night.accepts(_, played) returned true }
+claim before show.switch_on() { Night.accepts(_, _) returned true }
 
 type Shortcut = light | hint | help
 

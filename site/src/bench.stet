@@ -6,6 +6,7 @@ import ./bender { Aid, hint_for }
 import ./night { Night, NightNumber }
 import ./show
 import ./sign { Sign }
+import ./solo { phrases_for }
 import ./verdict { judge }
 
 live saved = storage.slot("album", Album {})
@@ -24,6 +25,13 @@ pub live verdict = judge(@night, @night.choices[@chosen], @sign)
 // For each of tonight's words, the best sign that was lit or that showed it to be hopeless.
 pub live finished = @night.choices.map(choice => @album.find(@night.number, choice.word)?.sign())
 pub live lit_count = @finished.count(found => found is some(kept) and @night.accepts(kept))
+
+// The page tests check these after every event.
+tested claim @drafts.map(draft => draft.word) == @night.choices.map(choice => choice.word)
+tested claim if show.power is not :off { @night.accepts(@sign) and @aid is :nothing }
+tested claim if show.power is :playing { show.phrases == phrases_for(@sign) }
+tested claim if @aid is :hint(hint) { hint_for(@sign) == hint }
+tested claim if @aid is :tracing(tube) { tube < @sign.tubes.size }
 
 fn starting_drafts(for_night: Night, kept: Album) -> List<Sign> {
   for_night.choices.map(choice => {
@@ -87,10 +95,11 @@ fn present() {
 
 // The sign is saved first, so that leaving in the middle of the solo loses nothing.
 pub fn light() {
-  if not @night.accepts(@sign) { return }
+  offered = @sign
+  if not @night.accepts(offered) { return }
   @aid = :nothing
   keep(is_lit: true)
-  show.play(@sign)
+  show.play(offered)
 }
 
 pub fn ask_for_hint() {
