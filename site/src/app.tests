@@ -1,5 +1,9 @@
 import test_tabs { BrowserTab, css, open_tab, wait }
-import ./helpers { drawn_tubes, hang, heights }
+import ./alphabet { Word }
+import ./drawn { Dot, dot, dots, drawn_tubes, strokes_in, strokes_of }
+import ./helpers { hang, heights }
+import ./night { NightNumber }
+import ./sign { Height }
 
 with test_tabs
 
@@ -45,21 +49,49 @@ test "the tubes that are drawn cover each stroke of the letters once" {
       "210,-16 170,-16 170,16 170,48 210,48",
       "160,16 170,16 210,16",
       "260,16 245,0 225,0 210,16 225,32 245,32 260,48 245,64 225,64 210,48",
-    ].map(line => line.words().list().map(corner => "{corner}"))
+    ].map(dots)
   )
 }
 
-fn center_of(tab: BrowserTab, circle: Str) -> Text {
-  ["cx", "cy"].map(name => tab.attribute(css(circle), name) else "").join(",")
+fn center_of(tab: BrowserTab, circle: Str) -> Dot {
+  dot(["cx", "cy"].map(name => tab.attribute(css(circle), name) else "").join(","))
 }
 
-fn strokes_in(lines: [List<Text>]) -> List<List<Text>> {
-  var strokes = List<List<Text>>()
-  for line in lines {
-    for i in 1..line.size { strokes.push(line[i - 1..i + 1].sorted()) }
+type ChoiceIndex = Int where 0 <= it < 8
+
+test "whatever is hung, the page draws each stroke once, and counts the tubes that Euler's rule gives" (
+  night: NightNumber,
+  choice: ChoiceIndex,
+  wanted: [Height; 7],
+) {
+  set_time_limit(300s)
+  tab = open_tab("/?night={night}")
+  word = Word.of(tab.texts(css(".word b"))[choice]) else panic("not a word")
+  helpers.choose(tab, word)
+  hang(tab, wanted.map(height => Int(height)))
+  tubes = drawn_tubes(tab)
+  expect strokes_in(tubes) == strokes_of(word, wanted[..word.size])
+  expect tubes.size == fewest_by_euler(strokes_in(tubes))
+  count = tubes.size.with_noun("tube", "tubes")
+  expect tab.texts(css(".count")) == [count] and tab.count(css("button.rod")) == tubes.size
+  expect tab.attribute(css(".stage > svg"), "aria-label") == "The sign {word}, unlit, in {count}"
+  expect tab.is_enabled("Light it") == (tubes.size <= tab.count(css(".rack .rod")))
+}
+
+// Each piece of glass takes a tube for every two points where an odd number of strokes meet, or one
+// tube if it has none.
+fn fewest_by_euler(strokes: [List<Text>]) -> Int {
+  var pieces = List<List<Text>>()
+  for ends in strokes {
+    touched = pieces.filter(piece => ends.any(end => piece.has(end)))
+    pieces.retain(piece => not touched.has(piece))
+    pieces.push(touched.flat_map(piece => piece) + ends)
   }
 
-  strokes.sorted()
+  pieces.sum(ends => {
+    odd_points = Set.of(ends.filter(end => ends.count(other => other == end) % 2 == 1))
+    max(1, odd_points.size / 2)
+  })
 }
 
 test "a letter follows a drag, and stays where it's let go" {
@@ -99,7 +131,7 @@ test "a ring has no loose ends, and only letters that touch are marked as touchi
   // The two Os touch and make one ring. C, R and N each stand alone.
   expect drawn_tubes(tab).size == 4 and tab.count(css(".tip")) == 6
   expect tab.count(css(".contact")) == 1
-  expect center_of(tab, ".contact") == "160,32"
+  expect center_of(tab, ".contact") == dot("160,32")
 }
 
 test "Escape gives up a drag, and the letter no longer follows" {

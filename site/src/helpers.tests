@@ -25,20 +25,6 @@ pub fn hang(tab: BrowserTab, wanted: [Int]) {
   }
 }
 
-// The corners of a tube's path: where it starts, the point of each bend, and where it ends.
-pub fn corners_of(path: Str) -> List<Text> {
-  parts = path.words().list()
-  bends = parts.filter(part => part.starts_with("Q"))
-  ([parts[0]] + bends + [parts[parts.size - 1]]).map(part => "{part[1..].replace(".0", "")}")
-}
-
-// The corners of each tube that's drawn on the bench.
-pub fn drawn_tubes(tab: BrowserTab) -> List<List<Text>> {
-  List.filled_by(tab.count(css(".route .tube")), index => {
-    corners_of(tab.attribute(css(".route .tube.gas-{index} path"), "d") else panic("no path"))
-  })
-}
-
 pub fn choose(tab: BrowserTab, word: Str) { tab.click(css(".word b", text: word)) }
 
 pub fn advice(tab: BrowserTab) -> Text { tab.texts(css(".advice")).join(" ") }

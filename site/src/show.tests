@@ -1,5 +1,6 @@
 import test_tabs { BrowserTab, css, open_tab, wait }
-import ./helpers { advice, choose, corners_of, drawn_tubes, hang, open_quiet_tab }
+import ./drawn { corners_of, drawn_tubes }
+import ./helpers { advice, choose, hang, open_quiet_tab }
 
 with test_tabs
 

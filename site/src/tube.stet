@@ -24,7 +24,16 @@ pub fn Tube.end(self) -> Point { @steps[@steps.size - 1].to() }
 pub fn Tube.is_ring(self) -> Bool { @start() == @end() }
 
 // Every point that the tube passes, in order, from its start to its end.
-pub fn Tube.corners(self) -> List<Point> { [@start()] + @steps.map(step => step.to()) }
+pub fn Tube.corners(self) -> List<Point> {
+  // The picture is drawn through these, so each two in a row are the ends of the stroke there.
+  claim result.size == @steps.size + 1
+  claim every i, step in @steps {
+    step.stroke == Stroke { a: result[i], b: result[i + 1] }
+      or step.stroke == Stroke { a: result[i + 1], b: result[i] }
+  }
+
+  [@start()] + @steps.map(step => step.to())
+}
 
 // How many times the tube runs along this stroke, in either direction.
 pub spec fn Tube.uses(self, stroke: Stroke) -> Int { @steps.count(step => step.stroke == stroke) }

@@ -1,0 +1,21 @@
+import ./drawn { Dot, corners_of }
+import ./sign { Sign }
+
+// The L's corners are at 0,0 10,0 10,64 45,64 and 50,48. Each bend begins 3.5 before its corner.
+test "a tube is one line, with a bend at each corner" {
+  expect tube_path(Sign.level("L").tubes[0])
+    == "M0.0,0.0 L6.5,0.0 Q10.0,0.0 10.0,3.5 L10.0,60.5 Q10.0,64.0 13.5,64.0 L41.5,64.0 Q45.0,64.0 46.0,60.7 L50.0,48.0"
+}
+
+test "every tube of every letter is drawn unbroken, through its own corners" {
+  letter = "ABCDEFGHIJKLMNOPQRSTUVWXYZ"[each(0..26)]
+  for tube in Sign("{Char(letter)}", [1]).tubes {
+    expect corners_of(tube_path(tube))
+      == tube.corners().map(it => Dot { x: F64(5 * it.x), y: F64(8 * it.y) })
+  }
+}
+
+test "a bare letter has a line for each stroke" {
+  expect strokes_path(Sign.level("Y").strokes)
+    == "M0.0,0.0 L25.0,32.0 M25.0,32.0 L50.0,0.0 M25.0,32.0 L25.0,64.0"
+}
