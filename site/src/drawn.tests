@@ -66,6 +66,38 @@ pub fn drawn_tubes(tab: BrowserTab) -> List<List<Dot>> {
   })
 }
 
+// The corners of each tube of the neon sign inside `holder`, which has to be lit from end to end in
+// every layer.
+pub fn glowing_tubes(tab: BrowserTab, holder: Str) -> List<List<Dot>> {
+  tubes = List.filled_by(tab.count(css("{holder} .neon .unlit")), index => {
+    tube_at(tab, "{holder} .neon .unlit:nth-of-type({index + 1})")
+  })
+
+  for layer in ["haze", "glow", "body", "core"] {
+    expect tab.count(css("{holder} .{layer} path")) == tubes.size
+    for index, tube in tubes {
+      path = "{holder} .{layer} .gas-{index}"
+      expect tab.is_visible(css(path)) and tube_at(tab, path) == tube
+      expect tab.attribute(css(path), "pathLength") == "1"
+      expect tab.attribute(css(path), "stroke-dasharray") == "1.000 2"
+    }
+  }
+
+  tubes
+}
+
+// The same for a sign that's a picture of its own, which mustn't crop it.
+pub fn portrait_tubes(tab: BrowserTab, holder: Str) -> List<List<Dot>> {
+  box = tab.attribute(css("{holder} .portrait"), "viewBox") else panic("no viewBox")
+  [left, top, width, height] = box.words().list().filter_map(it => it.to_float()) else panic("bad viewBox")
+  tubes = glowing_tubes(tab, holder)
+  for tube in tubes {
+    expect tube.all(corner => left < corner.x < left + width and top < corner.y < top + height)
+  }
+
+  tubes
+}
+
 // The strokes of these lines, in an order and a direction that don't depend on how they were drawn.
 pub fn strokes_in(lines: [List<Dot>]) -> List<List<Text>> {
   var strokes = List<List<Text>>()

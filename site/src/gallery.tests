@@ -1,4 +1,5 @@
 import test_tabs { BrowserTab, css, wait }
+import ./drawn { drawn_tubes, glowing_tubes, portrait_tubes, strokes_in, strokes_of }
 import ./helpers { choose, hang, heights, light_word, open_quiet_tab }
 
 with test_tabs
@@ -14,6 +15,24 @@ test "the gallery has the lit signs, newest first, and no crossed-off ones" {
   expect tab.count(css(".single .core path")) == 1 and tab.count(css(".gallery .core path")) == 3
 }
 
+test "each sign in the gallery glows from end to end, along the route that was on the bench" {
+  tab = open_quiet_tab()
+  hang(tab, [0, 1, -2, 0, -1])
+  blues = drawn_tubes(tab)
+  tab.click("Light it")
+  choose(tab, "MURMUR")
+  hang(tab, [2, -2, 2, 2, -2, 2])
+  murmur = drawn_tubes(tab)
+  tab.click("Light it")
+
+  // The gallery has to draw what was saved, and not what's on the wall now.
+  tab.click("Level")
+  if each(true, false) { tab.click("The night after") }
+  expect portrait_tubes(tab, ".gallery li:nth-child(1)") == murmur
+  expect portrait_tubes(tab, ".gallery li:nth-child(2)") == blues
+  expect strokes_in(murmur) == strokes_of("MURMUR", [2, -2, 2, 2, -2, 2])
+}
+
 test "a sign in the gallery goes back on the wall, from any night and whatever was done to it" {
   tab = open_quiet_tab()
   light_word(tab, "JAZZ", [0, 2, 1, -1])
@@ -25,6 +44,7 @@ test "a sign in the gallery goes back on the wall, from any night and whatever w
   wait(1s)
   expect tab.address() == "/?night=1" and heights(tab) == [0, 2, 1, -1]
   expect tab.count(css(".open")) == 1
+  expect strokes_in(glowing_tubes(tab, ".stage")) == strokes_of("JAZZ", [0, 2, 1, -1])
 }
 
 // The bender's own signs for the first thirteen nights.

@@ -1,5 +1,7 @@
 import test_tabs { css, wait }
-import ./helpers { hang, open_quiet_tab }
+import ./drawn { drawn_tubes, portrait_tubes, strokes_in, strokes_of }
+import ./helpers { choose, hang, open_quiet_tab }
+import ./sign { Height }
 
 with test_tabs
 
@@ -19,6 +21,21 @@ test "the bender's own sign is one of the night's words, drawn with the budget's
   tab.click("Peek at the bender’s own sign")
   expect tab.count(css(".house .core path")) == budget
   expect words.any(word => tab.has_text(css(".house"), "built {word} from {budget} tubes"))
+}
+
+test "Peek shows the whole of the sign that set the budget, and a copy of it can be lit" {
+  (night, word, heights, budget) =
+    each((1, "BLUES", [0, 1, -2, 0, -1], 3), (3, "LEMUR", [1, 0, 2, -2, 2], 2))
+  tab = open_quiet_tab("/?night={night}")
+  tab.click("Peek at the bender’s own sign")
+  peeked = portrait_tubes(tab, ".house")
+  expect peeked.size == budget
+    and strokes_in(peeked) == strokes_of(word, heights.map(height => Height(height)))
+  expect tab.has_text(css(".house"), "built {word} from {budget} tubes")
+  tab.click("Back to the sign")
+  choose(tab, word)
+  hang(tab, heights)
+  expect drawn_tubes(tab) == peeked and tab.is_enabled("Light it")
 }
 
 test "going back doesn't give away another night's sign" {

@@ -1,5 +1,5 @@
 import test_tabs { BrowserTab, css, open_tab, wait }
-import ./drawn { corners_of, drawn_tubes }
+import ./drawn { drawn_tubes, glowing_tubes }
 import ./helpers { advice, choose, hang, open_quiet_tab }
 
 with test_tabs
@@ -35,10 +35,8 @@ test "the breath lights the tubes in turn, along the route that was shown, and t
   wait(9s)
   expect advice(tab) == "BLUES is lit with 3 tubes. The club is open!"
   expect tab.count(css(".open")) == 1 and tab.count(css(".breath")) == 0
-  for index, tube in route {
-    expect corners_of(tab.attribute(css(".stage .core .gas-{index}"), "d") else "") == tube
-    expect tab.attribute(css(".stage .core .gas-{index}"), "stroke-dasharray") == "1.000 2"
-  }
+  expect glowing_tubes(tab, ".stage") == route
+  expect tab.attribute(css(".stage > svg"), "aria-label") == "The sign BLUES, lit, in 3 tubes"
 }
 
 test "moving a letter or changing the word stops the solo for good" {
