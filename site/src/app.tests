@@ -1,6 +1,6 @@
-import test_tabs { BrowserTab, css, open_tab, wait }
+import test_tabs { css, open_tab, wait }
 import ./alphabet { Word }
-import ./drawn { Dot, dot, dots, drawn_tubes, strokes_in, strokes_of }
+import ./drawn { center_of, dot, dots, drawn_tubes, strokes_in, strokes_of }
 import ./helpers { hang, heights }
 import ./night { NightNumber }
 import ./sign { Height }
@@ -51,10 +51,6 @@ test "the tubes that are drawn cover each stroke of the letters once" {
       "260,16 245,0 225,0 210,16 225,32 245,32 260,48 245,64 225,64 210,48",
     ].map(dots)
   )
-}
-
-fn center_of(tab: BrowserTab, circle: Str) -> Dot {
-  dot(["cx", "cy"].map(name => tab.attribute(css(circle), name) else "").join(","))
 }
 
 type ChoiceIndex = Int where 0 <= it < 8
@@ -132,6 +128,17 @@ test "a ring has no loose ends, and only letters that touch are marked as touchi
   expect drawn_tubes(tab).size == 4 and tab.count(css(".tip")) == 6
   expect tab.count(css(".contact")) == 1
   expect center_of(tab, ".contact") == dot("160,32")
+}
+
+test "the dotted lines are where the letters can touch" {
+  tab = open_tab("/")
+  seams = List.filled_by(
+    tab.count(css(".seam")),
+    i => tab.attribute(css(".seam:nth-of-type({i + 1})"), "x1") else "",
+  )
+
+  // B and L are 10 steps wide, U is 12 and E is 10.
+  expect seams == ["50", "100", "160", "210"]
 }
 
 test "Escape gives up a drag, and the letter no longer follows" {

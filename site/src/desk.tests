@@ -1,4 +1,5 @@
 import test_tabs { css, wait }
+import ./drawn { corners_of, drawn_tubes }
 import ./helpers { choose, hang, light_word, open_quiet_tab }
 
 with test_tabs
@@ -29,6 +30,7 @@ test "each tube can be traced, and together they cover all of the strokes" {
     expect helpers.advice(tab)
       .starts_with("Tube {index + 1} covers {strokes} of the sign’s 36 strokes")
     expect tab.count(css(".faded")) == 5 and tab.count(css(".gas-{index} .spark")) == 1
+    expect corners_of(tab.attribute(css(".spark"), "d") else "") == drawn_tubes(tab)[index]
   }
 
   tab.click("Trace tube 6")

@@ -16,6 +16,10 @@ pub fn dot(text: Str) -> Dot {
 
 pub fn dots(line: Str) -> List<Dot> { line.words().list().map(dot) }
 
+pub fn center_of(tab: BrowserTab, circle: Str) -> Dot {
+  dot(["cx", "cy"].map(name => tab.attribute(css(circle), name) else "").join(","))
+}
+
 // Returns the corners of a path that's one unbroken line, which runs straight from each corner to
 // the next and is only rounded close to them. Returns none for any other path.
 pub fn corners_of(path: Str) -> List<Dot>? {
@@ -89,7 +93,8 @@ pub fn glowing_tubes(tab: BrowserTab, holder: Str) -> List<List<Dot>> {
 // The same for a sign that's a picture of its own, which mustn't crop it.
 pub fn portrait_tubes(tab: BrowserTab, holder: Str) -> List<List<Dot>> {
   box = tab.attribute(css("{holder} .portrait"), "viewBox") else panic("no viewBox")
-  [left, top, width, height] = box.words().list().filter_map(it => it.to_float()) else panic("bad viewBox")
+  [left, top, width, height] =
+    box.words().list().filter_map(it => it.to_float()) else panic("bad viewBox")
   tubes = glowing_tubes(tab, holder)
   for tube in tubes {
     expect tube.all(corner => left < corner.x < left + width and top < corner.y < top + height)

@@ -1,5 +1,6 @@
 import ./drawn { Dot, corners_of }
-import ./sign { Sign }
+import ./sign { Height, Sign }
+import ./subjects { subjects }
 
 // The L's corners are at 0,0 10,0 10,64 45,64 and 50,48. Each bend begins 3.5 before its corner.
 test "a tube is one line, with a bend at each corner" {
@@ -18,4 +19,16 @@ test "every tube of every letter is drawn unbroken, through its own corners" {
 test "a bare letter has a line for each stroke" {
   expect strokes_path(Sign.level("Y").strokes)
     == "M0.0,0.0 L25.0,32.0 M25.0,32.0 L50.0,0.0 M25.0,32.0 L25.0,64.0"
+}
+
+// The board that street.stet draws runs from 36,18 to 764,354.
+test "every listed word stays on the board, with its letters as high or as low as they go" {
+  for word in subjects.flat_map(subject => subject.words) {
+    for height in [Height(-2), 2] {
+      for tube in Sign(word, List.filled(word.size, height)).tubes {
+        spots = tube.corners().map(corner => place(word).in_scene(spot_of(corner)))
+        expect spots.all(spot => 36.0 < spot.x < 764.0 and 18.0 < spot.y < 354.0)
+      }
+    }
+  }
 }

@@ -1,5 +1,5 @@
 import test_tabs { BrowserTab, css, open_tab, wait }
-import ./drawn { drawn_tubes, glowing_tubes }
+import ./drawn { Dot, center_of, dot, drawn_tubes, glowing_tubes }
 import ./helpers { advice, choose, hang, open_quiet_tab }
 
 with test_tabs
@@ -37,6 +37,53 @@ test "the breath lights the tubes in turn, along the route that was shown, and t
   expect tab.count(css(".open")) == 1 and tab.count(css(".breath")) == 0
   expect glowing_tubes(tab, ".stage") == route
   expect tab.attribute(css(".stage > svg"), "aria-label") == "The sign BLUES, lit, in 3 tubes"
+}
+
+test "the front of the breath is where the lit glass ends, in each tube" {
+  tab = open_quiet_tab()
+  hang(tab, [0, 1, -2, 0, -1])
+  route = drawn_tubes(tab)
+  tab.click("Light it")
+  var followed = Set<Int>()
+  for _ in 0..30 {
+    wait(300ms)
+    index = tab.count(css(".stage .core path")) - 1
+    if index < 0 { continue }
+    dashes = tab.attribute(css(".stage .core .gas-{index}"), "stroke-dasharray") else ""
+    share = dashes.cut(' ').0.to_float() else panic("bad dashes")
+    if share == 1.0 { continue }
+    expect distance(head_of_breath(tab), part_way(route[index], share)) < 1.0
+    followed.add(index)
+  }
+
+  expect followed.size == 3
+}
+
+// The breath is drawn in the scene's units, and this gives its front in the sign's.
+fn head_of_breath(tab: BrowserTab) -> Dot {
+  transform = tab.attribute(css(".stage g[transform]:has(> .neon)"), "transform") else ""
+  ["translate", moved, "scale", scaled] =
+    transform.replace("(", " ").replace(")", " ").words().list() else panic("bad transform")
+  (origin, scale) = (dot(moved), scaled.to_float() else panic("bad scale"))
+  head = center_of(tab, ".breath .head")
+  Dot { x: (head.x - origin.x) / scale, y: (head.y - origin.y) / scale }
+}
+
+fn distance(from: Dot, to: Dot) -> F64 { (to.x - from.x).hypot(to.y - from.y) }
+
+fn part_way(corners: [Dot], share: F64) -> Dot {
+  lengths = List.filled_by(corners.size - 1, i => distance(corners[i], corners[i + 1]))
+  var left = share * lengths.sum()
+  for i, length in lengths {
+    if left <= length {
+      (from, to, part) = (corners[i], corners[i + 1], left / length)
+      return Dot { x: from.x + (to.x - from.x) * part, y: from.y + (to.y - from.y) * part }
+    }
+
+    left -= length
+  }
+
+  corners[corners.size - 1]
 }
 
 test "moving a letter or changing the word stops the solo for good" {
