@@ -1,8 +1,8 @@
+import random
 import test_tabs { css, open_tab, wait }
 import ./alphabet { Word }
-import ./drawn { center_of, dot, dots, drawn_tubes, strokes_in, strokes_of }
+import ./drawn { center_of, dot, dots, drawn_tubes, fewest_by_euler, strokes_in, strokes_of }
 import ./helpers { hang, heights }
-import ./night { NightNumber }
 import ./sign { Height }
 
 with test_tabs
@@ -53,41 +53,24 @@ test "the tubes that are drawn cover each stroke of the letters once" {
   )
 }
 
-type ChoiceIndex = Int where 0 <= it < 8
-
-test "whatever is hung, the page draws each stroke once, and counts the tubes that Euler's rule gives" (
-  night: NightNumber,
-  choice: ChoiceIndex,
-  wanted: [Height; 7],
-) {
-  set_time_limit(300s)
+// picture.tests tries many more signs in this way, without a page.
+test "on each subject's night, the page draws each stroke once, with the tubes that Euler's rule gives" {
+  set_time_limit(120s)
+  night = each(1..=12)
   tab = open_tab("/?night={night}")
-  word = Word.of(tab.texts(css(".word b"))[choice]) else panic("not a word")
+  var rng = random.new(night)
+  word = Word.of(tab.texts(css(".word b"))[rng.below(8)]) else panic("not a word")
+  var wanted = List<Height>()
+  for _ in 0..word.size { wanted.push(rng.below(5) - 2) }
   helpers.choose(tab, word)
   hang(tab, wanted.map(height => Int(height)))
   tubes = drawn_tubes(tab)
-  expect strokes_in(tubes) == strokes_of(word, wanted[..word.size])
+  expect strokes_in(tubes) == strokes_of(word, wanted)
   expect tubes.size == fewest_by_euler(strokes_in(tubes))
   count = tubes.size.with_noun("tube", "tubes")
   expect tab.texts(css(".count")) == [count] and tab.count(css("button.rod")) == tubes.size
   expect tab.attribute(css(".stage > svg"), "aria-label") == "The sign {word}, unlit, in {count}"
   expect tab.is_enabled("Light it") == (tubes.size <= tab.count(css(".rack .rod")))
-}
-
-// Each piece of glass takes a tube for every two points where an odd number of strokes meet, or one
-// tube if it has none.
-fn fewest_by_euler(strokes: [List<Text>]) -> Int {
-  var pieces = List<List<Text>>()
-  for ends in strokes {
-    touched = pieces.filter(piece => ends.any(end => piece.has(end)))
-    pieces.retain(piece => not touched.has(piece))
-    pieces.push(touched.flat_map(piece => piece) + ends)
-  }
-
-  pieces.sum(ends => {
-    odd_points = Set.of(ends.filter(end => ends.count(other => other == end) % 2 == 1))
-    max(1, odd_points.size / 2)
-  })
 }
 
 test "a letter follows a drag, and stays where it's let go" {

@@ -121,3 +121,19 @@ pub fn strokes_of(word: Word, heights: [Height]) -> List<List<Text>> {
     [stroke.a, stroke.b].map(end => Dot { x: F64(5 * end.x), y: F64(8 * end.y) })
   }))
 }
+
+// Each piece of glass takes a tube for every two points where an odd number of strokes meet, or one
+// tube if it has none.
+pub fn fewest_by_euler(strokes: [List<Text>]) -> Int {
+  var pieces = List<List<Text>>()
+  for ends in strokes {
+    touched = pieces.filter(piece => ends.any(end => piece.has(end)))
+    pieces.retain(piece => not touched.has(piece))
+    pieces.push(touched.flat_map(piece => piece) + ends)
+  }
+
+  pieces.sum(ends => {
+    odd_points = Set.of(ends.filter(end => ends.count(other => other == end) % 2 == 1))
+    max(1, odd_points.size / 2)
+  })
+}

@@ -1,4 +1,4 @@
-import ./drawn { Dot, corners_of }
+import ./drawn { Dot, corners_of, fewest_by_euler, strokes_in, strokes_of }
 import ./sign { Height, Sign }
 import ./subjects { subjects }
 
@@ -14,6 +14,19 @@ test "every tube of every letter is drawn unbroken, through its own corners" {
     expect corners_of(tube_path(tube))
       == tube.corners().map(it => Dot { x: F64(5 * it.x), y: F64(8 * it.y) })
   }
+}
+
+type Letter = u8 where 'A' <= it <= 'Z'
+
+test "any sign's paths cover each stroke once, and are as many as Euler's rule gives" (
+  letters: [(Letter, Height); 7],
+) {
+  word: Word = letters.map(((letter, _)) => "{Char(letter)}").join("")
+  heights = letters.map(((_, height)) => height)
+  lines =
+    Sign(word, heights).tubes.map(tube => corners_of(tube_path(tube)) else panic("a broken tube"))
+  expect strokes_in(lines) == strokes_of(word, heights)
+  expect lines.size == fewest_by_euler(strokes_in(lines))
 }
 
 test "a bare letter has a line for each stroke" {
