@@ -27,6 +27,10 @@ test "the arrow keys pick a letter and move it, as far as the frame" {
   for key in ["left", "down", "right", "up", "up", "up"] { tab.press(key) }
   expect heights(tab) == [-1, 2, 0, 0, 0]
   expect tab.attribute("Height of letter 1, B", "aria-valuetext") == "1 down"
+  expect tab.attribute("Height of letter 2, L", "aria-valuetext") == "2 up"
+  expect tab.is_disabled("Raise letter 2, L")
+  tab.press("down")
+  expect tab.is_enabled("Raise letter 2, L")
 }
 
 test "the tubes that are drawn cover each stroke of the letters once" {

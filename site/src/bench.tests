@@ -16,6 +16,16 @@ test "a sign is still lit after a reload, even one in the middle of its solo" {
   expect tab.count(css(".open")) == 1
 }
 
+test "a night opens at the word that was lit last, and not at one that was crossed off since" {
+  tab = open_quiet_tab()
+  light_word(tab, "CROON", [0, 1, -1, -1, 0])
+  light_word(tab, "JAZZ", [0, 2, 1, -1])
+  helpers.choose(tab, "TUNE")
+  helpers.hang(tab, [0, -1, -2, 0])
+  tab.reload()
+  expect tab.texts(css(".word[aria-pressed=true]")) == ["JAZZ lit with 2"]
+}
+
 test "a sign that's within the budget doesn't count until it's lit" {
   tab = open_quiet_tab()
   helpers.hang(tab, [0, 1, -2, 0, -1])

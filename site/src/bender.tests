@@ -60,6 +60,18 @@ test "following the hints leads to the best sign" (letters: [(Letter, Height); 6
   expect hint_for(sign) is none and sign.tubes.size == fewest
 }
 
+// That a level start gives the true best is the next test. A player asks for hints from anywhere.
+test "a listed word's best doesn't depend on where its letters start" (
+  subject: u8,
+  heights: [Height; 7],
+) {
+  set_time_limit(120s)
+  for word in subjects[Int(subject) % subjects.size].words {
+    expect best_near(Sign(word, heights[..word.size])).tubes.size
+      == best_near(Sign.level(word)).tubes.size
+  }
+}
+
 // The page tells people that a word can't take fewer, so this traces every arrangement.
 test "the bender knows the true best of every listed word" {
   set_time_limit(240s)

@@ -58,3 +58,12 @@ test "tracing a lit sign only puts it out for the while" {
   tab.click("Trace tube 2")
   expect tab.count(css(".open")) == 1
 }
+
+test "lighting a sign stops the tracing of its tube" {
+  tab = open_quiet_tab()
+  hang(tab, [0, 1, -2, 0, -1])
+  tab.click("Trace tube 2")
+  expect tab.count(css(".rod[aria-pressed=true]")) == 1
+  tab.click("Light it")
+  expect tab.count(css(".rod[aria-pressed=true]")) == 0
+}

@@ -69,11 +69,12 @@ fn store_album(tab: BrowserTab, entries: [Text]) {
 
 test "a long gallery shows its older signs when asked" {
   tab = open_quiet_tab()
-  store_album(tab, house_entries(13))
+  store_album(tab, [lit_entry(1, "JAZZ", "0,2,1,-1")] + house_entries(13))
   expect tab.count(css(".keepsake")) == 12
   expect tab.texts(css(".caption")).first() == "VAMP Night 13 · 2 tubes"
   tab.click("Show older signs")
-  expect tab.texts(css(".caption")).last() == "BLUES Night 1 · 3 tubes"
+  expect tab.texts(css(".caption"))[12..] == ["BLUES Night 1 · 3 tubes", "JAZZ Night 1 · 2 tubes"]
+  expect tab.texts(css(".keepsake.mood-2 b")) == ["VAMP", "GLASS", "LEMUR"]
   expect not tab.is_visible("Show older signs")
 }
 

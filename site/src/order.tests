@@ -6,7 +6,7 @@ with test_tabs
 test "the order gives the subject, the budget, and what each word takes while it's level" {
   tab = open_tab("/")
   expect tab.is_visible("Sounds of jazz")
-  expect tab.texts(css(".budget")) == ["The bender has 3 tubes."]
+  expect tab.texts(css(".budget")) == ["The bender has 3 tubes."] and tab.is_visible("budget 3")
   expect tab.texts(css(".word")) == [
     "BLUES 6 tubes", "CROON 4 tubes", "ENCORE 7 tubes", "JAZZ 5 tubes",
     "MURMUR 5 tubes", "RIFF 5 tubes", "SWING 5 tubes", "TUNE 6 tubes",
@@ -39,6 +39,7 @@ test "the advice and the rack follow a word from too many tubes to its best" {
   hang(tab, [0, 2, 1, 1])
   expect tab.count(css(".within")) == 1
   expect advice(tab) == "Within budget! Light it, or keep going: JAZZ can take fewer still."
+  expect tab.is_enabled("Hint")
   expect tab.count(css(".spare")) == 0 and tab.count(css(".excess .rod")) == 0
   hang(tab, [0, 2, 1, -1])
   expect advice(tab) == "Within budget, and as few as JAZZ can take. Light it!"
@@ -52,6 +53,24 @@ test "a word is crossed off once its best turns out to be too many" {
   hang(tab, [0, -1, -2, 0])
   expect advice(tab) == "TUNE can’t be bent from fewer than 4. Try another word."
   expect tab.texts(css(".hopeless")) == ["TUNE needs 4"]
+}
+
+test "a crossed-off word gives its own fewest, even when that's two over the budget" {
+  tab = open_tab("/")
+  choose(tab, "ENCORE")
+  hang(tab, [0, 0, 0, 0, 2, 0])
+  expect advice(tab) == "ENCORE can’t be bent from fewer than 5. Try another word."
+  expect tab.texts(css(".hopeless")) == ["ENCORE needs 5"] and tab.is_disabled("Hint")
+}
+
+test "three tubes are too many on a night that has two" {
+  tab = open_quiet_tab("/?night=3")
+  choose(tab, "CRANE")
+  expect advice(tab).starts_with("3 tubes too many.") and tab.count(css(".excess .rod")) == 3
+  hang(tab, [-1, 0, 0, 0, 2])
+  expect tab.texts(css(".hopeless")) == ["CRANE needs 3"] and tab.is_disabled("Light it")
+  tab.press("l")
+  expect tab.count(css(".neon, .within")) == 0
 }
 
 test "lighting a sign leads on to the next night, and Back returns to it" {
