@@ -15,7 +15,7 @@ import ./stage { Stage }
 
 const config = site.Config { base: "./" }
 
-// No handler starts a solo, or switches the sign on, unless a night has just accepted a sign. For a
+// No handler starts a solo, or switches the sign on, unless a night has accepted a sign. For a
 // solo, it's the sign that's played.
 claim before show.play(played) { Night.accepts(_, played) returned true }
 claim before show.switch_on() { Night.accepts(_, _) returned true }
