@@ -78,6 +78,18 @@ test "a saved sign that's damaged, or over the budget, isn't shown as lit" {
   expect tab.count(css(".neon")) == 0 and tab.is_visible("Each sign that you light will hang here.")
 }
 
+test "one damaged sign doesn't take the others with it" {
+  tab = open_quiet_tab()
+  jazz = `{"night":1,"word":"JAZZ","is_lit":true,"heights":[0,2,1,-1]}`
+  damaged = `{"night":1,"word":"CROON","is_lit":true,"heights":[0,9,-1,-1,0]}`
+  tab.store(:local, "album", `{"entries":[` + "{jazz},{damaged}]}")
+  tab.reload()
+  expect tab.texts(css(".word.lit")) == ["JAZZ lit with 2"]
+  light_word(tab, "BLUES", [0, 1, -2, 0, -1])
+  tab.reload()
+  expect tab.texts(css(".word.lit")) == ["BLUES lit with 3", "JAZZ lit with 2"]
+}
+
 test "a sign still lights when it can't be saved" {
   tab = open_quiet_tab()
   tab.set_storage_full(true)
