@@ -91,3 +91,37 @@ test "a saved sign that its night wouldn't accept takes no place in the gallery"
   expect tab.texts(css(".caption b")) == house_signs[..12].reversed().map(((word, _)) => "{word}")
   expect not tab.is_visible("Show older signs")
 }
+
+// What a sign may be after an edit by hand, or after another version of the page has saved it.
+table Damage    | text: Str {
+  too_high      | `{"night":1,"word":"JAZZ","heights":[0,3,1,-1],"is_lit":true}`
+  too_few       | `{"night":1,"word":"JAZZ","heights":[0,2],"is_lit":true}`
+  small_letters | `{"night":1,"word":"jazz","heights":[0,2,1,-1],"is_lit":true}`
+  no_such_night | `{"night":10000,"word":"JAZZ","heights":[0,2,1,-1],"is_lit":true}`
+  wrong_type    | `{"night":"1","word":"JAZZ","heights":[0,2,1,-1],"is_lit":true}`
+  field_missing | `{"night":1,"word":"JAZZ"}`
+  not_a_sign    | "null"
+}
+
+test "the sound signs are shown and kept, whatever is saved between them" (damages: [Damage?; 4]) {
+  set_time_limit(120s)
+  var entries = List<Text>(), sound = List<Text>()
+  for i, entry in house_entries(4) {
+    entries.push(damages[i].map(damage => "{damage.text}") else entry)
+    if damages[i] is none { sound.insert(0, house_signs[i].0) }
+  }
+
+  tab = open_quiet_tab("/?night=1")
+  store_album(tab, entries)
+  expect tab.texts(css(".caption b")) == sound
+  light_word(tab, "JAZZ", [0, 2, 1, -1])
+  tab.reload()
+  sound.insert(0, "JAZZ")
+  expect tab.texts(css(".caption b")) == sound
+}
+
+test "the gallery says so when nothing in the album can be read" {
+  tab = open_quiet_tab()
+  tab.store(:local, "album", each(`{"entries":[{"night":1,"wo`, `{"entries":7}`, "[]"))
+  expect tab.texts(css(".gallery p")) == ["The signs that this browser had saved can’t be read."]
+}
