@@ -26,6 +26,18 @@ pub data Album { entries: List<Entry> = [] }
 
 Album is Json
 
+// `decode_saved` has Stet check that a later version can still read what this one saves.
+pub fn read_album(text: Str) -> Album? {
+  json.decode_saved<Album>(text) catch _ { Album { entries: try sound_entries(text) } }
+}
+
+// Reads the entries one at a time, so that a damaged one doesn't take the others with it.
+fn sound_entries(text: Str) -> List<Entry>? {
+  saved = json.parse(text) catch _ { return none }
+  items = try saved.at("entries").as_list()
+  items.filter_map(item => json.try_decode<Entry>(item.json()))
+}
+
 pub fn Album.find(self, night: NightNumber, word: Str) -> Entry? {
   claim result == @entries.filter(entry => entry.night == night and entry.word == word).last()
 

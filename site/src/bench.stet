@@ -1,7 +1,7 @@
 // Tonight's order, and the signs that are being worked on for it.
 import router
 import storage
-import ./album { Album, Entry }
+import ./album { Album, Entry, read_album }
 import ./bender { Aid, hint_for }
 import ./night { Night, NightNumber }
 import ./show
@@ -9,8 +9,9 @@ import ./sign { Sign }
 import ./solo { phrases_for }
 import ./verdict { judge }
 
-live saved = storage.slot("album", Album {})
+live saved = storage.slot("album", Album {}, from_text: read_album)
 pub live album = @saved.value
+pub live is_album_unreadable = @saved.is_unreadable
 
 pub var night = Night(night_in_address() else @album.latest_night())
 

@@ -82,12 +82,16 @@ test "one damaged sign doesn't take the others with it" {
   tab = open_quiet_tab()
   jazz = `{"night":1,"word":"JAZZ","is_lit":true,"heights":[0,2,1,-1]}`
   damaged = `{"night":1,"word":"CROON","is_lit":true,"heights":[0,9,-1,-1,0]}`
-  tab.store(:local, "album", `{"entries":[` + "{jazz},{damaged}]}")
+  text = `{"entries":[` + "{jazz},{damaged}]}"
+  tab.store(:local, "album", text)
   tab.reload()
   expect tab.texts(css(".word.lit")) == ["JAZZ lit with 2"]
   light_word(tab, "BLUES", [0, 1, -2, 0, -1])
   tab.reload()
   expect tab.texts(css(".word.lit")) == ["BLUES lit with 3", "JAZZ lit with 2"]
+
+  // The damaged sign could still be mended by hand.
+  expect tab.stored(:local, "album.replaced") == text
 }
 
 test "a sign still lights when it can't be saved" {

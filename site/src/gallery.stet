@@ -15,7 +15,9 @@ pub view Gallery() {
 
   <section class="gallery">
     <h2>"Your signs"</h2>
-    if @entries.is_empty() {
+    if bench.is_album_unreadable {
+      <p>"The signs that this browser had saved can’t be read."</p>
+    } else if @entries.is_empty() {
       <p>"Each sign that you light will hang here."</p>
     } else {
       <ul>
