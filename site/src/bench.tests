@@ -34,6 +34,20 @@ test "a sign that's within the budget doesn't count until it's lit" {
   expect tab.count(css(".word.lit, .open")) == 0 and tab.is_enabled("Light it")
 }
 
+test "a sign that hasn't been lit yet outlasts a reload, and a look at another night" {
+  tab = open_quiet_tab()
+  helpers.hang(tab, [0, 1, -2, 0, -1])
+  if each(true, false) {
+    tab.reload()
+  } else {
+    tab.click("The night after")
+    tab.back()
+  }
+
+  expect heights(tab) == [0, 1, -2, 0, -1]
+  expect tab.count(css(".word.lit, .open, .keepsake")) == 0 and tab.is_enabled("Light it")
+}
+
 test "the list counts each lit word once, at its best" {
   tab = open_quiet_tab()
   light_word(tab, "JAZZ", [0, 2, 1, -1])
