@@ -1,0 +1,104 @@
+// Plays generated evenings on the page, and compares it with a plain record of what the player did.
+import random
+import test_tabs { BrowserTab, css }
+import ./helpers { choose, hang, heights, open_quiet_tab }
+import ./sign { Height, Sign }
+
+with test_tabs
+
+// Nights 1 and 13 both deal MURMUR, so one night's work could be taken for the other's. A fair sign
+// is within the budget, but takes one more tube than the best.
+table Piece   | night: Int | word: Str | fair: [Int]          | best: [Int] {
+  jazz        | 1          | "JAZZ"    | [0, 2, 1, 1]         | [0, 2, 1, -1]
+  murmur      | 1          | "MURMUR"  | [2, -2, 2, 2, -2, 1] | [2, -2, 2, 2, -2, 2]
+  murmur_anew | 13         | "MURMUR"  | [2, -2, 2, 2, -2, 1] | [2, -2, 2, 2, -2, 2]
+}
+
+type Move = turn_to(Piece) | hang_fair | hang_best | level | light | take_from_gallery | reload
+
+type Work { hung: List<Int>, best_lit: List<Int>? = none, is_finished: Bool = false }
+
+type Evening { piece: Piece, work: List<Work> }
+
+fn level(piece: Piece) -> List<Int> { List.filled(piece.word.size, 0) }
+
+fn Evening.play(edit self, move: Move, tab: BrowserTab) {
+  piece = @piece
+  edit work = @work[Int(piece)]
+  match move {
+    :hang_fair => work.rehang(piece.fair, tab)
+    :hang_best => work.rehang(piece.best, tab)
+    :level => work.rehang(level(piece), tab)
+    :light => if work.hung != level(piece) {
+      tab.press("l")
+      if work.best_lit != piece.best { work.best_lit = work.hung }
+      work.is_finished = true
+    }
+    :take_from_gallery => if work.best_lit is some(kept) {
+      work.hung = kept
+      work.is_finished = true
+      tab.click(card_of(piece, tab))
+    }
+    :reload => {
+      tab.reload()
+      @come_back()
+      choose(tab, piece.word)
+    }
+    :turn_to(next) => {
+      if next.night != piece.night {
+        tab.visit("/?night={next.night}")
+        @come_back()
+      }
+
+      @piece = next
+      choose(tab, next.word)
+    }
+  }
+}
+
+fn Work.rehang(edit self, wanted: [Int], tab: BrowserTab) {
+  hang(tab, wanted)
+  if wanted != @hung { @is_finished = false }
+  @hung = wanted
+}
+
+// Unfinished work is where it was left, and a word that was left lit is at its best.
+fn Evening.come_back(edit self) {
+  for edit work in @work {
+    if work.is_finished and work.best_lit is some(kept) { work.hung = kept }
+  }
+}
+
+fn card_of(piece: Piece, tab: BrowserTab) -> Text {
+  at = tab.texts(css(".caption"))
+      .find_where(it => it.starts_with("{piece.word} Night {piece.night} "))
+    else panic("no card")
+  css(".gallery li:nth-child({at + 1}) button")
+}
+
+fn Piece.tubes(self, hung: [Int]) -> Int {
+  Sign(@word, hung.map(height => Height(height))).tubes.size
+}
+
+expect Piece.all.all(piece => piece.tubes(piece.fair) == piece.tubes(piece.best) + 1)
+
+// An evening takes a few seconds, so there are a few long ones. Each ends with a look at every
+// piece.
+fn moves_for(seed: Int) -> List<Move> {
+  turns = Piece.all.map(piece => Move.turn_to(piece))
+  choices = turns + [:hang_fair, :hang_best, :level, :light, :light, :take_from_gallery, :reload]
+  var rng = random.new(seed)
+  List.filled_by(40, _ => choices[rng.below(choices.size)]) + turns
+}
+
+test "every word's letters are where the player left them" {
+  set_time_limit(120s)
+  moves = moves_for(each(0..8))
+  tab = open_quiet_tab()
+  choose(tab, "JAZZ")
+  var evening = Evening { piece: :jazz, work: Piece.all.map(piece => Work { hung: level(piece) }) }
+  for move in moves {
+    evening.play(move, tab)
+    expect heights(tab) == evening.work[Int(evening.piece)].hung
+  }
+}
