@@ -6,7 +6,7 @@ A jazz club wants a new sign each night, and the glass bender has only two or th
 - **Choose well.** Four of each night's eight words can meet the budget, and often one needs only a single tube. A word is crossed off once you've found its best and that's still too many.
 - **Press a tube in the rack** to trace it. **Hint** shows a letter to move, and **Peek** shows the sign that set the budget.
 - **Nights** are numbered, and aren't tied to the calendar. They go round twelve subjects, and an address such as `?night=7` is the same puzzle for everyone.
-- Lit signs and crossed-off words are kept in your browser. Unfinished ones last until you leave the night.
+- Lit signs, crossed-off words and unfinished work are kept in your browser. Pressing a sign in the gallery puts it back on the wall, in place of any unfinished work on that word.
 
 It's written in Stet, whose web pages are experimental. It has only been tried in Chromium.
 

@@ -2,6 +2,7 @@
 import json { Json }
 import ./alphabet { Word }
 import ./night { Night, NightNumber }
+import ./salvage { sound_entries }
 import ./sign { Height, Sign }
 
 // A sign that isn't lit is the best that its word can do, and was still over the budget. Only the
@@ -28,14 +29,7 @@ Album is Json
 
 // `decode_saved` has Stet check that a later version can still read what this one saves.
 pub fn read_album(text: Str) -> Album? {
-  json.decode_saved<Album>(text) catch _ { Album { entries: try sound_entries(text) } }
-}
-
-// Reads the entries one at a time, so that a damaged one doesn't take the others with it.
-fn sound_entries(text: Str) -> List<Entry>? {
-  saved = json.parse(text) catch _ { return none }
-  items = try saved.at("entries").as_list()
-  items.filter_map(item => json.try_decode<Entry>(item.json()))
+  json.decode_saved<Album>(text) catch _ { Album { entries: try sound_entries<Entry>(text) } }
 }
 
 pub fn Album.find(self, night: NightNumber, word: Str) -> Entry? {

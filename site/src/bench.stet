@@ -6,6 +6,7 @@ import ./bender { Aid, hint_for }
 import ./night { Night, NightNumber }
 import ./show
 import ./sign { Sign }
+import ./sketchbook { Sketch, Sketchbook, read_sketchbook }
 import ./solo { phrases_for }
 import ./verdict { judge }
 
@@ -13,10 +14,12 @@ live saved = storage.slot("album", Album {}, from_text: read_album)
 pub live album = @saved.value
 pub live is_album_unreadable = @saved.is_unreadable
 
+live sketches = storage.slot("sketches", Sketchbook {}, from_text: read_sketchbook)
+
 pub var night = Night(night_in_address() else @album.latest_night())
 
 // Each of tonight's words keeps its letters where they were left.
-pub var drafts = starting_drafts(@night, @album)
+pub var drafts = starting_drafts(@night, @sketches.value, @album)
 pub var chosen = starting_choice(@night, @album)
 pub var aid = Aid.nothing
 
@@ -34,8 +37,9 @@ tested claim if show.power is :playing { show.phrases == phrases_for(@sign) }
 tested claim if @aid is :hint(hint) { hint_for(@sign) == hint }
 tested claim if @aid is :tracing(tube) { tube < @sign.tubes.size }
 
-fn starting_drafts(for_night: Night, kept: Album) -> List<Sign> {
+fn starting_drafts(for_night: Night, unfinished: Sketchbook, kept: Album) -> List<Sign> {
   for_night.choices.map(choice => {
+    if unfinished.find(for_night.number, choice.word) is some(sketch) { return sketch.sign() }
     kept.find(for_night.number, choice.word)?.sign() else Sign.level(choice.word)
   })
 }
@@ -67,7 +71,7 @@ fn night_in_address() -> NightNumber? { NightNumber.of(try router.query("night")
 fn open(number: NightNumber) {
   if number == @night.number { return }
   @night = Night(number)
-  @drafts = starting_drafts(@night, @album)
+  @drafts = starting_drafts(@night, @sketches.value, @album)
   @chosen = starting_choice(@night, @album)
   present()
 }
@@ -78,6 +82,7 @@ pub fn revisit(entry: Entry) {
   open(entry.night)
   @chosen = @night.choices.find_where(choice => choice.word == entry.word) else return
   @drafts[@chosen] = entry.sign()
+  discard_sketch()
   present()
 }
 
@@ -100,6 +105,7 @@ pub fn light() {
   if not @night.accepts(offered) { return }
   @aid = :nothing
   keep(is_lit: true)
+  discard_sketch()
   show.play(offered)
 }
 
@@ -126,6 +132,7 @@ pub fn level() { hang(Sign.level(@sign.word)) }
 fn hang(moved: Sign) {
   if moved.heights == @sign.heights { return }
   @drafts[@chosen] = moved
+  keep_sketch()
   show.switch_off()
 
   // A hint may take several nudges to follow, so it stays for as long as it's still the next step.
@@ -136,4 +143,15 @@ fn hang(moved: Sign) {
 fn keep(is_lit: Bool) {
   entry = Entry { night: @night.number, word: @sign.word, heights: @sign.heights, is_lit }
   @saved.change(it => it.keep(entry))
+}
+
+fn keep_sketch() {
+  sketch = Sketch { night: @night.number, word: @sign.word, heights: @sign.heights }
+  @sketches.change(it => it.keep(sketch))
+}
+
+// The word is finished with, so the next visit finds its best sign on the wall.
+fn discard_sketch() {
+  (number, word) = (@night.number, @sign.word)
+  @sketches.change(it => it.discard(number, word))
 }

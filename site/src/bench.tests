@@ -79,6 +79,18 @@ test "two tabs each light a sign, and both are kept" {
   }
 }
 
+test "two tabs take turns to work on a word each, and neither's work is lost" {
+  (one, other) = (open_quiet_tab(), open_quiet_tab())
+  helpers.choose(other, "JAZZ")
+  one.click("Raise letter 2, L")
+  other.click("Lower letter 1, J")
+  one.click("Lower letter 3, U")
+  other.reload()
+  expect heights(other) == [0, 1, -1, 0, 0]
+  helpers.choose(other, "JAZZ")
+  expect heights(other) == [-1, 0, 0, 0]
+}
+
 test "a saved sign that's damaged, or over the budget, isn't shown as lit" {
   tab = open_quiet_tab()
   damaged = each("[0,0]", "[0,9,0,0,0]", "[0,0,0,0,0]")
@@ -106,6 +118,15 @@ test "one damaged sign doesn't take the others with it" {
 
   // The damaged sign could still be mended by hand.
   expect tab.stored(:local, "album.replaced") == text
+}
+
+test "one damaged sketch doesn't take the others with it" {
+  tab = open_quiet_tab()
+  blues = `{"night":1,"word":"BLUES","heights":[0,1,-2,0,0]}`
+  damaged = `{"night":1,"word":"JAZZ","heights":[0,2]}`
+  tab.store(:local, "sketches", `{"entries":[` + "{blues},{damaged}]}")
+  tab.reload()
+  expect heights(tab) == [0, 1, -2, 0, 0] and tab.texts(css(".word")).has("JAZZ 5 tubes")
 }
 
 test "a sign still lights when it can't be saved" {
