@@ -59,6 +59,25 @@ test "tracing a lit sign only puts it out for the while" {
   expect tab.count(css(".open")) == 1
 }
 
+test "a lit sign comes back on after a trace, even if the album has another for its word" {
+  tab = open_quiet_tab()
+  light_word(tab, "JAZZ", [0, 2, 1, -1])
+  match each("a worse one here", "another tab's", "another tab's, after a reload") {
+    "a worse one here" => light_word(tab, "JAZZ", [0, 2, 1, 1])
+    "another tab's" => light_word(open_quiet_tab(), "JAZZ", [-1, 1, 0, -2])
+    else => {
+      tab.reload()
+      light_word(open_quiet_tab(), "JAZZ", [-1, 1, 0, -2])
+    }
+  }
+
+  wait(12s)
+  expect tab.count(css(".open")) == 1
+  tab.click("Trace tube 1")
+  tab.click("Trace tube 1")
+  expect tab.count(css(".open")) == 1
+}
+
 test "lighting a sign stops the tracing of its tube" {
   tab = open_quiet_tab()
   hang(tab, [0, 1, -2, 0, -1])
