@@ -14,9 +14,22 @@ table Piece   | night: Int | word: Str | fair: [Int]          | best: [Int] {
   murmur_anew | 13         | "MURMUR"  | [2, -2, 2, 2, -2, 1] | [2, -2, 2, 2, -2, 2]
 }
 
-type Move = turn_to(Piece) | hang_fair | hang_best | level | light | take_from_gallery | reload
+type Move =
+  | turn_to(Piece)
+  | hang_fair
+  | hang_best
+  | level
+  | light
+  | trace_a_tube
+  | take_from_gallery
+  | reload
 
-type Work { hung: List<Int>, best_lit: List<Int>? = none, is_finished: Bool = false }
+type Work {
+  hung: List<Int>,
+  best_lit: List<Int>? = none,
+  is_finished: Bool = false,
+  ever_lit: List<List<Int>> = [],
+}
 
 type Evening { piece: Piece, work: List<Work> }
 
@@ -33,7 +46,9 @@ fn Evening.play(edit self, move: Move, tab: BrowserTab) {
       tab.press("l")
       if work.best_lit != piece.best { work.best_lit = work.hung }
       work.is_finished = true
+      work.ever_lit.push(work.hung)
     }
+    :trace_a_tube => for _ in 0..2 { tab.click("Trace tube 1") }
     :take_from_gallery => if work.best_lit is some(kept) {
       work.hung = kept
       work.is_finished = true
@@ -86,12 +101,13 @@ expect Piece.all.all(piece => piece.tubes(piece.fair) == piece.tubes(piece.best)
 // piece.
 fn moves_for(seed: Int) -> List<Move> {
   turns = Piece.all.map(piece => Move.turn_to(piece))
-  choices = turns + [:hang_fair, :hang_best, :level, :light, :light, :take_from_gallery, :reload]
+  choices = turns
+    + [:hang_fair, :hang_best, :level, :light, :light, :trace_a_tube, :take_from_gallery, :reload]
   var rng = random.new(seed)
   List.filled_by(40, _ => choices[rng.below(choices.size)]) + turns
 }
 
-test "every word's letters are where the player left them" {
+test "every word is as the player left it" {
   set_time_limit(120s)
   moves = moves_for(each(0..8))
   tab = open_quiet_tab()
@@ -99,6 +115,12 @@ test "every word's letters are where the player left them" {
   var evening = Evening { piece: :jazz, work: Piece.all.map(piece => Work { hung: level(piece) }) }
   for move in moves {
     evening.play(move, tab)
-    expect heights(tab) == evening.work[Int(evening.piece)].hung
+    work = evening.work[Int(evening.piece)]
+    expect heights(tab) == work.hung
+
+    // A sign stays lit until a letter is moved, and none glows that wasn't lit for this night.
+    is_glowing = tab.count(css(".stage .neon")) == 1
+    expect is_glowing or not work.is_finished
+    expect work.ever_lit.has(work.hung) or not is_glowing
   }
 }
