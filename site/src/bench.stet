@@ -28,7 +28,12 @@ pub live verdict = judge(@night, @night.choices[@chosen], @sign)
 
 // For each of tonight's words, the best sign that was lit or that showed it to be hopeless.
 pub live finished = @night.choices.map(choice => @album.find(@night.number, choice.word)?.sign())
-pub live lit_count = @finished.count(found => found is some(kept) and @night.accepts(kept))
+live lit_in_album = @finished.filter_map(found => found).filter(kept => @night.accepts(kept))
+pub live lit_count = @lit_in_album.size
+
+// Every sign that's known to have been lit tonight. The album won't do, since it has only one for
+// each word, which another tab may replace.
+var lit_signs = @lit_in_album
 
 // The page tests check these after every event.
 tested claim @drafts.map(draft => draft.word) == @night.choices.map(choice => choice.word)
@@ -73,6 +78,7 @@ fn open(number: NightNumber) {
   @night = Night(number)
   @drafts = starting_drafts(@night, @sketches.value, @album)
   @chosen = starting_choice(@night, @album)
+  @lit_signs = @lit_in_album
   present()
 }
 
@@ -82,6 +88,7 @@ pub fn revisit(entry: Entry) {
   open(entry.night)
   @chosen = @night.choices.find_where(choice => choice.word == entry.word) else return
   @drafts[@chosen] = entry.sign()
+  @lit_signs.push(@sign)
   discard_sketch()
   present()
 }
@@ -95,7 +102,7 @@ pub fn choose(index: Size) {
 // Shows the chosen sign with nothing pointed out. It's still on if it has been lit before.
 fn present() {
   @aid = :nothing
-  was_lit = @finished[@chosen]?.heights == @sign.heights and @night.accepts(@sign)
+  was_lit = @lit_signs.has(@sign) and @night.accepts(@sign)
   if was_lit { show.switch_on() } else { show.switch_off() }
 }
 
@@ -104,6 +111,7 @@ pub fn light() {
   offered = @sign
   if not @night.accepts(offered) { return }
   @aid = :nothing
+  @lit_signs.push(offered)
   keep(is_lit: true)
   discard_sketch()
   show.play(offered)
