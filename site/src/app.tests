@@ -151,6 +151,21 @@ test "the arrow keys carry on from the letter that was last nudged" {
   expect heights(tab) == [0, 0, -2, 0, -2]
 }
 
+test "an arrow stays under the pointer, even when its letter is scrolled out of sight" {
+  set_time_limit(120s)
+  tab = open_tab("/")
+  tab.resize(844, 390)
+  arrow = "Lower letter 1, B"
+  tab.scroll_by(css("h1"), 0.0, tab.bounding_box(arrow).y - each(10.0, 150.0))
+  wait(1s)
+  before = tab.bounding_box(arrow)
+  tab.click(arrow)
+  wait(1s)
+  expect tab.bounding_box(arrow) == before
+  tab.press("down")
+  expect heights(tab) == [-2, 0, 0, 0, 0]
+}
+
 test "each rail lies over its letter, and the page fits the screen" {
   set_time_limit(120s)
   tab = open_tab("/")
