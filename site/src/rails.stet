@@ -1,4 +1,5 @@
 // The controls that lie over the picture: a rail for each letter, with a button at each end.
+import browser
 import icons { Icon }
 import ./alphabet { Word }
 import ./bench
@@ -54,7 +55,9 @@ view Nudge(label: Str, index: Size, notches: Int, is_stuck: Bool) {
     disabled={is_stuck}
     on.click={
       bench.nudge(index, notches)
-      focus_letter(index)
+
+      // Scrolling to the letter would take this button out from under the pointer.
+      document.get_element_by_id("letter-{index}")?.focus(prevent_scroll: true)
     }
   >
     <Icon name={if notches > 0 { icons.chevron_up } else { icons.chevron_down }}/>
