@@ -1,5 +1,5 @@
 import random
-import test_tabs { css, open_tab, wait }
+import test_tabs { BrowserTab, css, open_tab, wait }
 import ./alphabet { Word }
 import ./drawn { center_of, dot, dots, drawn_tubes, fewest_by_euler, strokes_in, strokes_of }
 import ./helpers { hang, heights }
@@ -91,10 +91,15 @@ test "a letter follows a drag, and stays where it's let go" {
   expect heights(tab) == [0, -2, 0, 0, 0]
 }
 
-test "two fingers move two letters, and a canceled touch puts its letter back" {
+fn open_touch_tab() -> BrowserTab {
   tab = test_tabs.open_blank_tab()
   tab.add_touch_screen()
   tab.visit("/")
+  tab
+}
+
+test "two fingers move two letters, and a canceled touch puts its letter back" {
+  tab = open_touch_tab()
   (left, right) = ("Height of letter 1, B", "Height of letter 4, E")
   notch = tab.bounding_box(left).height / 8.0
   tab.finger_down(left, 20.0, 4.0 * notch)
@@ -105,6 +110,17 @@ test "two fingers move two letters, and a canceled touch puts its letter back" {
   tab.finger_up(finger: 2)
   tab.cancel_touch()
   expect heights(tab) == [0, 0, 0, -1, 0]
+}
+
+test "a second finger that brushes a held letter doesn't end the drag" {
+  tab = open_touch_tab()
+  rail = "Height of letter 1, B"
+  notch = tab.bounding_box(rail).height / 8.0
+  tab.finger_down(rail, 20.0, 4.0 * notch)
+  tab.finger_down(rail, 40.0, 7.0 * notch, finger: 2)
+  tab.finger_up(finger: 2)
+  tab.finger_move(rail, 20.0, 2.0 * notch)
+  expect heights(tab) == [2, 0, 0, 0, 0]
 }
 
 test "a ring has no loose ends, and only letters that touch are marked as touching" {
