@@ -123,6 +123,26 @@ test "a second finger that brushes a held letter doesn't end the drag" {
   expect heights(tab) == [2, 0, 0, 0, 0]
 }
 
+test "a letter obeys only the finger that took hold of it, whatever another does and when" {
+  set_time_limit(120s)
+  (lands_at, lifts_at) = each((0, 0), (0, 2), (1, 1), (1, 9), (2, 9))
+  is_canceled = each(false, true)
+  tab = open_touch_tab()
+  rail = "Height of letter 1, B"
+  notch = tab.bounding_box(rail).height / 8.0
+  tab.finger_down(rail, 20.0, 4.0 * notch)
+  for step, height in [1, -1, 2] {
+    if step == lands_at { tab.finger_down(rail, 60.0, 4.0 * notch, finger: 2) }
+    tab.finger_move(rail, 20.0, F64(4 - height) * notch)
+    if lands_at <= step <= lifts_at { tab.finger_move(rail, 60.0, 7.0 * notch, finger: 2) }
+    if step == lifts_at { tab.finger_up(finger: 2) }
+    expect heights(tab) == [height, 0, 0, 0, 0]
+  }
+
+  if is_canceled { tab.cancel_touch() } else { tab.finger_up() }
+  expect heights(tab) == [if is_canceled { 0 } else { 2 }, 0, 0, 0, 0]
+}
+
 test "a ring has no loose ends, and only letters that touch are marked as touching" {
   tab = open_tab("/")
   helpers.choose(tab, "CROON")
