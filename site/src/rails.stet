@@ -67,6 +67,12 @@ view Nudge(label: Str, index: Size, notches: Int, is_stuck: Bool) {
 view Slider(label: Str, index: Size, height: Height) {
   var grip: Grip? = none
 
+  // A letter that's held ignores other pointers, such as a finger that brushes it.
+  fn take_hold(event: PointerEvent) {
+    if event.button != 0 or (@grip is some(held) and held.pointer != event.id) { return }
+    @grip = Grip { pointer: event.id, y: event.y, height }
+  }
+
   fn follow(event: PointerEvent) {
     held = @grip else return
     if held.pointer != event.id { return }
@@ -91,11 +97,11 @@ view Slider(label: Str, index: Size, height: Height) {
     aria-valuemax={reach}
     aria-valuenow={height}
     aria-valuetext={describe(height)}
-    on.pointerdown={if event.button == 0 { @grip = Grip { pointer: event.id, y: event.y, height } }}
+    on.pointerdown={take_hold(event)}
     on.pointermove={follow(event)}
     on.pointerup={if @grip?.pointer == event.id { @grip = none }}
     on.lostpointercapture={if @grip?.pointer == event.id { @grip = none }}
-    on.pointercancel={put_back()}
+    on.pointercancel={if @grip?.pointer == event.id { put_back() }}
     on.keydown.escape={put_back()}
     on.keydown={press(index, event)}
   ></div>
