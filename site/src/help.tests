@@ -14,6 +14,17 @@ test "the examples take the tubes that their captions say" {
   expect tab.count(css("dialog")) == 0
 }
 
+test "the help doesn't promise a saving on the bowl of a B, which is a loop with loose ends" {
+  tab = open_quiet_tab()
+  hang(tab, [0, -1, 0, 0, 0])
+  expect tab.count(css(".contact")) == 1 and tab.texts(css(".count")) == ["6 tubes"]
+  tab.click("How to play")
+  expect tab.texts(css("figcaption"))[2..] == [
+    "2 tubes. An end that meets a corner saves nothing…",
+    "1 tube. …unless that glass has no loose ends, like an O.",
+  ]
+}
+
 test "the bender's own sign is one of the night's words, drawn with the budget's tubes" {
   (night, budget) = each((1, 3), (3, 2))
   tab = open_quiet_tab("/?night={night}")
