@@ -19,6 +19,28 @@ test "an end that touches a corner saves nothing, unless the corner is a ring's"
   expect Sign("LO", [1, 0]).tubes.size == 1
 }
 
+// Counts the points at which an odd number of strokes meet.
+fn count_loose_ends(sign: Sign) -> Int {
+  ends = ends_of(sign.strokes)
+  Set.of(ends.filter(end => ends.count(other => other == end) % 2 == 1)).size
+}
+
+// This is the rule that How to play teaches, so if it has to change, so do the captions there.
+test "one contact saves a tube just when two ends meet, or one letter has no loose ends" {
+  left = Char(capitals[each(0..26)])
+  for right in capitals.chars {
+    letters = [Sign.level("{left}"), Sign.level("{right}")]
+    for rise in -4..=4 {
+      sign = Sign("{left}{right}", [-rise / 2, rise - rise / 2])
+      if sign.contacts().size != 1 { continue }
+      do_ends_meet = count_loose_ends(sign) < letters.sum(count_loose_ends)
+      has_ring = letters.any(letter => count_loose_ends(letter) == 0)
+      saved = letters.sum(letter => letter.tubes.size) - sign.tubes.size
+      expect saved == Int(do_ends_meet or has_ring)
+    }
+  }
+}
+
 test "three contacts at once save three tubes" {
   expect Sign.level("EH").contacts().size == 3 and Sign.level("EH").tubes.size == 2
 }
