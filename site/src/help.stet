@@ -20,7 +20,7 @@ pub view Help(children: view(), on.close) {
       </Example>
       <Example sign={Sign("LC", [1, 0])}>"An end that meets a corner saves nothing…"</Example>
       <Example sign={Sign("LO", [1, 0])}>
-        "…unless it’s on a closed loop, which opens anywhere."
+        "…unless that glass has no loose ends, like an O."
       </Example>
     </div>
     <p>
