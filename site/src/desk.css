@@ -30,6 +30,8 @@
 
 .rod { display: grid; place-items: center; width: 24px; height: 42px; min-height: 0; padding: 0; }
 .rod::before { content: ""; width: 8px; height: 32px; border-radius: 4px; background: var(--gas); }
+/* A high-contrast theme would take away the color that ties a rod to its tube. */
+.rod::before { forced-color-adjust: none; }
 .rod[aria-pressed="true"]::before { box-shadow: 0 0 0 2px white, 0 0 12px 3px var(--gas); }
 .excess .rod { flex: 0 1 24px; min-width: 0; }
 .excess .rod::before { rotate: 12deg; opacity: 0.8; }
