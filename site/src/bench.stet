@@ -38,6 +38,7 @@ var lit_signs = @lit_in_album
 // The page tests check these after every event.
 tested claim @drafts.map(draft => draft.word) == @night.choices.map(choice => choice.word)
 tested claim if show.power is not :off { @night.accepts(@sign) and @aid is :nothing }
+tested claim if show.power is not :off { @lit_signs.has(@sign) }
 tested claim if show.power is :playing { show.phrases == phrases_for(@sign) }
 tested claim if @aid is :hint(hint) { hint_for(@sign) == hint }
 tested claim if @aid is :tracing(tube) { tube < @sign.tubes.size }

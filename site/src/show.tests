@@ -95,6 +95,13 @@ test "moving a letter or changing the word stops the solo for good" {
   expect is_dark(tab) and tab.is_disabled("Light it")
 }
 
+test "moving a letter puts the light out, even if the sign is still within the budget" {
+  tab = start_lighting_blues()
+  wait(10s)
+  tab.click("Raise letter 1, B")
+  expect is_dark(tab) and tab.is_enabled("Light it")
+}
+
 test "a press that moves nothing leaves the sign lit" {
   tab = start_lighting_blues()
   wait(10s)
