@@ -25,9 +25,11 @@ The brief leaves these open, and the page decides them so:
 
 - A letter moves in notches of a quarter of its height, at most two above or below the line.
 - Letters touch only at points, and never share a stroke.
-- A tube may cross or touch itself, and a closed loop takes a tube.
+- A tube may cross or touch itself, and a ring with no loose ends still takes a tube.
 - No word is dealt that would meet the budget before a letter has been moved.
 - A saved sign is only shown as lit, on the wall or in the gallery, if its word is on its night's list and it's within that night's budget.
+- A word opens with its unfinished work if it has any, and otherwise with its best saved sign.
+- A saved sign that's damaged is left out, and the others are kept.
 
 ## What's proved
 
@@ -35,14 +37,15 @@ The brief leaves these open, and the page decides them so:
 - **A night's budget is two or three, and is the count of a sign that the night holds, for a word on its list.** So every night can be won. The deal looks for such a sign as it runs, and would panic without one. That it never does is only tested, on all 9,999 nights.
 - A night's words are all from the list of the subject that it names, the subjects come round in turn, and no word meets the budget while it's level.
 - **The fewest that a night gives for a word is the count of a sign that the bender builds for it.** A word is counted as able to meet the budget just when that sign does, and such a word is never called hopeless. That no arrangement beats the bender's is only tested.
-- A hint moves a letter to where it hangs in the bender's sign, and there's one just when the two signs differ.
+- A hint moves a letter to where it hangs in the sign that the bender would make from yours, and there's one just when the two differ. That this sign is the best, and the fewest nudges away, is only tested.
 - A night accepts a sign just when its word is on the list and it's within the budget.
 - **The gallery's list is the newest signs that were saved as lit and that their own nights accept,** and no others.
-- No handler starts a solo for a sign that a night hasn't accepted, or switches the wall on before a night has accepted some sign. That these are tonight and the sign on the wall, and that the light goes out when either changes, is checked after every event of the page tests.
+- No handler starts a solo for a sign that a night hasn't accepted, or switches the wall on before a night has accepted some sign. That the sign that glows was lit for tonight, and is within tonight's budget, is only tested, after every event of the page tests.
 - Moving a letter changes no other letter's height, and keeps it in the frame.
-- A new sign replaces the album's signs for the same night and word, unless one of those takes fewer tubes, and then nothing changes. No other sign is lost or moved. The browser's storage is only tested.
+- A new sign replaces the album's signs for the same night and word, unless one of those takes fewer tubes, and then nothing changes. No other sign is lost or moved.
+- Keeping the unfinished work on one word loses none on another word or night.
 
-The proofs are about calls that return. They don't show that nothing panics, and none says what a view draws.
+The proofs are about calls that return. They don't show that nothing panics, and none says what a view draws. Saving to the browser's storage and reading it back are only tested.
 
 ## What's only tested
 
@@ -50,10 +53,11 @@ The proofs are about calls that return. They don't show that nothing panics, and
 - **That each tube is drawn as one unbroken line.** Tests read each piece of a tube's path back: on the bench, on the lit wall, in the gallery and in Peek. They compare one sign with strokes that were worked out by hand, and generated ones with the count that Euler's rule gives. The breath has to be at the front of the lit glass.
 - **That no arrangement of a word takes fewer tubes than the bender's,** which "needs 4", the hints and the crossing off rely on. It's compared with tracing every arrangement of every listed word, and it's proved that a night deals no other words.
 - **That an address stays the same puzzle.** The words, the budget and each word's fewest are pinned for all 9,999 nights, and each night has eight different words, of which four can meet the budget. That runs as native code, and a few nights are compared with what the page deals.
+- **That your work is as you left it.** Generated evenings of moves, lightings, traces, reloads and changes of night are compared with a plain record of what was done.
 - The controls, interrupted drags and solos, the figures and messages, the address, two tabs at once, damaged saves, and small screens.
 - The melody's notes, and that a solo plays in Chromium without an error. Nobody has listened to it.
 
-No test looks at pixels, so a style sheet could give the glass a wrong color or width unnoticed.
+No test looks at pixels, so a style sheet could give the glass a wrong color or width, or hide the controls in a high-contrast theme, unnoticed.
 
 ## The code
 
@@ -63,11 +67,13 @@ It's all in site/src.
 |-|-|
 | strokes, tube, route | Tubes, how two are fused, and the fewest that cover some strokes |
 | alphabet, sign, bender | The capitals, a word hung at some heights, and the search for its best |
-| subjects, night, verdict, album | The word lists, each night's deal, the advice, and what's saved |
+| subjects, night, verdict | The word lists, each night's deal, and the advice |
+| album, sketchbook, salvage | The finished and unfinished signs that are saved, and how a damaged save is read |
 | picture, solo, melody | Where things are drawn, the way of the breath, and its notes |
 | bench, show, sax | The page's state, the lighting, and the sound |
 | app, stage, street, glass, rails, desk, order, gallery, help | The views, each with its own style sheet |
 | helpers.tests, drawn.tests | The steps that page tests share, and how they read the glass back |
+| evening.tests | Generated play, and the record that it's compared with |
 
 The page uses Stet's look, icons, dialog, tooltips and shortcuts. It leaves out three parts that might have fit:
 
