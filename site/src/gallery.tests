@@ -1,4 +1,5 @@
 import test_tabs { BrowserTab, css, wait }
+import ./album { read_album }
 import ./drawn { drawn_tubes, glowing_tubes, portrait_tubes, strokes_in, strokes_of }
 import ./helpers { choose, hang, heights, light_word, open_quiet_tab }
 
@@ -63,9 +64,9 @@ fn house_entries(count: Size) -> List<Text> {
   List.filled_by(count, i => lit_entry(i + 1, house_signs[i].0, house_signs[i].1))
 }
 
-fn store_album(tab: BrowserTab, entries: [Text]) {
-  tab.store(:local, "album", `{"entries":[` + entries.join(",") + "]}")
-}
+fn album_text(entries: [Text]) -> Text { `{"entries":[` + entries.join(",") + "]}" }
+
+fn store_album(tab: BrowserTab, entries: [Text]) { tab.store(:local, "album", album_text(entries)) }
 
 test "a long gallery shows its older signs when asked" {
   tab = open_quiet_tab()
@@ -103,21 +104,26 @@ table Damage    | text: Str {
   not_a_sign    | "null"
 }
 
-test "the sound signs are shown and kept, whatever is saved between them" (damages: [Damage?; 4]) {
-  set_time_limit(120s)
+test "just the sound signs are read, whatever is saved between them" (damages: [Damage?; 4]) {
   var entries = List<Text>(), sound = List<Text>()
   for i, entry in house_entries(4) {
     entries.push(damages[i].map(damage => "{damage.text}") else entry)
-    if damages[i] is none { sound.insert(0, house_signs[i].0) }
+    if damages[i] is none { sound.push(house_signs[i].0) }
   }
 
+  album = read_album(album_text(entries)) else panic("unreadable")
+  expect album.entries.map(entry => "{entry.word}") == sound
+}
+
+test "the sound signs are shown and kept beside each kind of damaged one" {
+  damaged: Text = Damage.all[each(0..Damage.all.size)].text
+  sound = house_entries(2)
   tab = open_quiet_tab("/?night=1")
-  store_album(tab, entries)
-  expect tab.texts(css(".caption b")) == sound
+  store_album(tab, [damaged, sound[0], damaged, sound[1], damaged])
+  expect tab.texts(css(".caption b")) == ["STARS", "BLUES"]
   light_word(tab, "JAZZ", [0, 2, 1, -1])
   tab.reload()
-  sound.insert(0, "JAZZ")
-  expect tab.texts(css(".caption b")) == sound
+  expect tab.texts(css(".caption b")) == ["JAZZ", "STARS", "BLUES"]
 }
 
 test "the gallery says so when nothing in the album can be read" {
