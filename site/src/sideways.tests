@@ -1,0 +1,82 @@
+// The page on a short, wide screen, such as a phone on its side.
+import test_tabs { BrowserTab, css, wait }
+import ./helpers { choose, hang, open_quiet_tab }
+
+with test_tabs
+
+type Phone { tab: BrowserTab, width: F64, height: F64 }
+
+fn open_phone(width: Int, height: Int, address: Str = "/") -> Phone {
+  tab = open_quiet_tab(address)
+  tab.resize(width, height)
+  Phone { tab, width: F64(width), height: F64(height) }
+}
+
+const saxophonist = "g:has(> .swaying)"
+
+// What someone has to see together in order to play.
+const workshop_parts = [
+  ".board",
+  ".slider",
+  ".nudge",
+  saxophonist,
+  ".count",
+  ".tally small",
+  ".rack",
+  ".rod",
+  ".advice",
+  ".buttons button",
+]
+
+// The parts that aren't wholly on the screen.
+fn Phone.out_of_sight(self) -> List<Text> {
+  workshop_parts.map(part => "{part}").filter(part => {
+    @tab.bounding_boxes(css(part)).any(box => {
+      box.x < 0.0 or box.y < 0.0 or box.x + box.width > @width or box.y + box.height > @height
+    })
+  })
+}
+
+fn Phone.top_of(self, part: Str) -> F64 { @tab.bounding_box(css(part)).y }
+
+fn Phone.scroll_to(self, part: Str) {
+  @tab.scroll_by(css("h1"), 0.0, @top_of(part).floor())
+  wait(1s)
+}
+
+fn Phone.letter_height(self) -> F64 { @tab.bounding_boxes(css(".letter"))[0].height }
+
+test "the sign and the desk fit on a phone on its side, and stay in sight through the solo" {
+  set_time_limit(120s)
+  (width, height) = each((667, 375), (844, 390), (932, 430))
+  phone = open_phone(width, height)
+  tab = phone.tab
+  choose(tab, "JAZZ")
+  hang(tab, [0, 2, 1, -1])
+  phone.scroll_to(".stage")
+  expect tab.texts(css(".count, .tally small")) == ["2 tubes", "budget 3"]
+  expect tab.count(css(".nudge")) == 8 and phone.out_of_sight() == []
+  top = phone.top_of("header")
+  tab.click("Light it")
+  for _ in 0..8 {
+    expect phone.top_of("header") == top and phone.out_of_sight() == []
+    wait(1s)
+  }
+
+  expect tab.count(css(".open")) == 1
+}
+
+test "choosing a word on a phone on its side brings its sign into sight, at its upright size" {
+  set_time_limit(120s)
+  upright = open_phone(390, 844)
+  choose(upright.tab, "ENCORE")
+  phone = open_phone(667, 375)
+  tab = phone.tab
+  phone.scroll_to(".words")
+  choose(tab, "ENCORE")
+  wait(1s)
+  expect tab.texts(css(".count")) == ["7 tubes"] and tab.count(css(".rod")) == 7
+  expect tab.count(css(".letter")) == 6 and phone.out_of_sight() == []
+  expect not tab.overflows_horizontally(css("html"))
+  expect phone.letter_height() >= upright.letter_height()
+}
