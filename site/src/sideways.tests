@@ -1,6 +1,6 @@
 // The page on a short, wide screen, such as a phone on its side.
 import test_tabs { BrowserTab, css, wait }
-import ./helpers { choose, hang, open_quiet_tab }
+import ./helpers { choose, hang, light_word, open_quiet_tab }
 
 with test_tabs
 
@@ -79,4 +79,70 @@ test "choosing a word on a phone on its side brings its sign into sight, at its 
   expect tab.count(css(".letter")) == 6 and phone.out_of_sight() == []
   expect not tab.overflows_horizontally(css("html"))
   expect phone.letter_height() >= upright.letter_height()
+}
+
+// The parts are all on the screen, and none is hidden behind another or squeezed away.
+fn Phone.expect_playable(self) {
+  expect @out_of_sight() == []
+  expect not @tab.overflows_horizontally(css("html, .desk, .buttons button"))
+  boxes = @tab.bounding_boxes(css(".stage, .tally p, .rod, .advice, .buttons button"))
+  for index, box in boxes {
+    expect box.width >= 8.0 and not boxes[..index].any(earlier => earlier.overlaps(box))
+  }
+}
+
+// SHAKER can take 11 tubes, which no listed word beats, and CUMULUS is as long as any.
+test "on any short, wide screen, all that play needs is in sight, whatever the desk shows" {
+  set_time_limit(120s)
+  (width, height) =
+    each((568, 320), (640, 360), (667, 300), (740, 360), (861, 412), (915, 480), (1280, 500))
+  phone = open_phone(width, height, "/?night=92")
+  tab = phone.tab
+  phone.scroll_to(".words")
+  choose(tab, "SHAKER")
+  hang(tab, [0, 0, -1, -2, -1, -2])
+  expect tab.count(css(".rod")) == 11
+  phone.expect_playable()
+  for control in ["Hint", "Trace tube 11", "Level"] {
+    tab.click(control)
+    phone.expect_playable()
+  }
+
+  upright = open_phone(390, 844, "/?night=43")
+  choose(upright.tab, "CUMULUS")
+  tab.visit("/?night=43")
+  phone.scroll_to(".words")
+  choose(tab, "CUMULUS")
+  phone.expect_playable()
+  expect phone.letter_height() >= upright.letter_height()
+}
+
+test "on a short, wide screen, each way of choosing a sign leaves it in sight" {
+  set_time_limit(120s)
+  (width, height) = each((568, 320), (844, 390))
+  phone = open_phone(width, height)
+  tab = phone.tab
+  light_word(tab, "JAZZ", [0, 2, 1, -1])
+
+  // The first is the word that's already chosen, and the last is on another night.
+  for target in [".word.lit", ".words li:last-child button", ".keepsake", ".onward", ".keepsake"] {
+    phone.scroll_to(target)
+    tab.click(css(target))
+    wait(1s)
+    if target == ".onward" { continue }
+    phone.expect_playable()
+  }
+}
+
+test "on a taller screen, the desk is under the sign, and choosing a word scrolls nothing" {
+  set_time_limit(120s)
+  (width, height) = each((320, 480), (390, 844), (800, 600), (1366, 600))
+  phone = open_phone(width, height)
+  stage = phone.tab.bounding_box(css(".stage"))
+  expect phone.top_of(".desk") > stage.y + stage.height
+  phone.scroll_to(".words")
+  top = phone.top_of("header")
+  choose(phone.tab, "ENCORE")
+  wait(1s)
+  expect phone.top_of("header") == top
 }
