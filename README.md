@@ -7,6 +7,7 @@ A jazz club wants a new sign each night, and the glass bender has only two or th
 - **Press a tube in the rack** to trace it. **Hint** shows a letter to move, and **Peek** shows the sign that set the budget.
 - **Nights** are numbered, and aren't tied to the calendar. They go round twelve subjects, and an address such as `?night=7` is the same puzzle for everyone.
 - Lit signs, crossed-off words and unfinished work are kept in your browser. Pressing a sign in the gallery puts it back on the wall, in place of any unfinished work on that word.
+- **On a phone on its side,** or any screen at least 560 pixels wide and at most 520 high, the count and the buttons stand beside the sign, and choosing a word or a card scrolls them into sight.
 
 It's written in Stet, whose web pages are experimental. It has only been tried in Chromium.
 
@@ -73,6 +74,7 @@ It's all in site/src.
 | bench, show, sax | The page's state, the lighting, and the sound |
 | app, stage, street, glass, rails, desk, order, gallery, help | The views, each with its own style sheet |
 | helpers.tests, drawn.tests | The steps that page tests share, and how they read the glass back |
+| sideways.tests | What's in sight on short, wide screens |
 | evening.tests | Generated play, and the record that it's compared with |
 
 The page uses Stet's look, icons, dialog, tooltips and shortcuts. It leaves out three parts that might have fit:

@@ -28,3 +28,18 @@ main {
   h1 { font-size: 1.35rem; }
   main { grid-template: "order" "workshop" "words" / minmax(0, 1fr); gap: 10px; }
 }
+
+/* On a phone on its side, the desk stands beside the picture. That's as large as the screen allows,
+   and never smaller than the 370px of an upright phone. stage.stet has this query too. */
+@media (min-width: 560px) and (max-height: 520px) {
+  .club { padding: 0 6px 32px; }
+  header { height: 44px; }
+  header p { display: none; }
+  main { grid-template: "order" "workshop" "words" / minmax(0, 1fr); gap: 6px; }
+
+  .workshop {
+    grid-template-columns: clamp(370px, (100svh - 104px) * 800 / 520, 100% - 256px) minmax(0, 1fr);
+    gap: 6px;
+    scroll-margin: 6px;
+  }
+}

@@ -48,7 +48,7 @@ view Page() {
     <Masthead/>
     <main>
       <Order/>
-      <div class="workshop">
+      <div id="workshop" class="workshop">
         <Stage/>
         <Desk/>
       </div>

@@ -190,7 +190,7 @@ test "the arrow keys carry on from the letter that was last nudged" {
 test "an arrow stays under the pointer, even when its letter is scrolled out of sight" {
   set_time_limit(120s)
   tab = open_tab("/")
-  tab.resize(844, 390)
+  tab.resize(844, each(390, 530))
   arrow = "Lower letter 1, B"
   tab.scroll_by(css("h1"), 0.0, tab.bounding_box(arrow).y - each(10.0, 150.0))
   wait(1s)

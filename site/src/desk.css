@@ -45,3 +45,13 @@
   .buttons .ghost { padding-inline: 8px; }
   .buttons .primary { flex: 1; min-width: 0; }
 }
+
+@media (min-width: 560px) and (max-height: 520px) {
+  .desk { display: grid; grid-template: auto 1fr auto / minmax(0, 1fr); align-items: start; gap: 6px; padding: 8px; }
+  .tally { flex-wrap: wrap; gap: 4px 0; }
+  .tally p { display: flex; align-items: baseline; gap: 8px; width: 100%; }
+  .excess { flex: 1; }
+  .buttons { order: 1; flex-wrap: wrap; gap: 2px; }
+  .buttons .ghost { flex: 1; padding-inline: 8px; }
+  .buttons .primary { flex-basis: 100%; }
+}

@@ -2,6 +2,7 @@
 import ./album { Entry }
 import ./bench
 import ./glass { Portrait, mood }
+import ./stage
 import ./verdict { tubes }
 
 // The glow is costly to paint, so older signs wait until they're asked for.
@@ -39,6 +40,7 @@ view Card(entry: Entry) {
     on.click={
       bench.revisit(entry)
       Window.scroll_to("club")
+      stage.bring_into_sight()
     }
   >
     <Portrait sign={@sign}/>

@@ -53,3 +53,13 @@ li { margin: 0; }
   .word { padding: 0 10px; }
   .word b { letter-spacing: 0.06em; }
 }
+
+@media (min-width: 560px) and (max-height: 520px) {
+  .order { display: grid; grid-template-columns: 11.5rem 1fr auto; align-items: center; padding: 2px 12px; }
+  nav, h2 { grid-row: span 2; }
+  h2 { margin: 0; font-size: 1.1rem; }
+  .budget { padding: 0; border: none; }
+  ul { grid-template-columns: repeat(auto-fill, minmax(max(155px, 22%), 1fr)); }
+  .word { padding: 0 8px; }
+  .word b { letter-spacing: 0.06em; }
+}

@@ -3,6 +3,7 @@ import icons { Icon }
 import ./bench
 import ./help { HouseSign }
 import ./night { Choice, last_night }
+import ./stage
 import ./verdict { tubes }
 
 pub view Order() {
@@ -83,7 +84,10 @@ view WordButton(index: Size, choice: Choice) {
     class.lit={@is_lit}
     class.hopeless={@is_hopeless}
     aria-pressed={index == bench.chosen}
-    on.click={bench.choose(index)}
+    on.click={
+      bench.choose(index)
+      stage.bring_into_sight()
+    }
   >
     <b>{choice.word}</b>
     " "

@@ -46,6 +46,13 @@ fn Phone.scroll_to(self, part: Str) {
 
 fn Phone.letter_height(self) -> F64 { @tab.bounding_boxes(css(".letter"))[0].height }
 
+// Tabs share a window, so this has to come before another phone is opened.
+fn upright_letter_height(address: Str, word: Str) -> F64 {
+  phone = open_phone(390, 844, address)
+  choose(phone.tab, word)
+  phone.letter_height()
+}
+
 test "the sign and the desk fit on a phone on its side, and stay in sight through the solo" {
   set_time_limit(120s)
   (width, height) = each((667, 375), (844, 390), (932, 430))
@@ -68,8 +75,7 @@ test "the sign and the desk fit on a phone on its side, and stay in sight throug
 
 test "choosing a word on a phone on its side brings its sign into sight, at its upright size" {
   set_time_limit(120s)
-  upright = open_phone(390, 844)
-  choose(upright.tab, "ENCORE")
+  upright = upright_letter_height("/", "ENCORE")
   phone = open_phone(667, 375)
   tab = phone.tab
   phone.scroll_to(".words")
@@ -78,13 +84,13 @@ test "choosing a word on a phone on its side brings its sign into sight, at its 
   expect tab.texts(css(".count")) == ["7 tubes"] and tab.count(css(".rod")) == 7
   expect tab.count(css(".letter")) == 6 and phone.out_of_sight() == []
   expect not tab.overflows_horizontally(css("html"))
-  expect phone.letter_height() >= upright.letter_height()
+  expect phone.letter_height() >= upright
 }
 
 // The parts are all on the screen, and none is hidden behind another or squeezed away.
 fn Phone.expect_playable(self) {
   expect @out_of_sight() == []
-  expect not @tab.overflows_horizontally(css("html, .desk, .buttons button"))
+  expect not @tab.overflows_horizontally(css("html, .desk, .buttons button, .word"))
   boxes = @tab.bounding_boxes(css(".stage, .tally p, .rod, .advice, .buttons button"))
   for index, box in boxes {
     expect box.width >= 8.0 and not boxes[..index].any(earlier => earlier.overlaps(box))
@@ -96,6 +102,7 @@ test "on any short, wide screen, all that play needs is in sight, whatever the d
   set_time_limit(120s)
   (width, height) =
     each((568, 320), (640, 360), (667, 300), (740, 360), (861, 412), (915, 480), (1280, 500))
+  upright = upright_letter_height("/?night=43", "CUMULUS")
   phone = open_phone(width, height, "/?night=92")
   tab = phone.tab
   phone.scroll_to(".words")
@@ -108,13 +115,11 @@ test "on any short, wide screen, all that play needs is in sight, whatever the d
     phone.expect_playable()
   }
 
-  upright = open_phone(390, 844, "/?night=43")
-  choose(upright.tab, "CUMULUS")
   tab.visit("/?night=43")
   phone.scroll_to(".words")
   choose(tab, "CUMULUS")
   phone.expect_playable()
-  expect phone.letter_height() >= upright.letter_height()
+  expect phone.letter_height() >= upright
 }
 
 test "on a short, wide screen, each way of choosing a sign leaves it in sight" {

@@ -8,6 +8,14 @@ import ./solo { Phrase }
 import ./street { Street }
 import ./verdict { tubes }
 
+// The style sheets lay out a phone on its side under this same query.
+const sideways = "(min-width: 560px) and (max-height: 520px)"
+
+// Such a screen has no room for the words or the gallery beside the sign that they choose.
+pub fn bring_into_sight() {
+  if Window.matches_media(sideways) { Window.scroll_into_view("workshop") }
+}
+
 pub view Stage() {
   live state = if show.power is :on { "lit" } else { "unlit" }
 
