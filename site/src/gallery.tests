@@ -1,7 +1,7 @@
 import test_tabs { BrowserTab, css, wait }
 import ./album { read_album }
 import ./drawn { drawn_tubes, glowing_tubes, portrait_tubes, strokes_in, strokes_of }
-import ./helpers { choose, hang, heights, light_word, open_quiet_tab }
+import ./helpers { choose, hang, heights, is_glowing, light_word, open_quiet_tab }
 
 with test_tabs
 
@@ -130,4 +130,54 @@ test "the gallery says so when nothing in the album can be read" {
   tab = open_quiet_tab()
   tab.store(:local, "album", each(`{"entries":[{"night":1,"wo`, `{"entries":7}`, "[]"))
   expect tab.texts(css(".gallery p")) == ["The signs that this browser had saved can’t be read."]
+}
+
+const in_three = [-1, 1, 0, 0]
+const in_two = [-1, 1, 0, -2]
+
+fn light_jazz_and_then_hang(wanted: [Int]) -> BrowserTab {
+  tab = open_quiet_tab()
+  light_word(tab, "JAZZ", in_three)
+  hang(tab, wanted)
+  tab
+}
+
+fn press_jazz_card(tab: BrowserTab) { tab.click(css(".caption b", text: "JAZZ")) }
+
+test "a card asks before it replaces work that takes fewer tubes" {
+  tab = light_jazz_and_then_hang(in_two)
+  press_jazz_card(tab)
+  expect tab.count(css("dialog")) == 1
+  expect tab.has_text(
+    css("dialog"),
+    "Your unfinished JAZZ takes 2 tubes, and the one in the gallery takes 3 tubes.",
+  )
+  tab.click("Keep my work")
+  expect heights(tab) == in_two and not is_glowing(tab)
+  tab.reload()
+  expect heights(tab) == in_two and not is_glowing(tab)
+  press_jazz_card(tab)
+  tab.click("Replace it")
+  expect heights(tab) == in_three and is_glowing(tab)
+  tab.reload()
+  expect heights(tab) == in_three and is_glowing(tab)
+}
+
+test "a card asks about work on another night from before a reload, and Escape declines" {
+  tab = light_jazz_and_then_hang(in_two)
+  tab.click("The night after")
+  tab.reload()
+  press_jazz_card(tab)
+  expect tab.count(css("dialog")) == 1
+  tab.press("escape")
+  expect tab.count(css("dialog")) == 0 and tab.address() == "/?night=2"
+  tab.click("The night before")
+  expect heights(tab) == in_two
+}
+
+test "a card doesn't ask about work that takes as many tubes" {
+  tab = light_jazz_and_then_hang([-1, 1, 0, 1])
+  expect tab.texts(css(".count")) == ["3 tubes"]
+  press_jazz_card(tab)
+  expect tab.count(css("dialog")) == 0 and heights(tab) == in_three and is_glowing(tab)
 }

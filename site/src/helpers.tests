@@ -34,3 +34,8 @@ pub fn light_word(tab: BrowserTab, word: Str, wanted: [Int]) {
   hang(tab, wanted)
   tab.click("Light it")
 }
+
+// Whether the sign on the wall is lit, with no solo still playing.
+pub fn is_glowing(tab: BrowserTab) -> Bool {
+  tab.count(css(".stage .neon")) == 1 and tab.count(css(".open")) == 1
+}
