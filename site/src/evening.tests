@@ -50,9 +50,12 @@ fn Evening.play(edit self, move: Move, tab: BrowserTab) {
     }
     :trace_a_tube => for _ in 0..2 { tab.click("Trace tube 1") }
     :take_from_gallery => if work.best_lit is some(kept) {
+      tab.click(card_of(piece, tab))
+      is_work_better = piece.tubes(work.hung) < piece.tubes(kept)
+      expect tab.count(css("dialog")) == if is_work_better { 1 } else { 0 }
+      if is_work_better { tab.click("Replace it") }
       work.hung = kept
       work.is_finished = true
-      tab.click(card_of(piece, tab))
     }
     :reload => {
       tab.reload()

@@ -181,3 +181,101 @@ test "a card doesn't ask about work that takes as many tubes" {
   press_jazz_card(tab)
   expect tab.count(css("dialog")) == 0 and heights(tab) == in_three and is_glowing(tab)
 }
+
+// Where the work on JAZZ is when its card is pressed.
+type Whereabouts =
+  | on_the_wall
+  | behind_another_word
+  | before_a_reload
+  | on_another_night
+  | from_another_tab
+  | from_an_unheard_tab
+  | unsaved
+  | saved_over_by_another_tab
+
+fn sketch_text(word: Str, hung: [Int]) -> Text {
+  `{"entries":[{"night":1,` + "\"word\":\"{word}\",\"heights\":{hung}}]}"
+}
+
+fn leave_work(tab: BrowserTab, work: [Int], whereabouts: Whereabouts) {
+  if whereabouts is :from_another_tab | :from_an_unheard_tab {
+    tab.store(
+      :local,
+      "sketches",
+      sketch_text("JAZZ", work),
+      is_heard: whereabouts is :from_another_tab,
+    )
+    return
+  }
+
+  tab.set_storage_full(whereabouts is :unsaved)
+  hang(tab, work)
+  match whereabouts {
+    :behind_another_word => choose(tab, "TUNE")
+    :before_a_reload => tab.reload()
+    :on_another_night => tab.click("The night after")
+    :saved_over_by_another_tab => tab.store(:local, "sketches", sketch_text("JAZZ", [0, 0, 0, 0]))
+    else => {}
+  }
+}
+
+// The night, the word, the light and all that's saved.
+fn state_of(tab: BrowserTab) -> List<Text?> {
+  [
+    tab.address(),
+    tab.attribute(css(".stage > svg"), "aria-label"),
+    "{heights(tab)}",
+    tab.stored(:local, "album"),
+    tab.stored(:local, "sketches"),
+  ]
+}
+
+test "a card asks just when its word's work is better, wherever that is, and a no changes nothing" {
+  whereabouts = Whereabouts.all[each(0..Whereabouts.all.size)]
+  (work, count) = each((in_two, 2), ([-1, 1, 0, 1], 3), ([0, 0, 0, 0], 5))
+  tab = open_quiet_tab()
+  light_word(tab, "JAZZ", in_three)
+  wait(10s)
+  leave_work(tab, work, whereabouts)
+  before = state_of(tab)
+  press_jazz_card(tab)
+  if count < 3 {
+    for is_by_key in [true, false] {
+      expect tab.count(css("dialog", showing: "takes 2 tubes")) == 1
+      if is_by_key { tab.press("escape") } else { tab.click("Keep my work") }
+      expect state_of(tab) == before
+      press_jazz_card(tab)
+    }
+
+    tab.click("Replace it")
+  }
+
+  expect tab.count(css("dialog")) == 0 and tab.address() == "/?night=1"
+  expect heights(tab) == in_three and is_glowing(tab)
+}
+
+test "a card doesn't ask about better work on another word, or on its word for another night" {
+  tab = open_quiet_tab()
+  light_word(tab, "MURMUR", [2, -2, 2, 2, -2, 1])
+  light_word(tab, "JAZZ", in_three)
+  (night, card) = each((1, "JAZZ"), (13, "MURMUR"))
+  tab.visit("/?night={night}")
+  choose(tab, "MURMUR")
+  hang(tab, [2, -2, 2, 2, -2, 2])
+  tab.click(css(".caption b", text: card))
+  expect tab.count(css("dialog")) == 0 and is_glowing(tab)
+}
+
+test "a yes isn't taken to cover better work that another tab has saved since the question" {
+  tab = open_quiet_tab()
+  light_word(tab, "MURMUR", [2, -2, 2, 2, 0, 0])
+  hang(tab, [2, -2, 2, 2, -2, 1])
+  tab.click(css(".keepsake"))
+  expect tab.count(css("dialog", showing: "takes 2 tubes")) == 1
+  tab.store(:local, "sketches", sketch_text("MURMUR", [2, -2, 2, 2, -2, 2]))
+  tab.click("Replace it")
+  expect tab.count(css("dialog", showing: "takes 1 tube,")) == 1
+  tab.press("escape")
+  tab.reload()
+  expect heights(tab) == [2, -2, 2, 2, -2, 2]
+}
