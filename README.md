@@ -6,7 +6,7 @@ A jazz club wants a new sign each night, and the glass bender has only two or th
 - **Choose well.** Four of each night's eight words can meet the budget, and often one needs only a single tube. A word is crossed off once you've found its best and that's still too many.
 - **Press a tube in the rack** to trace it. **Hint** shows a letter to move, and **Peek** shows the sign that set the budget.
 - **Nights** are numbered, and aren't tied to the calendar. They go round twelve subjects, and an address such as `?night=7` is the same puzzle for everyone.
-- Lit signs, crossed-off words and unfinished work are kept in your browser. Pressing a sign in the gallery puts it back on the wall, in place of any unfinished work on that word.
+- Lit signs, crossed-off words and unfinished work are kept in your browser. Pressing a sign in the gallery puts it back on the wall, in place of any unfinished work on that word. If that work takes fewer tubes, it asks first, and declining changes nothing.
 - **On a phone on its side,** or any screen at least 560 pixels wide and at most 520 high, the count and the buttons stand beside the sign, and choosing a word or a card scrolls them into sight.
 
 It's written in Stet, whose web pages are experimental. It has only been tried in Chromium.
@@ -42,6 +42,7 @@ The brief leaves these open, and the page decides them so:
 - A night accepts a sign just when its word is on the list and it's within the budget.
 - **The gallery's list is the newest signs that were saved as lit and that their own nights accept,** and no others.
 - No handler starts a solo for a sign that a night hasn't accepted, or switches the wall on before a night has accepted some sign. That the sign that glows was lit for tonight, and is within tonight's budget, is only tested, after every event of the page tests.
+- **No handler puts a gallery's sign on the wall unless it has looked for better work on that word and found none, or has asked and been told yes.** Of the work that's found, it counts as better just when some of it takes fewer tubes. Finding the work, on the bench and in storage, and what the question says, are only tested.
 - Moving a letter changes no other letter's height, and keeps it in the frame.
 - A new sign replaces the album's signs for the same night and word, unless one of those takes fewer tubes, and then nothing changes. No other sign is lost or moved.
 - Keeping the unfinished work on one word loses none on another word or night.

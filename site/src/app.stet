@@ -1,5 +1,6 @@
 import icons { Icon }
 import site
+import widgets/dialog
 import widgets/shortcuts
 import widgets/tooltips
 import ./bench
@@ -19,6 +20,12 @@ const config = site.Config { base: "./" }
 // solo, it's the sign that's played.
 claim before show.play(played) { Night.accepts(_, played) returned true }
 claim before show.switch_on() { Night.accepts(_, _) returned true }
+
+// No handler puts a gallery's sign on the wall unless it has looked for better work on that word
+// and found none, or has asked and been told yes.
+claim before bench.revisit(entry) {
+  bench.better_work(entry) returned none or dialog.confirm returned true
+}
 
 type Shortcut = light | hint | help
 
@@ -58,6 +65,7 @@ view Page() {
     if @is_helping {
       <Help on.close={@is_helping = false}><shortcuts.Sheet commands={commands}/></Help>
     }
+    <dialog.ConfirmDialog/>
     <tooltips.Tooltips/>
   </div>
 }

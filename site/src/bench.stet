@@ -83,7 +83,16 @@ fn open(number: NightNumber) {
   present()
 }
 
-// Puts a sign from the album back on the wall.
+// The count of the work that `revisit` would replace, if that takes fewer tubes than the entry.
+// Another tab, or a failed save, can leave one sign in the sketchbook and another on the bench.
+pub fn better_work(entry: Entry) -> Int? {
+  @sketches.read_again()
+  var work = @drafts.filter(draft => entry.is_for(@night.number, draft.word))
+  if @sketches.value.find(entry.night, entry.word) is some(sketch) { work.push(sketch.sign()) }
+  entry.beaten_by(work)
+}
+
+// Puts a sign from the album back on the wall, in place of any work on its word.
 pub fn revisit(entry: Entry) {
   if entry.night != @night.number { router.push(link_to(entry.night)) }
   open(entry.night)

@@ -1,4 +1,5 @@
 // Every sign that has been lit, on any night.
+import widgets/dialog
 import ./album { Entry }
 import ./bench
 import ./glass { Portrait, mood }
@@ -37,11 +38,7 @@ view Card(entry: Entry) {
   <button
     class="plain keepsake {mood(entry.night)}"
     class.single={@sign.tubes.size == 1}
-    on.click={
-      bench.revisit(entry)
-      Window.scroll_to("club")
-      stage.bring_into_sight()
-    }
+    on.click={put_on_wall(entry)}
   >
     <Portrait sign={@sign}/>
     <span class="caption">
@@ -50,4 +47,30 @@ view Card(entry: Entry) {
       <span>"Night {entry.night} · {tubes(@sign.tubes.size)}"</span>
     </span>
   </button>
+}
+
+action put_on_wall(entry: Entry) {
+  skip if running
+
+  // Another tab may change the work while the question is open, and then it's asked again.
+  var agreed: Int? = none
+  while bench.better_work(entry) is some(count) and agreed != count {
+    if not await may_replace(entry, count) { return }
+    agreed = count
+  }
+
+  bench.revisit(entry)
+  Window.scroll_to("club")
+  stage.bring_into_sight()
+}
+
+fn may_replace(entry: Entry, count: Int) -> Bool {
+  kept = tubes(entry.sign().tubes.size)
+  await dialog.confirm(
+    "Replace your better sign?",
+    detail: "Your unfinished {entry.word} takes {tubes(count)}, and the one in the gallery takes {kept}.",
+    accept: "Replace it",
+    decline: "Keep my work",
+    is_destructive: true,
+  )
 }

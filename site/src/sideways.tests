@@ -139,6 +139,26 @@ test "on a short, wide screen, each way of choosing a sign leaves it in sight" {
   }
 }
 
+test "on a phone on its side, a card's question fits, and a yes brings the sign into sight" {
+  set_time_limit(120s)
+  phone = open_phone(667, 375)
+  tab = phone.tab
+  light_word(tab, "JAZZ", [-1, 1, 0, 0])
+  hang(tab, [-1, 1, 0, -2])
+  phone.scroll_to(".keepsake")
+  top = phone.top_of(".stage")
+  tab.click(css(".keepsake"))
+  wait(1s)
+  question = tab.bounding_box(css("dialog"))
+  expect question.y >= 0.0 and question.y + question.height <= phone.height
+  tab.click("Keep my work")
+  expect phone.top_of(".stage") == top
+  tab.click(css(".keepsake"))
+  tab.click("Replace it")
+  wait(1s)
+  phone.expect_playable()
+}
+
 test "on a taller screen, the desk is under the sign, and choosing a word scrolls nothing" {
   set_time_limit(120s)
   (width, height) = each((320, 480), (390, 844), (800, 600), (1366, 600))
