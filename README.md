@@ -2,7 +2,7 @@
 
 A jazz club wants a new sign each night, and the glass bender has only two or three tubes. Pick one of the night's words and slide its letters up or down. Where two loose ends meet, two tubes become one. Once the sign is within the budget, the saxophone's breath runs through the glass and lights it, to a tune that follows its shape.
 
-- **Slide a letter** by dragging it, by the arrows at the ends of its rail, or by the arrow keys.
+- **Slide a letter** by dragging it, by the arrows at the ends of its rail, or by the arrow keys. Escape, or an interrupted touch, undoes a drag.
 - **Choose well.** Four of each night's eight words can meet the budget, and often one needs only a single tube. A word is crossed off once you've found its best and that's still too many.
 - **Press a tube in the rack** to trace it. **Hint** shows a letter to move, and **Peek** shows the sign that set the budget.
 - **Nights** are numbered, and aren't tied to the calendar. They go round twelve subjects, and an address such as `?night=7` is the same puzzle for everyone.
@@ -29,6 +29,7 @@ The brief leaves these open, and the page decides them so:
 - A tube may cross or touch itself, and a ring with no loose ends still takes a tube.
 - No word is dealt that would meet the budget before a letter has been moved.
 - A saved sign is only shown as lit, on the wall or in the gallery, if its word is on its night's list and it's within that night's budget.
+- Moving a letter puts the light out. If undoing a drag leaves a sign that's been lit for this night, it glows again at once, with no solo. One that's slid back by hand needs Light it. After a reload, the only signs that are known to have been lit are the gallery's.
 - A word opens with its unfinished work if it has any, and otherwise with its best saved sign.
 - A saved sign that's damaged is left out, and the others are kept.
 

@@ -28,17 +28,17 @@ pub live verdict = judge(@night, @night.choices[@chosen], @sign)
 
 // For each of tonight's words, the best sign that was lit or that showed it to be hopeless.
 pub live finished = @night.choices.map(choice => @album.find(@night.number, choice.word)?.sign())
-live lit_in_album = @finished.filter_map(found => found).filter(kept => @night.accepts(kept))
-pub live lit_count = @lit_in_album.size
+pub live lit_count = @finished.count(found => found is some(kept) and @night.accepts(kept))
 
-// Every sign that's known to have been lit tonight. The album won't do, since it has only one for
-// each word, which another tab may replace.
-var lit_signs = @lit_in_album
+// Every sign that has been lit here, or seen in the album, since the page loaded. The album alone
+// won't do, since it has only one for each word, which a later sign may replace.
+var known = Set.of(@album.entries)
+live was_lit = @known.has(entry_for(@night, @sign, is_lit: true))
 
 // The page tests check these after every event.
 tested claim @drafts.map(draft => draft.word) == @night.choices.map(choice => choice.word)
 tested claim if show.power is not :off { @night.accepts(@sign) and @aid is :nothing }
-tested claim if show.power is not :off { @lit_signs.has(@sign) }
+tested claim if show.power is not :off { @was_lit }
 tested claim if show.power is :playing { show.phrases == phrases_for(@sign) }
 tested claim if @aid is :hint(hint) { hint_for(@sign) == hint }
 tested claim if @aid is :tracing(tube) { tube < @sign.tubes.size }
@@ -68,6 +68,13 @@ task follow_address {
   }
 }
 
+// Another tab may light a sign too.
+task follow_album {
+  restart on @album
+
+  for entry in @album.entries { @known.add(entry) }
+}
+
 task present_first_sign { present() }
 
 pub fn link_to(number: Int) -> Href { "?night={number}" }
@@ -79,7 +86,6 @@ fn open(number: NightNumber) {
   @night = Night(number)
   @drafts = starting_drafts(@night, @sketches.value, @album)
   @chosen = starting_choice(@night, @album)
-  @lit_signs = @lit_in_album
   present()
 }
 
@@ -98,7 +104,6 @@ pub fn revisit(entry: Entry) {
   open(entry.night)
   @chosen = @night.choices.find_where(choice => choice.word == entry.word) else return
   @drafts[@chosen] = entry.sign()
-  @lit_signs.push(@sign)
   discard_sketch()
   present()
 }
@@ -112,8 +117,7 @@ pub fn choose(index: Size) {
 // Shows the chosen sign with nothing pointed out. It's still on if it has been lit before.
 fn present() {
   @aid = :nothing
-  was_lit = @lit_signs.has(@sign) and @night.accepts(@sign)
-  if was_lit { show.switch_on() } else { show.switch_off() }
+  if @was_lit and @night.accepts(@sign) { show.switch_on() } else { show.switch_off() }
 }
 
 // The sign is saved first, so that leaving in the middle of the solo loses nothing.
@@ -121,7 +125,6 @@ pub fn light() {
   offered = @sign
   if not @night.accepts(offered) { return }
   @aid = :nothing
-  @lit_signs.push(offered)
   keep(is_lit: true)
   discard_sketch()
   show.play(offered)
@@ -142,6 +145,12 @@ fn point_out(wanted: Aid) {
 
 pub fn slide(index: Size, height: Int) { hang(@sign.with_letter_at(index, height)) }
 
+// Unlike a slide back by hand, this mends the glass. If no letter ever moved, a solo plays on.
+pub fn undo_drag(index: Size, height: Int) {
+  slide(index, height)
+  if @was_lit and show.power is :off { present() }
+}
+
 pub fn nudge(index: Size, notches: Int) { slide(index, @sign.heights[index] + notches) }
 
 pub fn level() { hang(Sign.level(@sign.word)) }
@@ -159,8 +168,13 @@ fn hang(moved: Sign) {
 }
 
 fn keep(is_lit: Bool) {
-  entry = Entry { night: @night.number, word: @sign.word, heights: @sign.heights, is_lit }
+  entry = entry_for(@night, @sign, is_lit)
+  @known.add(entry)
   @saved.change(it => it.keep(entry))
+}
+
+fn entry_for(for_night: Night, hung: Sign, is_lit: Bool) -> Entry {
+  Entry { night: for_night.number, word: hung.word, heights: hung.heights, is_lit }
 }
 
 fn keep_sketch() {

@@ -81,7 +81,7 @@ view Slider(label: Str, index: Size, height: Height) {
   }
 
   fn put_back() {
-    if @grip is some(held) { bench.slide(index, held.height) }
+    if @grip is some(held) { bench.undo_drag(index, held.height) }
     @grip = none
   }
 
