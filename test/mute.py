@@ -19,6 +19,7 @@ import tempfile
 import threading
 
 RATE = 16000
+FRAME = 0.016
 STUDIO = (pathlib.Path(__file__).parent / "mute" / "studio.js").read_text()
 
 
@@ -35,7 +36,8 @@ class Tab:
         target = self.call("Target.createTarget", url="about:blank")
         self.session = self.call("Target.attachToTarget", flatten=True, **target)
         self.call("Page.enable")
-        self.call("Page.addScriptToEvaluateOnNewDocument", source=f"const rate = {RATE};{STUDIO}")
+        source = f"const rate = {RATE}, frame = {FRAME};{STUDIO}"
+        self.call("Page.addScriptToEvaluateOnNewDocument", source=source)
 
     def send(self, method, **params):
         self.last_id += 1
@@ -98,10 +100,36 @@ def peak(samples):
 def check_last_note(tab, whole):
     off = whole["notes"][-1] + 0.16
     assert peak(between(whole, off + 0.1)) > 0.05, "The last note doesn't ring on when left alone."
-    for steps in [[(off, "off")], [(off, "off"), (off + 0.016, "on")]]:
+    for steps in [[(off, "off")], [(off, "off"), (off + FRAME, "on")]]:
         take = tab.record(*steps)
         assert peak(between(take, off + 0.1)) == 0, f"{steps}: the last note rings on."
         assert take["litAt"] == whole["litAt"], f"{steps}: the sign didn't light on time."
+
+
+def check_any_moment(tab, whole, off, how, pause):
+    """A muted solo is the whole one, faded out and then left out up to the first note after `on`."""
+    on = off + pause
+    take = tab.record((off, how), (on, "on"))
+    case = f"{how} at {off:.3f} s, on at {on:.3f} s"
+    resumes = next((note for note in whole["notes"] if note > on - FRAME / 2), None)
+
+    def is_as_whole(start, end=None):
+        pairs = zip(between(take, start, end), between(whole, start, end))
+        return peak(heard - full for heard, full in pairs) < 1e-4
+
+    assert is_as_whole(0, off), f"{case}: the sound changed before it was turned off."
+    assert peak(between(take, off + 0.1, resumes)) == 0, f"{case}: it isn't silent."
+    assert take["litAt"] == whole["litAt"], f"{case}: the sign didn't light on time."
+    if resumes:
+        # The note before it would have taken 0.1 s to die away.
+        assert is_as_whole(resumes + 0.1), f"{case}: it doesn't resume with the next note."
+
+    # A click is a jump in the volume, so no millisecond may take a fifth of it.
+    fading = (off - FRAME, min(off + 0.1, resumes or off + 0.1))
+    pairs = enumerate(zip(between(take, *fading), between(whole, *fading)))
+    volumes = [(at, heard / full) for at, (heard, full) in pairs if abs(full) > 0.005]
+    for (at, volume), (next_at, next_volume) in zip(volumes, volumes[1:]):
+        assert abs(next_volume - volume) < 0.2 * (next_at - at) * 1000 / RATE, f"{case}: a click."
 
 
 signal.signal(signal.SIGALRM, lambda *_: sys.exit("Timed out."))
@@ -110,3 +138,8 @@ with open_tab() as tab:
     whole = tab.record()
     assert whole["litAt"], "The sign never lit."
     check_last_note(tab, whole)
+
+    # These fall in attacks, in held notes, in the rest between tubes and in the last note.
+    for number, frames in enumerate(range(2, 370, 9)):
+        how = ["off", "off in another tab"][number % 2]
+        check_any_moment(tab, whole, frames * FRAME, how, pause=[0, 1, 40][number % 3] * FRAME)

@@ -1,6 +1,6 @@
 // Runs before the page does. The page gets an offline audio context, and its frames follow that
-// context's clock, so a recording is the same however slow the machine is. mute.py sets `rate`.
-const frame = 0.016;
+// context's clock, so a recording is the same however slow the machine is. mute.py sets `rate`, in
+// samples a second, and `frame`, in seconds.
 const frameCount = 500;
 const studio = new OfflineAudioContext(1, frameCount * frame * rate, rate);
 window.AudioContext = function () { return studio; };
@@ -31,6 +31,11 @@ async function press(label) {
 const actions = {
   off: () => press("Turn the sound off"),
   on: () => press("Turn the sound on"),
+  "off in another tab": () => {
+    localStorage.muted = "true";
+    dispatchEvent(new StorageEvent("storage", { key: "muted", newValue: "true", storageArea: localStorage }));
+    return settle();
+  },
 };
 
 async function record(steps) {
