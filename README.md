@@ -7,12 +7,13 @@ A jazz club wants a new sign each night, and the glass bender has only two or th
 - **Press a tube in the rack** to trace it. **Hint** shows a letter to move, and **Peek** shows the sign that set the budget.
 - **Nights** are numbered, and aren't tied to the calendar. They go round twelve subjects, and an address such as `?night=7` is the same puzzle for everyone.
 - Lit signs, crossed-off words and unfinished work are kept in your browser. Pressing a sign in the gallery puts it back on the wall, in place of any unfinished work on that word. If that work takes fewer tubes, it asks first, and declining changes nothing.
+- **Turning the sound off** fades the note that's sounding within a tenth of a second, in every tab. Turned on again, it resumes with the next note.
 - **On a phone on its side,** or any screen at least 560 pixels wide and at most 520 high, the count and the buttons stand beside the sign, and choosing a word or a card scrolls them into sight.
 
 It's written in Stet, whose web pages are experimental. It has only been tried in Chromium.
 
     stet run --watch    # serves it at http://127.0.0.1:8080, and needs Node 22.15 or later
-    stet test           # runs the tests, some of them in Chromium
+    stet test           # runs the tests, some of them in Chromium. --scripts adds one of the sound, which needs Python
     stet prove          # proves the claims
     stet release        # writes the site to site/dist
 
@@ -59,6 +60,7 @@ The proofs are about calls that return. They don't show that nothing panics, and
 - **That your work is as you left it.** Generated evenings of moves, lightings, traces, reloads and changes of night are compared with a plain record of what was done.
 - The controls, interrupted drags and solos, the figures and messages, the address, two tabs at once, damaged saves, and small screens.
 - The melody's notes, and that a solo plays in Chromium without an error. Nobody has listened to it.
+- **That muting is quick and has no click.** test/mute.py records the built page's sound, mutes it at some forty moments of a solo, and compares the samples with the whole solo's. A device's own delay isn't counted.
 
 No test looks at pixels, so a style sheet could give the glass a wrong color or width, or hide the controls in a high-contrast theme, unnoticed.
 

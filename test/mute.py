@@ -125,8 +125,9 @@ def check_any_moment(tab, whole, off, how, pause):
         assert is_as_whole(resumes + 0.1), f"{case}: it doesn't resume with the next note."
 
     # A click is a jump in the volume, so no millisecond may take a fifth of it.
+    ringing = tab.record((off, "drop later notes"))
     fading = (off - FRAME, min(off + 0.1, resumes or off + 0.1))
-    pairs = enumerate(zip(between(take, *fading), between(whole, *fading)))
+    pairs = enumerate(zip(between(take, *fading), between(ringing, *fading)))
     volumes = [(at, heard / full) for at, (heard, full) in pairs if abs(full) > 0.005]
     for (at, volume), (next_at, next_volume) in zip(volumes, volumes[1:]):
         assert abs(next_volume - volume) < 0.2 * (next_at - at) * 1000 / RATE, f"{case}: a click."

@@ -8,10 +8,27 @@ const loudness = 0.16
 const attack = 0.03
 const release = 0.08
 
+// Muting fades the sound over this time, since cutting it dead would click.
+const fade = 0.04
+
 live muting = storage.slot("muted", false)
 pub live is_muted = @muting.value
 
 var audio: AudioContext? = none
+
+// Every note goes out through this. Muting closes it for good, so a note that's cut can't come
+// back.
+var outlet: GainNode? = none
+
+// This is a task because another tab can turn the sound off too.
+task hush {
+  run while @is_muted
+
+  closing = @outlet.take() else return
+  now = closing.context.current_time
+  closing.gain.set_value_at_time(1.0, now)
+  closing.gain.linear_ramp_to_value_at_time(0.0, now + fade)
+}
 
 pub fn toggle_mute() {
   @muting.set(not @is_muted)
@@ -49,9 +66,17 @@ pub fn blow(note: Note) {
 
   reed.connect(horn)
   horn.connect(volume)
-  volume.connect(context.destination)
+  volume.connect(open_outlet(context))
   reed.start(now)
   reed.stop(ends + release)
+}
+
+fn open_outlet(context: AudioContext) -> GainNode {
+  if @outlet is some(open) { return open }
+  fresh = GainNode(context)
+  fresh.connect(context.destination)
+  @outlet = fresh
+  fresh
 }
 
 // It grows slowly, so only the long notes have any.

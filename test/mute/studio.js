@@ -11,8 +11,12 @@ window.requestAnimationFrame = (callback) => { waiting.set(++lastRequest, callba
 window.cancelAnimationFrame = (request) => waiting.delete(request);
 
 const notes = new Set();
+let isDroppingNotes = false;
 const start = OscillatorNode.prototype.start;
-OscillatorNode.prototype.start = function (time) { notes.add(time); start.call(this, time); };
+OscillatorNode.prototype.start = function (time) {
+  notes.add(time);
+  start.call(this, isDroppingNotes ? frameCount * frame : time);
+};
 
 localStorage.clear();
 localStorage.sketches = JSON.stringify({ entries: [{ night: 1, word: "JAZZ", heights: [0, 2, 1, -1] }] });
@@ -31,6 +35,7 @@ async function press(label) {
 const actions = {
   off: () => press("Turn the sound off"),
   on: () => press("Turn the sound on"),
+  "drop later notes": () => { isDroppingNotes = true; },
   "off in another tab": () => {
     localStorage.muted = "true";
     dispatchEvent(new StorageEvent("storage", { key: "muted", newValue: "true", storageArea: localStorage }));
