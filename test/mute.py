@@ -31,8 +31,9 @@ class QuietHandler(http.server.SimpleHTTPRequestHandler):
 class Tab:
     """Speaks the DevTools protocol to Chromium, over its standard input and output."""
 
-    def __init__(self, browser):
-        self.browser, self.unread, self.last_id, self.session = browser, b"", 0, {}
+    def __init__(self, browser, url):
+        self.browser, self.url = browser, url
+        self.unread, self.last_id, self.session = b"", 0, {}
         target = self.call("Target.createTarget", url="about:blank")
         self.session = self.call("Target.attachToTarget", flatten=True, **target)
         self.call("Page.enable")
@@ -59,7 +60,7 @@ class Tab:
 
     def record(self, *steps):
         """Lights JAZZ, and takes each (time, step) as its solo plays."""
-        self.send("Page.navigate", url=os.environ["URL"])
+        self.send("Page.navigate", url=self.url)
         self.wait_for("method", "Page.loadEventFired")
         expression = f"record({json.dumps(steps)})"
         reply = self.call(
@@ -76,7 +77,7 @@ def open_tab():
     chromium = next((name for name in names if name and shutil.which(name)), None)
     assert chromium, "This needs Chromium, on PATH or at CHROME_PATH."
     handler = functools.partial(QuietHandler, directory=os.environ["SITE"])
-    server = http.server.ThreadingHTTPServer(("127.0.0.1", int(os.environ["PORT"])), handler)
+    server = http.server.ThreadingHTTPServer(("127.0.0.1", 0), handler)
     threading.Thread(target=server.serve_forever, daemon=True).start()
     with tempfile.TemporaryDirectory(ignore_cleanup_errors=True) as profile:
         # Chromium wants its pipe on descriptors 3 and 4. It only ever loads this page.
@@ -84,7 +85,7 @@ def open_tab():
         command = ["sh", "-c", 'exec "$@" 3<&0 4>&1 >/dev/null 2>&1', "sh", chromium, *flags]
         with subprocess.Popen(command, stdin=subprocess.PIPE, stdout=subprocess.PIPE) as browser:
             try:
-                yield Tab(browser)
+                yield Tab(browser, f"http://127.0.0.1:{server.server_port}/")
             finally:
                 browser.terminate()
 
