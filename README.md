@@ -58,6 +58,7 @@ The proofs are about calls that return. They don't show that nothing panics, and
 - **That no arrangement of a word takes fewer tubes than the bender's,** which "needs 4", the hints and the crossing off rely on. It's compared with tracing every arrangement of every listed word, and it's proved that a night deals no other words.
 - **That an address stays the same puzzle.** The words, the budget and each word's fewest are pinned for all 9,999 nights, and each night has eight different words, of which four can meet the budget. That runs as native code, and a few nights are compared with what the page deals.
 - **That your work is as you left it.** Generated evenings of moves, lightings, traces, reloads and changes of night are compared with a plain record of what was done.
+- **That the sign and the desk are in sight together on a short, wide screen,** at ten sizes from 568×320 to 1280×500, in Chromium and not on a real phone.
 - The controls, interrupted drags and solos, the figures and messages, the address, two tabs at once, damaged saves, and small screens.
 - The melody's notes, and that a solo plays in Chromium without an error. Nobody has listened to it.
 - **That muting is quick and has no click.** test/mute.py records the built page's sound, mutes it at some forty moments of a solo, and compares the samples with the whole solo's. A device's own delay isn't counted.
@@ -66,7 +67,7 @@ No test looks at pixels, so a style sheet could give the glass a wrong color or 
 
 ## The code
 
-It's all in site/src.
+It's all in site/src, but for the script in test/ that records the sound.
 
 | Files | What they have |
 |-|-|
