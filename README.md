@@ -22,6 +22,8 @@ It's written in Stet, whose web pages are experimental. It has only been tried i
 1. Every stroke is covered exactly once, though tubes may meet at a point.
 2. The tube count is the true minimum for the joined strokes, and the route that's shown achieves it.
 3. Each night's budget comes from a sign that the game has built.
+4. A sign says "by hand" only if its route is the one you laid, and covers every stroke exactly once with the fewest tubes.
+5. While you bend, following Hint always finishes the sign, and never takes back more runs than it has to.
 
 The brief leaves these open, and the page decides them so:
 
@@ -33,6 +35,16 @@ The brief leaves these open, and the page decides them so:
 - Moving a letter puts the light out. If undoing a drag leaves a sign that's been lit for this night, it glows again at once, with no solo. One that's slid back by hand needs Light it. After a reload, the only signs that are known to have been lit are the gallery's.
 - A word opens with its unfinished work if it has any, and otherwise with its best saved sign.
 - A saved sign that's damaged is left out, and the others are kept.
+
+### Bending by hand
+
+- Any sign within the budget can be bent. Meanwhile its letters can't move, its light is off, and the bender's route is hidden. When you leave, a sign that was lit glows again.
+- A *joint* is where a stroke ends alone, or three or more meet. A ring with neither has one, at its leftmost point. A *run* is the glass from one joint to the next, and can be laid either way.
+- A tube starts at any joint with a bare run, and its start can be changed until its first run is laid. It takes one whole bare run at a time from its tip, and ends when the tip has none. You get as many tubes as the sign's count. Any other move changes nothing.
+- Undo takes back one run, and a tube's start goes with its first. Nothing warns of a dead end until the last tube has ended. Hint lays nothing: it shows a move from which you can finish, or else says the fewest runs to take back.
+- The last run lights and saves the sign, with your route. In the gallery fewer tubes win, then a hand-bent sign, and then the newer. Whenever the letters hang as in a hand-bent sign there, that route is shown and lit.
+- Unfinished bending is kept for each night and word, until that word's letters come to rest at other heights.
+- A saved route that's damaged, or doesn't fit its sign, is dropped, and the sign is kept without "by hand".
 
 ## What's proved
 
