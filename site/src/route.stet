@@ -4,7 +4,7 @@ import ./tube { Tube, are_separate, fuse }
 
 part proofs/fewest
 
-spec fn uses(route: [Tube], stroke: Stroke) -> Int { route.sum(tube => tube.uses(stroke)) }
+pub spec fn uses(route: [Tube], stroke: Stroke) -> Int { route.sum(tube => tube.uses(stroke)) }
 
 // The route runs along each of the strokes exactly once, and along nothing else.
 pub spec fn covers(route: [Tube], strokes: [Stroke]) -> Bool {

@@ -77,13 +77,13 @@ pub fn fuse(first: Tube, second: Tube) -> Tube? {
   none
 }
 
-fn Tube.followed_by(self, next: Tube) -> Tube {
+pub fn Tube.followed_by(self, next: Tube) -> Tube {
   require @end() == next.start()
 
   Tube { steps: @steps + next.steps }
 }
 
-fn Tube.reversed(self) -> Tube {
+pub fn Tube.reversed(self) -> Tube {
   claim result.start() == @end() and result.end() == @start()
   claim every stroke: Stroke { result.uses(stroke) == @uses(stroke) }
 
