@@ -14,6 +14,8 @@ pub type Sign {
   pub readonly heights: List<Height>,
   pub readonly strokes: List<Stroke>,
   pub readonly tubes: List<Tube>,
+  // Whether the tubes are the player's, and not the bender's.
+  pub readonly is_by_hand: Bool = false,
 }
   claim @heights.size == @word.size
   claim @strokes == set_letters(@word, @heights)
@@ -24,6 +26,7 @@ pub type Sign {
 pub fn Sign.new(word: Word, heights: [Height]) -> Sign {
   require heights.size == word.size
   claim result.word == word and result.heights == heights
+  claim not result.is_by_hand
 
   strokes = set_letters(word, heights)
   Sign { word, heights, strokes, tubes: trace(strokes) }
@@ -34,6 +37,13 @@ pub fn Sign.level(word: Word) -> Sign {
   claim every height in result.heights { height == 0 }
 
   Sign(word, List.filled(word.size, Height(0)))
+}
+
+// The same sign, with tubes that were laid by hand.
+pub fn Sign.bent(self, tubes: [Tube]) -> Sign {
+  proved require covers(tubes, @strokes) and tubes.size <= @tubes.size
+
+  Sign { ..self, tubes, is_by_hand: true }
 }
 
 pub fn Sign.is_level(self) -> Bool { @heights.all(height => height == 0) }
