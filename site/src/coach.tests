@@ -54,15 +54,15 @@ fn is_joint(glass: [Stroke], point: Point) -> Bool {
   lap.last() == point and lap.all(corner => corner.x >= point.x)
 }
 
-fn Model.moves(self, glass: [Stroke]) -> List<List<Point>> {
+fn Model.moves(self, glass: [Stroke], joints: [Point]) -> List<List<Point>> {
   var moves = List<List<Point>>()
   if @tip is some(tip) {
     moves = meeting(@bare, tip).map(first => follow(glass, tip, first))
   }
 
   if @tubes_left > 0 and (@tip is none or @is_new_tube) {
-    for end in Set.of(@bare.flat_map(stroke => [stroke.a, stroke.b])) {
-      if is_joint(glass, end) and end != @tip { moves.push([end]) }
+    for joint in joints {
+      if joint != @tip and not meeting(@bare, joint).is_empty() { moves.push([joint]) }
     }
   }
 
@@ -78,13 +78,18 @@ fn Model.after(self, move: [Point]) -> Model {
   Model { bare, tubes_left: @tubes_left - Int(@is_new_tube), tip }
 }
 
-type Search { glass: List<Stroke>, answers: Map<Model, Bool> = Map(), seen: Set<Model> = Set() }
+type Search {
+  glass: List<Stroke>,
+  joints: List<Point>,
+  answers: Map<Model, Bool> = Map(),
+  seen: Set<Model> = Set(),
+}
 
 // Tries every way to go on, other than swapping one start for another.
 fn Search.can_finish(edit self, model: Model) -> Bool {
   if @answers.get(model) is some(answer) { return answer }
   var answer = model.bare.is_empty()
-  for move in model.moves(@glass) {
+  for move in model.moves(@glass, @joints) {
     if move.size > 1 or not model.is_new_tube { answer = answer or @can_finish(model.after(move)) }
   }
 
@@ -104,7 +109,7 @@ fn corners_of(move: Move) -> List<Point> {
 fn Search.compare(edit self, bending: Bending, model: Model, astray: Int) {
   if @seen.has(model) { return }
   @seen.add(model)
-  expect Set.of(bending.moves().map(corners_of)) == Set.of(model.moves(@glass))
+  expect Set.of(bending.moves().map(corners_of)) == Set.of(model.moves(@glass, @joints))
   expect bending.tip() == model.tip and (bending.finished() is none) == (model.bare.size > 0)
   if model.bare.is_empty() { return }
   match cue_for(bending) {
@@ -126,7 +131,11 @@ fn Search.compare(edit self, bending: Bending, model: Model, astray: Int) {
 }
 
 fn compare_with_model(sign: Sign) {
-  var search = Search { glass: sign.strokes }
+  var search = Search { glass: sign.strokes, joints: [] }
+  for end in Set.of(sign.strokes.flat_map(stroke => [stroke.a, stroke.b])) {
+    if is_joint(sign.strokes, end) { search.joints.push(end) }
+  }
+
   search.compare(Bending(sign), Model { bare: sign.strokes, tubes_left: sign.tubes.size }, 0)
 }
 
