@@ -2,20 +2,30 @@
 import json { Json }
 import ./alphabet { Word }
 import ./night { Night, NightNumber }
+import ./notation { Route, bent_along, route_of }
 import ./salvage { sound_entries }
 import ./sign { Height, Sign }
 
-// A sign that isn't lit is the best that its word can do, and was still over the budget. Only the
-// heights are saved, so a count of tubes is always worked out afresh.
-pub data Entry { night: NightNumber, word: Word, heights: List<Height>, is_lit: Bool }
-  where heights.size == word.size
+// A sign that isn't lit is the best that its word can do, and was still over the budget. No count
+// of tubes is saved, so that's always worked out afresh. Only a hand-bent sign has a route.
+pub data Entry {
+  night: NightNumber,
+  word: Word,
+  heights: List<Height>,
+  is_lit: Bool,
+  route: Route? = none,
+} where heights.size == word.size
 
 Entry is Json
 
 pub fn Entry.sign(self) -> Sign {
   claim result.word == @word and result.heights == @heights
 
-  Sign(@word, @heights)
+  // A sign is only called hand-bent if it has the very route that was saved with it.
+  claim if result.is_by_hand { @is_lit and @route == route_of(result.tubes) }
+
+  plain = Sign(@word, @heights)
+  if @is_lit { bent_along(plain, @route) } else { plain }
 }
 
 pub fn Entry.is_for(self, night: NightNumber, word: Str) -> Bool {
@@ -40,7 +50,19 @@ Album is Json
 
 // `decode_saved` has Stet check that a later version can still read what this one saves.
 pub fn read_album(text: Str) -> Album? {
-  json.decode_saved<Album>(text) catch _ { Album { entries: try sound_entries<Entry>(text) } }
+  json.decode_saved<Album>(text) catch _ { Album { entries: try sound_entries(text, read_entry) } }
+}
+
+data WithoutRoute { night: NightNumber, word: Word, heights: List<Height>, is_lit: Bool }
+  where heights.size == word.size
+
+WithoutRoute is Json
+
+// A route that can't be read doesn't take its sign with it.
+fn read_entry(text: Str) -> Entry? {
+  if json.try_decode<Entry>(text) is some(entry) { return entry }
+  WithoutRoute { night, word, heights, is_lit } = try json.try_decode<WithoutRoute>(text)
+  Entry { night, word, heights, is_lit }
 }
 
 pub fn Album.find(self, night: NightNumber, word: Str) -> Entry? {
@@ -73,12 +95,10 @@ pub fn Album.lit(self, most: Size) -> List<Entry> {
   found
 }
 
-// Keeps this sign in place of its word's earlier one, unless that took fewer tubes.
+// Keeps this sign in place of its word's earlier one, unless that one is better.
 pub fn Album.keep(edit self, entry: Entry) {
   // A sign that's as good as any for its word takes their place, as the newest.
-  claim if (old @entries).any(
-    earlier => are_rivals(earlier, entry) and tubes_of(earlier) < tubes_of(entry)
-  ) {
+  claim if (old @entries).any(earlier => are_rivals(earlier, entry) and is_better(earlier, entry)) {
     identical(self, old self)
   } else {
     @entries == (old @entries).filter(earlier => not are_rivals(earlier, entry)) + [entry]
@@ -94,7 +114,14 @@ pub fn Album.keep(edit self, entry: Entry) {
 
   // Nobody's new record is forgotten.
   claim @entries.has(entry)
-    or any kept in @entries { are_rivals(kept, entry) and tubes_of(kept) < tubes_of(entry) }
+    or any kept in @entries { are_rivals(kept, entry) and is_better(kept, entry) }
+
+  // The bender's route never displaces one that was laid by hand, unless it saves a tube.
+  claim every earlier in old @entries {
+    if earlier.sign().is_by_hand and not entry.sign().is_by_hand {
+      @entries.has(earlier) or tubes_of(entry) < tubes_of(earlier)
+    }
+  }
 
   if @entries.any(kept => kept.is_for(entry.night, entry.word) and not entry.replaces(kept)) {
     return
@@ -105,8 +132,11 @@ pub fn Album.keep(edit self, entry: Entry) {
 }
 
 fn Entry.replaces(self, other: Entry) -> Bool {
-  other.is_for(@night, @word) and @sign().tubes.size <= other.sign().tubes.size
+  other.is_for(@night, @word) and rank(@sign()) <= rank(other.sign())
 }
+
+// The lower is the better.
+fn rank(sign: Sign) -> (Int, Bool) { (sign.tubes.size, not sign.is_by_hand) }
 
 // The claims use these, and not the code's own helpers, so that a slip in one of those shows.
 spec fn are_rivals(one: Entry, other: Entry) -> Bool {
@@ -114,6 +144,11 @@ spec fn are_rivals(one: Entry, other: Entry) -> Bool {
 }
 
 spec fn tubes_of(entry: Entry) -> Int { entry.sign().tubes.size }
+
+spec fn is_better(one: Entry, other: Entry) -> Bool {
+  tubes_of(one) < tubes_of(other)
+    or (tubes_of(one) == tubes_of(other) and one.sign().is_by_hand and not other.sign().is_by_hand)
+}
 
 spec fn is_earned(entry: Entry) -> Bool {
   entry.is_lit

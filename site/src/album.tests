@@ -1,3 +1,5 @@
+import ./samples { jazz_in_three_moves, jazz_moves, tubes_laid_by }
+
 fn jazz(night: NightNumber, heights: [Height]) -> Entry {
   Entry { night, word: "JAZZ", heights, is_lit: true }
 }
@@ -25,4 +27,37 @@ test "of two signs that take as many tubes, the later is kept, and becomes the n
   expect album.latest_night() == 13
   album.keep(lower)
   expect album.entries == [elsewhere, lower] and album.latest_night() == 1
+}
+
+fn three_by_hand() -> Entry {
+  Entry { ..jazz(1, [-1, 1, 0, 0]), route: tubes_laid_by(jazz_in_three_moves) }
+}
+
+test "fewer tubes win, then a sign that's bent by hand, and then the newer" {
+  turned = tubes_laid_by(jazz_in_three_moves).map(tube => tube.reversed())
+
+  // Each has its place, and the last has a route that's another sign's.
+  ranked = [
+    (1, Entry { ..with_two, route: tubes_laid_by(jazz_moves) }),
+    (2, with_two),
+    (3, three_by_hand()),
+    (3, Entry { ..three_by_hand(), route: turned }),
+    (4, with_three),
+    (4, Entry { ..three_by_hand(), is_lit: false }),
+    (4, Entry { ..with_three, route: turned }),
+  ]
+  for (first_place, first) in ranked {
+    for (second_place, second) in ranked {
+      var album = Album { entries: [copy first] }
+      album.keep(second)
+      expect album.entries == [if first_place < second_place { first } else { second }]
+    }
+  }
+}
+
+test "a sign outlasts a route that can't be read, and so does its neighbor's route" {
+  damaged = each(`"tail"`, "7", "[7]", `[[{"x":1}]]`, `[[{"x":1e99,"y":0}]]`, `{}`, "null")
+  entry = `{"night":1,"word":"JAZZ","heights":[0,2,1,-1],"is_lit":true,"route":` + "{damaged}}"
+  album = read_album(`{"entries":[` + "{entry},{json.encode(three_by_hand())}]}")
+  expect album == Album { entries: [with_two, three_by_hand()] }
 }

@@ -28,6 +28,13 @@ pub const jazz_moves: List<Text> = [
   tail, from_tail, back(bar), peak, back(up_right_leg), left_foot, up_left_leg, back(from_hook),
 ]
 
+// The same word at [-1, 1, 0, 0], where the last Z touches nothing.
+pub const jazz_in_three_moves: List<Text> = [
+  "42,6", "42,6 41,8 32,8 42,0 33,0 32,2", "32,6", "32,6 31,8 22,8 32,0 23,0 22,2 19,2",
+  "19,2 13,2", "13,2 16,-2 19,2", "19,2 22,6", "10,6", "10,6 13,2",
+  "13,2 10,2 8,2 8,8 6,10 2,10 0,8",
+]
+
 pub const m_foot = "0,4"
 pub const to_first_waist =
   "0,4 2,4 2,-4 7,2 12,-4 12,4 14,4 16,4 16,10 18,12 22,12 24,10 24,4 26,4 28,4 28,0"

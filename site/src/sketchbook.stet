@@ -18,7 +18,7 @@ Sketchbook is Json
 
 pub fn read_sketchbook(text: Str) -> Sketchbook? {
   json.decode_saved<Sketchbook>(text) catch _ {
-    Sketchbook { entries: try sound_entries<Sketch>(text) }
+    Sketchbook { entries: try sound_entries(text, json.try_decode<Sketch>) }
   }
 }
 

@@ -1,6 +1,9 @@
 // The straight lines that a sign is drawn with. y grows downward, as it does on the screen.
+import json { Json }
 
 pub data Point { x: Int, y: Int }
+
+Point is Json
 
 // Strokes only ever meet at their ends, so a line that another one joins is written as two.
 pub data Stroke { a: Point, b: Point }
