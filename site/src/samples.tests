@@ -1,7 +1,10 @@
-// The signs that the tests of bending share, all from night 1, and names for their glass.
+// The signs that the tests of bending share, and names for their glass.
+import random
+import ./bender { best_near }
 import ./bending { Bending, Move }
 import ./sign { Sign }
 import ./strokes { Point }
+import ./subjects { subjects }
 
 pub const jazz: Sign = Sign("JAZZ", [0, 2, 1, -1])
 pub const murmur: Sign = Sign("MURMUR", [2, -2, 2, 2, -2, 2])
@@ -94,4 +97,21 @@ pub fn bend(sign: Sign, moves: [Text]) -> Bending {
   }
 
   bending
+}
+
+// Each position of some random play, on each of a subject's words that can meet a budget.
+pub fn positions(subject: Size) -> List<Bending> {
+  var rng = random.new(subject), found = List<Bending>()
+  for word in subjects[subject].words {
+    var sign = Sign.level(word)
+    for index in 0..word.size { sign = sign.with_letter_at(index, rng.below(5) - 2) }
+    var bending = Bending(best_near(sign))
+    while bending.sign.tubes.size <= 3 and bending.moves() is [_, ..] {
+      found.push(copy bending)
+      moves = bending.moves()
+      _ = bending.make(moves[rng.below(moves.size)])
+    }
+  }
+
+  found
 }
