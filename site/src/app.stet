@@ -7,7 +7,9 @@ import ./bench
 import ./desk { Desk }
 import ./gallery { Gallery }
 import ./glass { mood }
+import ./hand
 import ./help { Help }
+import ./jig
 import ./night { Night }
 import ./order { Order, Words }
 import ./sax
@@ -27,10 +29,13 @@ claim before bench.revisit(entry) {
   bench.better_work(entry) returned none or dialog.confirm returned true
 }
 
-type Shortcut = light | hint | help
+type Shortcut = light | bend | undo | leave | hint | help
 
 const commands = [
   shortcuts.Command { id: Shortcut.light, label: "Light the sign", keys: "l" },
+  shortcuts.Command { id: Shortcut.bend, label: "Bend it by hand", keys: "b" },
+  shortcuts.Command { id: Shortcut.undo, label: "Take back a run", keys: "u" },
+  shortcuts.Command { id: Shortcut.leave, label: "Leave the bending", keys: "escape" },
   shortcuts.Command { id: Shortcut.hint, label: "Ask for a hint", keys: "h" },
   shortcuts.Command { id: Shortcut.help, label: "How to play", keys: "?" },
 ]
@@ -41,7 +46,10 @@ var is_helping = false
 fn run(shortcut: Shortcut) {
   match shortcut {
     :light => bench.light()
-    :hint => bench.ask_for_hint()
+    :bend => jig.begin()
+    :undo => jig.undo()
+    :leave => jig.leave()
+    :hint => if hand.work is none { bench.ask_for_hint() } else { jig.hint() }
     :help => @is_helping = true
   }
 }

@@ -3,7 +3,10 @@ import router
 import storage
 import ./album { Album, Entry, read_album }
 import ./bender { Aid, hint_for }
+import ./bending { Move }
+import ./hand
 import ./night { Night, NightNumber }
+import ./notation { Route, bent_along, route_of }
 import ./show
 import ./sign { Sign }
 import ./sketchbook { Sketch, Sketchbook, read_sketchbook }
@@ -23,7 +26,9 @@ pub var drafts = starting_drafts(@night, @sketches.value, @album)
 pub var chosen = starting_choice(@night, @album)
 pub var aid = Aid.nothing
 
-pub live sign = @drafts[@chosen]
+live hanging = @drafts[@chosen]
+live own_route: Route? = @routes.get(entry_for(@night, @hanging, is_lit: true))
+pub live sign = bent_along(@hanging, @own_route)
 pub live verdict = judge(@night, @night.choices[@chosen], @sign)
 
 // For each of tonight's words, the best sign that was lit or that showed it to be hopeless.
@@ -32,8 +37,11 @@ pub live lit_count = @finished.count(found => found is some(kept) and @night.acc
 
 // Every sign that has been lit here, or seen in the album, since the page loaded. The album alone
 // won't do, since it has only one for each word, which a later sign may replace.
-var known = Set.of(@album.entries)
+var known = Set.of(@album.entries.map(without_route))
 live was_lit = @known.has(entry_for(@night, @sign, is_lit: true))
+
+// The latest route that was laid by hand, for each of those signs that has one.
+var routes = Map<Entry, Route>()
 
 // The page tests check these after every event.
 tested claim @drafts.map(draft => draft.word) == @night.choices.map(choice => choice.word)
@@ -42,6 +50,9 @@ tested claim if show.power is not :off { @was_lit }
 tested claim if show.power is :playing { show.phrases == phrases_for(@sign) }
 tested claim if @aid is :hint(hint) { hint_for(@sign) == hint }
 tested claim if @aid is :tracing(tube) { tube < @sign.tubes.size }
+tested claim if hand.work is some(work) {
+  work.sign.strokes == @sign.strokes and show.power is :off and @aid is :nothing
+}
 
 fn starting_drafts(for_night: Night, unfinished: Sketchbook, kept: Album) -> List<Sign> {
   for_night.choices.map(choice => {
@@ -72,8 +83,18 @@ task follow_address {
 task follow_album {
   restart on @album
 
-  for entry in @album.entries { @known.add(entry) }
+  for entry in @album.entries { remember(entry) }
+
+  // If it has bent this very sign another way, the breath is no longer in the glass.
+  if show.power is :playing and show.phrases != phrases_for(@sign) { present() }
 }
+
+fn remember(entry: Entry) {
+  @known.add(without_route(entry))
+  if entry.route is some(route) { @routes[without_route(entry)] = route }
+}
+
+fn without_route(entry: Entry) -> Entry { Entry { ..entry, route: none } }
 
 task present_first_sign { present() }
 
@@ -116,6 +137,7 @@ pub fn choose(index: Size) {
 
 // Shows the chosen sign with nothing pointed out. It's still on if it has been lit before.
 fn present() {
+  hand.put_down()
   @aid = :nothing
   if @was_lit and @night.accepts(@sign) { show.switch_on() } else { show.switch_off() }
 }
@@ -123,11 +145,28 @@ fn present() {
 // The sign is saved first, so that leaving in the middle of the solo loses nothing.
 pub fn light() {
   offered = @sign
-  if not @night.accepts(offered) { return }
+  if hand.work is not none or not @night.accepts(offered) { return }
   @aid = :nothing
   keep(is_lit: true)
   discard_sketch()
   show.play(offered)
+}
+
+// Returns false if the sign can't be bent, or already is being.
+pub fn begin_bending() -> Bool {
+  if hand.work is not none or not @night.accepts(@sign) { return false }
+  point_out(:nothing)
+  hand.begin(@sign)
+  true
+}
+
+pub fn leave_bending() { present() }
+
+pub fn bend(move: Move) {
+  bent = hand.make(move) else return
+  hand.put_down()
+  @routes[entry_for(@night, bent, is_lit: true)] = route_of(bent.tubes)
+  light()
 }
 
 pub fn ask_for_hint() {
@@ -157,7 +196,7 @@ pub fn level() { hang(Sign.level(@sign.word)) }
 
 // Moving a letter breaks the glass, so the light goes out.
 fn hang(moved: Sign) {
-  if moved.heights == @sign.heights { return }
+  if hand.work is not none or moved.heights == @sign.heights { return }
   @drafts[@chosen] = moved
   keep_sketch()
   show.switch_off()
@@ -168,8 +207,9 @@ fn hang(moved: Sign) {
 }
 
 fn keep(is_lit: Bool) {
-  entry = entry_for(@night, @sign, is_lit)
-  @known.add(entry)
+  var entry = entry_for(@night, @sign, is_lit)
+  if @sign.is_by_hand { entry.route = route_of(@sign.tubes) }
+  remember(entry)
   @saved.change(it => it.keep(entry))
 }
 

@@ -10,19 +10,22 @@
   background: var(--panel);
 }
 
-.advice { margin: 0; flex-basis: 100%; color: #d9d4f2; }
+.advice { position: relative; margin: 0; flex-basis: 100%; color: #d9d4f2; }
 .buttons { display: flex; gap: 6px; }
 .buttons button { height: 42px; }
+.buttons .second:enabled { border-color: var(--gold); background: #ffc24714; color: var(--gold); }
 .buttons .primary { min-width: 8rem; font-weight: 700; }
 .buttons .primary:disabled { background: #2c2646; color: #d9d4f2; }
 .buttons .primary:enabled { box-shadow: 0 0 22px #ff4f9a80; }
 
 .tally, .rack, .excess { display: flex; align-items: center; }
-.tally { flex: 1; min-width: 0; }
+.tally { flex: 1; min-width: 0; min-height: 48px; }
 .tally p { flex: none; display: grid; margin: 0; width: 6.6rem; line-height: 1.15; }
 .tally small { color: var(--soft); }
 .count { font-size: 1.45rem; white-space: nowrap; }
 .within .count { color: var(--mint); }
+.progress p { width: auto; }
+.progress .count { color: var(--gas); }
 
 .excess { min-width: 0; }
 .rack { flex: none; margin-right: 6px; padding: 2px 4px; border: 1.5px solid #6b6494; border-radius: 10px; }

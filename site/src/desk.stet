@@ -1,7 +1,11 @@
 // The strip under the picture: the tubes that are in use, the bender's advice, and the buttons.
 import icons { Icon }
 import ./bench
+import ./bending { Bending }
+import ./directions { count_runs, name_tube, prompt, recount }
 import ./glass { gas }
+import ./hand
+import ./jig
 import ./show
 import ./verdict { advice, applause, describe_hint, describe_tube, tubes }
 
@@ -17,31 +21,78 @@ pub view Desk() {
   }
 
   <section class="desk" aria-label="Workbench">
-    <Tally count={bench.sign.tubes.size} budget={bench.night.budget()}/>
-    <div class="buttons">
-      <button
-        class="ghost"
-        disabled={bench.verdict is :hopeless | :perfect}
-        on.click={bench.ask_for_hint()}
-      >
-        <Icon name={icons.lightbulb}/>
-        "Hint"
-      </button>
-      <button class="ghost" disabled={bench.sign.is_level()} on.click={bench.level()}>
-        <Icon name={icons.rotate_ccw}/>
-        "Level"
-      </button>
-      <button
-        class="primary"
-        disabled={not bench.night.accepts(bench.sign)}
-        on.click={bench.light()}
-      >
-        <Icon name={icons.music}/>
-        if show.power is :off { "Light it" } else { "Play again" }
-      </button>
-    </div>
-    <p class="advice" role="status">{@message}</p>
+    if hand.work is some(work) {
+      <Progress work={work}/>
+      <BendingButtons work={work}/>
+    } else {
+      <Tally count={bench.sign.tubes.size} budget={bench.night.budget()}/>
+      <Buttons/>
+    }
+    <p class="advice" role="status">
+      if hand.work is some(work) {
+        <span class="sr-only">"{recount(work, hand.news)} "</span>
+        <span class="prompt">{prompt(work, hand.news)}</span>
+      } else {
+        {@message}
+      }
+    </p>
   </section>
+}
+
+view Buttons() {
+  live is_over_budget = not bench.night.accepts(bench.sign)
+
+  <div class="buttons">
+    <button
+      class="ghost"
+      disabled={bench.verdict is :hopeless | :perfect}
+      on.click={bench.ask_for_hint()}
+    >
+      <Icon name={icons.lightbulb}/>
+      "Hint"
+    </button>
+    <button class="ghost" disabled={bench.sign.is_level()} on.click={bench.level()}>
+      <Icon name={icons.rotate_ccw}/>
+      "Level"
+    </button>
+    <button id="bend" class="second" disabled={@is_over_budget} on.click={jig.begin()}>
+      <Icon name={icons.flame}/>
+      "Bend it"
+    </button>
+    <button id="light" class="primary" disabled={@is_over_budget} on.click={bench.light()}>
+      <Icon name={icons.music}/>
+      if show.power is :off { "Light it" } else { "Play again" }
+    </button>
+  </div>
+}
+
+// A button that was disabled by its own press would lose the focus, so these only say that they are.
+view BendingButtons(work: Bending) {
+  <div class="buttons">
+    <button class="ghost" on.click={jig.hint()}><Icon name={icons.lightbulb}/> "Hint"</button>
+    <button
+      class="ghost"
+      aria-disabled={work.laid.is_empty() and work.start is none}
+      on.click={hand.start_over()}
+    >
+      <Icon name={icons.rotate_ccw}/>
+      "Start over"
+    </button>
+    <button id="undo" class="ghost" aria-disabled={work.laid.is_empty()} on.click={hand.undo()}>
+      <Icon name={icons.undo_2}/>
+      "Undo"
+    </button>
+    <button class="second" on.click={jig.leave()}><Icon name={icons.x}/> "Leave"</button>
+  </div>
+}
+
+view Progress(work: Bending) {
+  <div class="tally progress">
+    <p>
+      <strong class="count {gas(work.tube_number() - 1)}">{name_tube(work)}</strong>
+      <small>"{count_runs(work.bare.size)} bare"</small>
+    </p>
+  </div>
 }
 
 // The rack has a slot for each tube in the budget, and the rest stand outside it.

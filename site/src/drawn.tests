@@ -70,6 +70,11 @@ pub fn drawn_tubes(tab: BrowserTab) -> List<List<Dot>> {
   })
 }
 
+// The same for the tubes that have been laid by hand so far.
+pub fn laid_tubes(tab: BrowserTab) -> List<List<Dot>> {
+  List.filled_by(tab.count(css(".laid .tube")), index => tube_at(tab, ".laid .gas-{index} path"))
+}
+
 // The corners of each tube of the neon sign inside `holder`, which has to be lit from end to end in
 // every layer.
 pub fn glowing_tubes(tab: BrowserTab, holder: Str) -> List<List<Dot>> {

@@ -11,6 +11,13 @@ path, line { fill: none; stroke-linecap: round; stroke-linejoin: round; }
 .tube .spark { stroke: white; stroke-width: 1.8; stroke-dasharray: 1 2; animation: trace linear infinite; }
 .wanted { stroke: white; stroke-width: 1.5; stroke-dasharray: 0 3; animation: beckon 800ms infinite alternate; }
 
+.bare { stroke: #5d5a82; stroke-width: 2.2; }
+.bare.way { stroke: #d9d4f2; stroke-width: 1.4; stroke-dasharray: 2 3; }
+.joint { fill: #8f8bb8; }
+.laid .tube path { stroke: var(--gas); }
+.handiwork .wanted { stroke-width: 2.6; stroke-dasharray: 0 4; }
+.flame { fill: white; stroke: var(--gas); stroke-width: 2; filter: drop-shadow(0 0 3px var(--gas)); }
+
 .neon path { stroke: var(--gas); }
 .neon .unlit { stroke: #3a3758; stroke-width: 2.8; }
 .haze { filter: url(#haze); stroke-width: 10; opacity: 0.75; }

@@ -1,9 +1,12 @@
 // Draws a sign's glass, in the sign's own units.
 import ./alphabet { Word, glyph_of }
 import ./bender { Aid }
+import ./bending { Bending }
+import ./directions { News }
 import ./picture {
   frame_height, frame_top, letter_left, notch_height, spot_of, strokes_path, tube_path, view_box,
 }
+import ./runs { joints_of }
 import ./sign { Height, Sign }
 import ./tube { Tube }
 
@@ -38,6 +41,29 @@ pub view Workings(sign: Sign, aid: Aid = :nothing) {
     </g>
     if aid is :hint(hint) {
       <Letter class="wanted" word={sign.word} index={hint.index} height={hint.height}/>
+    }
+  </g>
+}
+
+// The sign while it's bent by hand. Nothing here is drawn from the bender's route.
+pub view Handiwork(work: Bending, news: News) {
+  <g class="handiwork {gas(work.tube_number() - 1)}">
+    for index, run in work.bare key index {
+      <path class="bare" class.way={work.tip() == run.start() or work.tip() == run.end()} d={tube_path(run)}/>
+    }
+
+    for joint in joints_of(work.sign) key (joint.x, joint.y) {
+      <circle class="joint" cx={spot_of(joint).x} cy={spot_of(joint).y} r="2"/>
+    }
+
+    <g class="laid">
+      for index, tube in work.tubes key index {
+        <g class="tube {gas(index)}"><Glass tube={tube} is_traced={false}/></g>
+      }
+    </g>
+    if news is :hinted(:make(:lay(way))) { <path class="wanted" d={tube_path(way)}/> }
+    if work.tip() is some(tip) {
+      <circle class="flame" cx={spot_of(tip).x} cy={spot_of(tip).y} r="4"/>
     }
   </g>
 }

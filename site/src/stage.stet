@@ -1,6 +1,8 @@
 // The picture of the club, with the sign on its wall.
 import ./bench
-import ./glass { Neon, NeonFilters, Workings }
+import ./glass { Handiwork, Neon, NeonFilters, Workings }
+import ./hand
+import ./jig { Jig }
 import ./picture { place, scene_height, scene_width }
 import ./rails { Rails }
 import ./show
@@ -29,6 +31,7 @@ pub view Stage() {
       <Street is_open={show.power is :on} is_playing={show.power is :playing}/>
       <g transform={place(bench.sign.word).transform()} key={bench.sign.word}>
         match show.power {
+          :off if hand.work is some(work) => <Handiwork work={work} news={hand.news}/>
           :off => <Workings sign={bench.sign} aid={bench.aid}/>
           :playing => <Neon
             sign={bench.sign}
@@ -43,7 +46,7 @@ pub view Stage() {
         }
       }
     </svg>
-    <Rails/>
+    if hand.work is some(work) { <Jig work={work}/> } else { <Rails/> }
   </div>
 }
 
