@@ -50,6 +50,7 @@ tested claim if show.power is not :off { @was_lit }
 tested claim if show.power is :playing { show.phrases == phrases_for(@sign) }
 tested claim if @aid is :hint(hint) { hint_for(@sign) == hint }
 tested claim if @aid is :tracing(tube) { tube < @sign.tubes.size }
+
 tested claim if hand.work is some(work) {
   work.sign.strokes == @sign.strokes and show.power is :off and @aid is :nothing
 }

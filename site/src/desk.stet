@@ -66,7 +66,8 @@ view Buttons() {
   </div>
 }
 
-// A button that was disabled by its own press would lose the focus, so these only say that they are.
+// A button that was disabled by its own press would lose the focus, so these only say that they
+// are.
 view BendingButtons(work: Bending) {
   <div class="buttons">
     <button class="ghost" on.click={jig.hint()}><Icon name={icons.lightbulb}/> "Hint"</button>
@@ -90,6 +91,7 @@ view Progress(work: Bending) {
   <div class="tally progress">
     <p>
       <strong class="count {gas(work.tube_number() - 1)}">{name_tube(work)}</strong>
+      " "
       <small>"{count_runs(work.bare.size)} bare"</small>
     </p>
   </div>

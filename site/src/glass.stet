@@ -49,7 +49,11 @@ pub view Workings(sign: Sign, aid: Aid = :nothing) {
 pub view Handiwork(work: Bending, news: News) {
   <g class="handiwork {gas(work.tube_number() - 1)}">
     for index, run in work.bare key index {
-      <path class="bare" class.way={work.tip() == run.start() or work.tip() == run.end()} d={tube_path(run)}/>
+      <path
+        class="bare"
+        class.way={work.tip() == run.start() or work.tip() == run.end()}
+        d={tube_path(run)}
+      />
     }
 
     for joint in joints_of(work.sign) key (joint.x, joint.y) {

@@ -43,7 +43,9 @@ pub fn is_tip_at(tab: BrowserTab, joint: Str) -> Bool {
   center_of(tab, ".flame") == drawing_of([joint])[0][0]
 }
 
-pub fn progress(tab: BrowserTab) -> Text { tab.texts(css(".progress :is(.count, small)")).join(", ") }
+pub fn progress(tab: BrowserTab) -> Text {
+  tab.texts(css(".progress :is(.count, small)")).join(", ")
+}
 
 pub fn prompt(tab: BrowserTab) -> Text { tab.texts(css(".prompt")).join("") }
 

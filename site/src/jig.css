@@ -1,11 +1,9 @@
 .jig { position: absolute; inset: 0; user-select: none; }
 .jig > svg { display: block; width: 100%; }
-line { stroke: #d9d4f2; stroke-width: 1.5; stroke-dasharray: 2 4; opacity: 0.7; }
+line { stroke: var(--gas); stroke-width: 1px; vector-effect: non-scaling-stroke; }
 
 .knob {
   position: absolute;
-  display: grid;
-  place-items: center;
   height: auto;
   min-width: 0;
   min-height: 0;
@@ -17,6 +15,7 @@ line { stroke: #d9d4f2; stroke-width: 1.5; stroke-dasharray: 2 4; opacity: 0.7; 
   -webkit-tap-highlight-color: transparent;
 }
 
+.mount { position: absolute; inset: 0; display: grid; place-items: center; pointer-events: none; }
 .face { display: grid; place-items: center; aspect-ratio: 1; border-radius: 50%; }
 .ring { width: max(14px, 36%); border: 3px solid var(--gas); background: #0b0a18; }
 .arrow { width: max(20px, 50%); background: var(--gas); color: #0b0a18; font-size: 0.9rem; }

@@ -74,8 +74,8 @@ pub view Jig(work: Bending) {
 
   <div class="jig {gas(work.tube_number() - 1)}" role="group" aria-label="Glass to bend">
     <svg viewBox="0 0 {scene_width} {scene_height}" aria-hidden="true">
-      for index, knob in @offered if knob.spot != knob.anchor key index {
-        <line x1={knob.anchor.x} y1={knob.anchor.y} x2={knob.spot.x} y2={knob.spot.y}/>
+      for index, knob in @offered if knob.face != knob.anchor key index {
+        <line x1={knob.anchor.x} y1={knob.anchor.y} x2={knob.face.x} y2={knob.face.y}/>
       }
     </svg>
     for index, knob in @offered key name_move(work.sign, knob.move) {
@@ -91,7 +91,12 @@ pub view Jig(work: Bending) {
         on.click={make(knob.move)}
         on.keydown={press(index, @offered.size, event)}
       >
-        <Face knob={knob}/>
+        <span
+          class="mount"
+          style.translate="{50.0 * (knob.face.x - knob.spot.x) / @radius}% {50.0 * (knob.face.y - knob.spot.y) / @radius}%"
+        >
+          <Face knob={knob}/>
+        </span>
       </button>
     }
   </div>

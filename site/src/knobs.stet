@@ -7,7 +7,7 @@ import ./runs { Run }
 import ./strokes { Point }
 
 // A knob is about 40 pixels across, on a phone and on a larger screen.
-pub const phone_radius = 44.0
+pub const phone_radius = 42.0
 pub const desktop_radius = 24.0
 
 // The spots of a track are about this far apart.
@@ -19,8 +19,9 @@ const lead = 70.0
 const directions = 16
 const full_turn = 6.283185307179586
 
-// `anchor` is the place on the glass that it stands for, and a way passes there toward `ahead`.
-pub data Knob { move: Move, spot: Spot, anchor: Spot, ahead: Spot }
+// It can be pressed all round `spot`, and its smaller mark is drawn at `face`. `anchor` is the
+// place on the glass that it stands for, and a way passes there toward `ahead`.
+pub data Knob { move: Move, spot: Spot, face: Spot, anchor: Spot, ahead: Spot }
 
 pub fn spot_in_scene(word: Word, point: Point) -> Spot { place(word).in_scene(spot_of(point)) }
 
@@ -52,17 +53,17 @@ pub fn knobs_for(bending: Bending, radius: F64) -> List<Knob> {
     // Each way round a loop has its own half.
     last = if way.is_ring() { track.size * 2 / 5 } else { track.size - 2 }
     liked = min((track.size - 1) / 2, (lead / spacing).to_int_clamped(0, last))
-    at = liked
-      + (track[liked..last + 1].find_where(it => has_room(it, radius, knobs, kept_clear)) else 0)
-    spot = room_near(track[at], radius, knobs, kept_clear)
-    knobs.push(Knob { move: :lay(way), spot, anchor: track[at], ahead: track[at + 1] })
+    roomy = track[liked..last + 1].find_where(it => has_room(it, radius, knobs, kept_clear))
+    at = liked + (roomy else 0)
+    (spot, face) = room_near(track[at], radius, knobs, kept_clear)
+    knobs.push(Knob { move: :lay(way), spot, face, anchor: track[at], ahead: track[at + 1] })
   }
 
   offered = joint_spots + bending.ways_on().flat_map(way => track_of(word, way))
   for joint in bending.starts() {
     anchor = spot_in_scene(word, joint)
-    spot = room_near(anchor, radius, knobs, offered.filter(other => other != anchor))
-    knobs.push(Knob { move: :start(joint), spot, anchor, ahead: anchor })
+    (spot, face) = room_near(anchor, radius, knobs, offered.filter(other => other != anchor))
+    knobs.push(Knob { move: :start(joint), spot, face, anchor, ahead: anchor })
   }
 
   knobs
@@ -75,15 +76,17 @@ fn has_room(spot: Spot, radius: F64, knobs: [Knob], kept_clear: [Spot]) -> Bool 
     and kept_clear.all(other => other.distance_to(spot) > radius)
 }
 
-// Looks in wider and wider circles.
-fn room_near(anchor: Spot, radius: F64, knobs: [Knob], kept_clear: [Spot]) -> Spot {
-  if has_room(anchor, radius, knobs, kept_clear) { return anchor }
-  var distance = radius
+// Looks in wider and wider circles, and returns a knob's spot and face. The face stays on the glass
+// if it hides nothing there, and is still on its knob.
+fn room_near(anchor: Spot, radius: F64, knobs: [Knob], kept_clear: [Spot]) -> (Spot, Spot) {
+  var distance = if has_room(anchor, 0.6 * radius, [], kept_clear) { 0.0 } else { radius }
   while distance < scene_width {
     for turn in 0..directions {
       angle = full_turn * F64(turn) / F64(directions)
       spot = Spot { x: anchor.x + distance * angle.sin(), y: anchor.y - distance * angle.cos() }
-      if has_room(spot, radius, knobs, kept_clear) { return spot }
+      if has_room(spot, radius, knobs, kept_clear) {
+        return (spot, if distance < radius { anchor } else { spot })
+      }
     }
 
     distance += radius / 4.0

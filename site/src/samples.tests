@@ -28,7 +28,14 @@ pub const peak = "13,0 16,-4 19,0"
 
 // JAZZ in tubes of 15 and 7 strokes, which isn't how the bender does it.
 pub const jazz_moves: List<Text> = [
-  tail, from_tail, back(bar), peak, back(up_right_leg), left_foot, up_left_leg, back(from_hook),
+  tail,
+  from_tail,
+  back(bar),
+  peak,
+  back(up_right_leg),
+  left_foot,
+  up_left_leg,
+  back(from_hook),
 ]
 
 // The same word at [-1, 1, 0, 0], where the last Z touches nothing.
@@ -39,16 +46,25 @@ pub const jazz_in_three_moves: List<Text> = [
 ]
 
 pub const m_foot = "0,4"
+
 pub const to_first_waist =
   "0,4 2,4 2,-4 7,2 12,-4 12,4 14,4 16,4 16,10 18,12 22,12 24,10 24,4 26,4 28,4 28,0"
+
 pub const first_bowl = "28,0 28,-4 33,-4 36,-2 33,0 28,0"
+
 pub const to_second_waist =
   "28,0 36,4 38,4 38,-4 43,2 48,-4 48,4 50,4 52,4 52,10 54,12 58,12 60,10 60,4 62,4 64,4 64,0"
+
 pub const second_bowl = "64,0 64,-4 69,-4 72,-2 69,0 64,0"
 pub const last_leg = "64,0 72,4"
 
-pub const skipping_a_bowl: List<Text> =
-  [m_foot, to_first_waist, to_second_waist, second_bowl, last_leg]
+pub const skipping_a_bowl: List<Text> = [
+  m_foot,
+  to_first_waist,
+  to_second_waist,
+  second_bowl,
+  last_leg,
+]
 
 // CROON's second O, its N, and then the rest. Each loop can be turned round.
 pub fn croon_moves(is_turned: Bool) -> List<Text> {
@@ -58,7 +74,14 @@ pub fn croon_moves(is_turned: Bool) -> List<Text> {
     "13,2 13,-2 18,-2 21,0 18,2 13,2",
   ].map(ring => if is_turned { back(ring) } else { "{ring}" }) else panic("not three loops")
   [
-    "32,4", lone_o, "55,0", "55,0 53,0 53,8 45,0 45,8 43,8", "21,6", first_o, "21,6 13,2", bowl,
+    "32,4",
+    lone_o,
+    "55,0",
+    "55,0 53,0 53,8 45,0 45,8 43,8",
+    "21,6",
+    first_o,
+    "21,6 13,2",
+    bowl,
     "13,2 13,6 11,6 8,8 3,8 0,4 3,0 8,0 11,2",
   ]
 }
