@@ -1,6 +1,7 @@
-.jig { position: absolute; inset: 0; user-select: none; }
+.jig { position: absolute; inset: 0; touch-action: none; user-select: none; -webkit-tap-highlight-color: transparent; }
 .jig > svg { display: block; width: 100%; }
 line { stroke: var(--gas); stroke-width: 1px; vector-effect: non-scaling-stroke; }
+polyline { fill: none; stroke: var(--gas); stroke-width: 5; stroke-linecap: round; stroke-linejoin: round; opacity: 0.7; }
 
 .knob {
   position: absolute;
@@ -12,7 +13,6 @@ line { stroke: var(--gas); stroke-width: 1px; vector-effect: non-scaling-stroke;
   border-radius: 50%;
   outline: none;
   translate: -50% -50%;
-  -webkit-tap-highlight-color: transparent;
 }
 
 .mount { position: absolute; inset: 0; display: grid; place-items: center; pointer-events: none; }

@@ -2,14 +2,31 @@
 import browser
 import icons { Icon }
 import widgets/list_keys
+import ./aim { move_at }
 import ./bench
 import ./bending { Bending, Move }
 import ./directions { name_move }
 import ./glass { gas }
 import ./hand
 import ./knobs { Knob, desktop_radius, knobs_for, phone_radius }
-import ./picture { scene_height, scene_width }
+import ./picture { Spot, scene_height, scene_width }
+import ./pull { Pull }
+import ./runs { Run }
 import ./stage
+
+// A pointer that goes further than this from where it came down is being dragged.
+const tremor = 12.0
+
+// The latest pointer to come down on the picture. `tapped` is the way that it came down on, for as
+// long as it hasn't gone far.
+data Grip {
+  pointer: Int,
+  from: Spot,
+  pull: Pull,
+  tapped: Run?,
+  is_down: Bool = true,
+  has_moved: Bool = false,
+}
 
 pub fn begin() {
   if not bench.begin_bending() { return }
@@ -63,6 +80,7 @@ fn knob_radius() -> F64 {
 
 pub view Jig(work: Bending) {
   var radius = knob_radius()
+  var grip: Grip? = none
   live offered = knobs_for(work, @radius)
 
   task follow_window {
@@ -72,34 +90,100 @@ pub view Jig(work: Bending) {
     }
   }
 
-  <div class="jig {gas(work.tube_number() - 1)}" role="group" aria-label="Glass to bend">
+  // A start is picked at once, so that a drag can go on from it.
+  fn take_hold(event: PointerEvent) {
+    is_taken = @grip is some(held) and held.is_down and held.pointer != event.id
+    if event.button != 0 or is_taken { return }
+    from = spot_under(event)
+    var tapped: Run? = none
+    match move_at(work, @radius, from) {
+      some(:start(joint)) => make(:start(joint))
+      some(:lay(way)) => tapped = way
+      none => {}
+    }
+
+    pull = Pull(hand.work else return, from, held: tapped)
+    @grip = Grip { pointer: event.id, from, pull, tapped }
+  }
+
+  fn follow(event: PointerEvent) {
+    var held = @grip else return
+    if held.pointer != event.id or not held.is_down { return }
+    spot = spot_under(event)
+    if spot.distance_to(held.from) > tremor { held.has_moved = true }
+    if spot.distance_to(held.from) > @radius { held.tapped = none }
+    if not held.has_moved { return }
+    ways = held.pull.move_to(hand.work else return, spot)
+    @grip = held
+    for way in ways { make(:lay(way)) }
+  }
+
+  fn let_go(event: PointerEvent) {
+    held = @grip else return
+    if held.pointer != event.id or not held.is_down { return }
+    @grip = Grip { ..held, is_down: false }
+    if held.has_moved {
+      for way in held.pull.lifted() { make(:lay(way)) }
+    }
+  }
+
+  // A tap waits for its click. That would otherwise land on a letter's arrow, once the sign is
+  // done.
+  fn tap(event: PointerEvent) {
+    if event.click_count == 0 or @grip?.is_down != false { return }
+    if @grip.take()?.tapped is some(way) { make(:lay(way)) }
+  }
+
+  <div
+    class="jig {gas(work.tube_number() - 1)}"
+    role="presentation"
+    data-allow-double-press=""
+    on.pointerdown={take_hold(event)}
+    on.pointermove={follow(event)}
+    on.pointerup={let_go(event)}
+    on.pointercancel={if @grip?.pointer == event.id { @grip = none }}
+    on.mousedown={event.prevent_default()}
+    on.click={tap(event)}
+  >
     <svg viewBox="0 0 {scene_width} {scene_height}" aria-hidden="true">
       for index, knob in @offered if knob.face != knob.anchor key index {
         <line x1={knob.anchor.x} y1={knob.anchor.y} x2={knob.face.x} y2={knob.face.y}/>
       }
+      if @grip is some(held) and held.is_down and held.has_moved {
+        <polyline points={held.pull.drawn_out().map(spot => spot.text()).join(" ")}/>
+      }
     </svg>
-    for index, knob in @offered key name_move(work.sign, knob.move) {
-      <button
-        id="knob-{index}"
-        class="plain knob"
-        class.hinted={hand.news == :hinted(:make(knob.move))}
-        class.aside={knob.move is :start(_) and work.start is not none}
-        aria-label={name_move(work.sign, knob.move)}
-        style.left="{100.0 * knob.spot.x / scene_width}%"
-        style.top="{100.0 * knob.spot.y / scene_height}%"
-        style.width="{200.0 * @radius / scene_width}%"
-        on.click={make(knob.move)}
-        on.keydown={press(index, @offered.size, event)}
-      >
-        <span
-          class="mount"
-          style.translate="{50.0 * (knob.face.x - knob.spot.x) / @radius}% {50.0 * (knob.face.y - knob.spot.y) / @radius}%"
+
+    // A knob only acts on a click that no pointer made, such as a key's or a screen reader's.
+    <div role="group" aria-label="Glass to bend">
+      for index, knob in @offered key name_move(work.sign, knob.move) {
+        <button
+          id="knob-{index}"
+          class="plain knob"
+          class.hinted={hand.news == :hinted(:make(knob.move))}
+          class.aside={knob.move is :start(_) and work.start is not none}
+          aria-label={name_move(work.sign, knob.move)}
+          data-allow-double-press=""
+          style.left="{100.0 * knob.spot.x / scene_width}%"
+          style.top="{100.0 * knob.spot.y / scene_height}%"
+          style.width="{200.0 * @radius / scene_width}%"
+          on.click={if event.click_count == 0 or @grip is none { make(knob.move) }}
+          on.keydown={press(index, @offered.size, event)}
         >
-          <Face knob={knob}/>
-        </span>
-      </button>
-    }
+          <span
+            class="mount"
+            style.translate="{50.0 * (knob.face.x - knob.spot.x) / @radius}% {50.0 * (knob.face.y - knob.spot.y) / @radius}%"
+          >
+            <Face knob={knob}/>
+          </span>
+        </button>
+      }
+    </div>
   </div>
+}
+
+fn spot_under(event: PointerEvent) -> Spot {
+  Spot { x: event.x * scene_width / event.width, y: event.y * scene_height / event.height }
 }
 
 view Face(knob: Knob) {

@@ -46,7 +46,7 @@ pub fn Spot.toward(self, other: Spot, share: F64) -> Spot {
   Spot { x: @x + (other.x - @x) * share, y: @y + (other.y - @y) * share }
 }
 
-fn Spot.text(self) -> Text { "{@x.to_fixed(1)},{@y.to_fixed(1)}" }
+pub fn Spot.text(self) -> Text { "{@x.to_fixed(1)},{@y.to_fixed(1)}" }
 
 // How a word's own units map to the scene's.
 pub data Placement { origin: Spot, scale: F64 }

@@ -1,0 +1,136 @@
+// Bending with a mouse or a finger.
+import test_tabs { BrowserTab, css, wait }
+import ./drawn { glowing_tubes, laid_tubes }
+import ./hands { drawing_of, hang_sign, labels, open_to_bend, press_knobs, progress }
+import ./helpers { heights }
+import ./knobs { spot_in_scene }
+import ./picture { Spot }
+import ./samples {
+  bar, croon, croon_moves, from_hook, jazz, jazz_moves, left_crossing, points, tubes_laid_by,
+}
+import ./sign { Sign }
+
+with test_tabs
+
+fn picture() -> Text { css(".jig > svg") }
+
+fn open_phone(sign: Sign, width: Int, height: Int) -> BrowserTab {
+  tab = test_tabs.open_blank_tab()
+  tab.add_touch_screen()
+  tab.store(:local, "muted", "true")
+  tab.visit("/")
+  tab.set_frame_rate(10)
+  tab.resize(width, height)
+  hang_sign(tab, sign)
+  tab.tap("Bend it")
+  tab
+}
+
+// From the scene's units to pixels from the picture's corner.
+fn pixels(tab: BrowserTab, spot: Spot) -> (F64, F64) {
+  scale = tab.bounding_box(picture()).width / 800.0
+  (spot.x * scale, spot.y * scale)
+}
+
+type Pointer = mouse | finger
+
+fn Pointer.down(self, tab: BrowserTab, spot: Spot) {
+  (x, y) = pixels(tab, spot)
+  if self is :finger { return tab.finger_down(css(".jig"), x, y) }
+  tab.point_at(css(".jig"), x, y)
+  tab.pointer_down()
+}
+
+fn Pointer.slide(self, tab: BrowserTab, spots: [Spot]) {
+  for spot in spots {
+    if self is :finger {
+      tab.finger_move(picture(), spot.x, spot.y)
+    } else {
+      tab.point_at(picture(), spot.x, spot.y)
+    }
+  }
+}
+
+fn Pointer.up(self, tab: BrowserTab) {
+  if self is :finger { tab.finger_up() } else { tab.pointer_up() }
+}
+
+fn spots_of(sign: Sign, move: Str) -> List<Spot> {
+  points(move).map(it => spot_in_scene(sign.word, it))
+}
+
+// Presses a start's joint, or the middle of one of a run's early strokes.
+fn Pointer.press_glass(self, tab: BrowserTab, sign: Sign, move: Str) {
+  spots = spots_of(sign, move)
+  at = (spots.size - 1) / 3
+  @down(tab, spots[at].toward(spots[min(at + 1, spots.size - 1)], 0.5))
+  @up(tab)
+}
+
+fn expect_lit(tab: BrowserTab, sign: Sign, moves: [Text]) {
+  wait(12s)
+  expect glowing_tubes(tab, ".stage") == drawing_of(moves)
+  expect heights(tab) == sign.heights.map(height => Int(height))
+}
+
+test "a sign can be bent with a drag for each tube" {
+  set_time_limit(240s)
+  pointer = each(Pointer.mouse, Pointer.finger)
+  (sign, moves) = each((jazz, jazz_moves), (croon, croon_moves(pointer is :finger)))
+  tab = if pointer is :finger { open_phone(sign, 390, 844) } else { open_to_bend(sign) }
+  for tube in tubes_laid_by(moves) {
+    spots = tube.map(corner => spot_in_scene(sign.word, corner))
+    pointer.down(tab, spots[0])
+    pointer.slide(tab, spots[1..])
+    pointer.up(tab)
+  }
+
+  expect_lit(tab, sign, moves)
+}
+
+test "a sign can be bent by taps on a phone, on its glass or on its knobs" {
+  set_time_limit(240s)
+  (width, height) = each((390, 844), (667, 375))
+  tab = open_phone(jazz, width, height)
+  if each(true, false) {
+    for move in jazz_moves { Pointer.finger.press_glass(tab, jazz, move) }
+  } else {
+    for label in labels(jazz, jazz_moves) {
+      expect tab.bounding_boxes(css(".knob")).all(box => min(box.width, box.height) >= 38.0)
+      tab.tap(label)
+    }
+  }
+
+  expect_lit(tab, jazz, jazz_moves)
+}
+
+test "a click on either side of a loop goes round it that way" {
+  set_time_limit(240s)
+  moves = croon_moves(each(false, true))
+  tab = open_to_bend(croon)
+  for move in moves { Pointer.mouse.press_glass(tab, croon, move) }
+  expect_lit(tab, croon, moves)
+}
+
+test "a click on laid glass, or on a run that's away from the tip, changes nothing" {
+  set_time_limit(120s)
+  tab = open_to_bend(jazz)
+  press_knobs(tab, jazz, [left_crossing, bar])
+  before = tab.screen()
+  for move in [bar, from_hook] { Pointer.mouse.press_glass(tab, jazz, move) }
+  expect tab.screen() == before and laid_tubes(tab) == drawing_of([left_crossing, bar])
+}
+
+test "a drag ignores a second finger, and keeps its whole runs if it's interrupted" {
+  set_time_limit(120s)
+  tab = open_phone(jazz, 390, 844)
+  spots = spots_of(jazz, "{from_hook} 16,-4")
+  Pointer.finger.down(tab, spots[0])
+  (x, y) = pixels(tab, spots_of(jazz, samples.tail)[0])
+  tab.finger_down(css(".jig"), x, y, finger: 2)
+  tab.finger_up(finger: 2)
+  Pointer.finger.slide(tab, spots[1..])
+  expect tab.count(css(".jig polyline")) == 1
+  tab.cancel_touch()
+  expect progress(tab) == "Tube 1 of 2, 5 runs bare" and tab.count(css(".jig polyline")) == 0
+}
