@@ -142,3 +142,15 @@ pub fn fewest_by_euler(strokes: [List<Text>]) -> Int {
     max(1, odd_points.size / 2)
   })
 }
+
+// The breath is drawn in the scene's units, and this gives its front in the sign's.
+pub fn head_of_breath(tab: BrowserTab) -> Dot {
+  transform = tab.attribute(css(".stage g[transform]:has(> .neon)"), "transform") else ""
+  ["translate", moved, "scale", scaled] =
+    transform.replace("(", " ").replace(")", " ").words().list() else panic("bad transform")
+  (origin, scale) = (dot(moved), scaled.to_float() else panic("bad scale"))
+  head = center_of(tab, ".breath .head")
+  Dot { x: (head.x - origin.x) / scale, y: (head.y - origin.y) / scale }
+}
+
+pub fn distance(from: Dot, to: Dot) -> F64 { (to.x - from.x).hypot(to.y - from.y) }

@@ -44,7 +44,10 @@ view Card(entry: Entry) {
     <span class="caption">
       <b>{entry.word}</b>
       " "
-      <span>"Night {entry.night} · {tubes(@sign.tubes.size)}"</span>
+      <span>
+        "Night {entry.night} · {tubes(@sign.tubes.size)}"
+        if @sign.is_by_hand { " · by hand" }
+      </span>
     </span>
   </button>
 }

@@ -39,6 +39,7 @@ li { margin: 0; }
 
 .word b { letter-spacing: 0.14em; }
 .word small { margin: 0; padding: 0; line-height: 1; color: var(--soft); white-space: nowrap; }
+.by-hand { display: block; margin-top: 2px; color: var(--gold); text-align: end; }
 .word:hover { border-color: #5a5288; }
 .word[aria-pressed="true"] { border-color: #d9d4ff; background: #262045; }
 .hopeless b { color: #8d88ad; text-decoration: line-through; }

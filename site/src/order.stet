@@ -96,6 +96,7 @@ view WordButton(index: Size, choice: Choice) {
         "needs {choice.fewest}"
       } else if @is_lit and @finished is some(sign) {
         "lit with {sign.tubes.size}"
+        if sign.is_by_hand { <span class="by-hand">" by hand"</span> }
       } else {
         {tubes(bench.drafts[index].tubes.size)}
       }

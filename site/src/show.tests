@@ -1,5 +1,5 @@
 import test_tabs { BrowserTab, css, open_tab, wait }
-import ./drawn { Dot, center_of, dot, drawn_tubes, glowing_tubes }
+import ./drawn { Dot, distance, drawn_tubes, glowing_tubes, head_of_breath }
 import ./helpers { advice, choose, hang, open_quiet_tab }
 
 with test_tabs
@@ -58,18 +58,6 @@ test "the front of the breath is where the lit glass ends, in each tube" {
 
   expect followed.size == 3
 }
-
-// The breath is drawn in the scene's units, and this gives its front in the sign's.
-fn head_of_breath(tab: BrowserTab) -> Dot {
-  transform = tab.attribute(css(".stage g[transform]:has(> .neon)"), "transform") else ""
-  ["translate", moved, "scale", scaled] =
-    transform.replace("(", " ").replace(")", " ").words().list() else panic("bad transform")
-  (origin, scale) = (dot(moved), scaled.to_float() else panic("bad scale"))
-  head = center_of(tab, ".breath .head")
-  Dot { x: (head.x - origin.x) / scale, y: (head.y - origin.y) / scale }
-}
-
-fn distance(from: Dot, to: Dot) -> F64 { (to.x - from.x).hypot(to.y - from.y) }
 
 fn part_way(corners: [Dot], share: F64) -> Dot {
   lengths = List.filled_by(corners.size - 1, i => distance(corners[i], corners[i + 1]))
