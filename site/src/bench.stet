@@ -8,7 +8,7 @@ import ./hand
 import ./night { Night, NightNumber }
 import ./notation { Route, bent_along, route_of }
 import ./show
-import ./sign { Sign }
+import ./sign { Height, Sign }
 import ./sketchbook { Sketch, Sketchbook, read_sketchbook }
 import ./solo { phrases_for }
 import ./verdict { judge }
@@ -22,9 +22,13 @@ live sketches = storage.slot("sketches", Sketchbook {}, from_text: read_sketchbo
 pub var night = Night(night_in_address() else @album.latest_night())
 
 // Each of tonight's words keeps its letters where they were left.
-pub var drafts = starting_drafts(@night, @sketches.value, @album)
+pub var drafts = starting_drafts(@night, @sketches.value, hand.unfinished, @album)
 pub var chosen = starting_choice(@night, @album)
 pub var aid = Aid.nothing
+
+// The letters that are being dragged, and how the word hung before the first of them was.
+var held = Set<Size>()
+var before_drag = List<Height>()
 
 live hanging = @drafts[@chosen]
 live own_route: Route? = @routes.get(entry_for(@night, @hanging, is_lit: true))
@@ -55,9 +59,10 @@ tested claim if hand.work is some(work) {
   work.sign.strokes == @sign.strokes and show.power is :off and @aid is :nothing
 }
 
-fn starting_drafts(for_night: Night, unfinished: Sketchbook, kept: Album) -> List<Sign> {
+fn starting_drafts(for_night: Night, hung: Sketchbook, half_bent: Sketchbook, kept: Album) -> List<Sign> {
   for_night.choices.map(choice => {
-    if unfinished.find(for_night.number, choice.word) is some(sketch) { return sketch.sign() }
+    if hung.find(for_night.number, choice.word) is some(sketch) { return sketch.sign() }
+    if half_bent.find(for_night.number, choice.word) is some(sketch) { return sketch.sign() }
     kept.find(for_night.number, choice.word)?.sign() else Sign.level(choice.word)
   })
 }
@@ -97,7 +102,13 @@ fn remember(entry: Entry) {
 
 fn without_route(entry: Entry) -> Entry { Entry { ..entry, route: none } }
 
-task present_first_sign { present() }
+task present_first_sign { present_night() }
+
+// If the page was closed in the middle of a drag, its letters came to rest there.
+fn present_night() {
+  for draft in @drafts { hand.came_to_rest(@night.number, draft) }
+  present()
+}
 
 pub fn link_to(number: Int) -> Href { "?night={number}" }
 
@@ -105,10 +116,11 @@ fn night_in_address() -> NightNumber? { NightNumber.of(try router.query("night")
 
 fn open(number: NightNumber) {
   if number == @night.number { return }
+  let_all_go()
   @night = Night(number)
-  @drafts = starting_drafts(@night, @sketches.value, @album)
+  @drafts = starting_drafts(@night, @sketches.value, hand.unfinished, @album)
   @chosen = starting_choice(@night, @album)
-  present()
+  present_night()
 }
 
 // The count of the work that `revisit` would replace, if that takes fewer tubes than the entry.
@@ -124,14 +136,16 @@ pub fn better_work(entry: Entry) -> Int? {
 pub fn revisit(entry: Entry) {
   if entry.night != @night.number { router.push(link_to(entry.night)) }
   open(entry.night)
-  @chosen = @night.choices.find_where(choice => choice.word == entry.word) else return
+  choose(@night.choices.find_where(choice => choice.word == entry.word) else return)
   @drafts[@chosen] = entry.sign()
+  hand.came_to_rest(@night.number, @sign)
   discard_sketch()
   present()
 }
 
 pub fn choose(index: Size) {
   if index == @chosen { return }
+  let_all_go()
   @chosen = index
   present()
 }
@@ -156,14 +170,17 @@ pub fn light() {
 // Returns false if the sign can't be bent, or already is being.
 pub fn begin_bending() -> Bool {
   if hand.work is not none or not @night.accepts(@sign) { return false }
+  let_all_go()
   point_out(:nothing)
-  hand.begin(@sign)
+  hand.begin(@night.number, @sign)
   true
 }
 
 pub fn leave_bending() { present() }
 
 pub fn bend(move: Move) {
+  // Another tab may have hung the word some other way, which the next visit would open with.
+  keep_sketch()
   bent = hand.make(move) else return
   hand.put_down()
   @routes[entry_for(@night, bent, is_lit: true)] = route_of(bent.tubes)
@@ -185,9 +202,25 @@ fn point_out(wanted: Aid) {
 
 pub fn slide(index: Size, height: Int) { hang(@sign.with_letter_at(index, height)) }
 
+pub fn take_hold(index: Size) {
+  if @held.is_empty() { @before_drag = @sign.heights }
+  @held.add(index)
+}
+
+pub fn let_go(index: Size) {
+  if @held.size == 1 and @held.has(index) { let_all_go() } else { @held.swap_remove(index) }
+}
+
+// Taking the rails away lets go too.
+fn let_all_go() {
+  if not @held.is_empty() and @sign.heights != @before_drag { hand.came_to_rest(@night.number, @sign) }
+  @held.clear()
+}
+
 // Unlike a slide back by hand, this mends the glass. If no letter ever moved, a solo plays on.
 pub fn undo_drag(index: Size, height: Int) {
   slide(index, height)
+  let_go(index)
   if @was_lit and show.power is :off { present() }
 }
 
@@ -200,6 +233,7 @@ fn hang(moved: Sign) {
   if hand.work is not none or moved.heights == @sign.heights { return }
   @drafts[@chosen] = moved
   keep_sketch()
+  if @held.is_empty() { hand.came_to_rest(@night.number, moved) }
   show.switch_off()
 
   // A hint may take several nudges to follow, so it stays for as long as it's still the next step.

@@ -1,15 +1,39 @@
 // The bending that's under way. The bench begins it, and lights the sign that comes of it.
+import storage
 import ./bending { Bending, Move }
 import ./coach { cue_for }
 import ./directions { News }
+import ./night { NightNumber }
+import ./notation { replay, route_so_far }
 import ./sign { Sign }
+import ./sketchbook { Sketch, Sketchbook, read_sketchbook }
+
+// The bench's own sketchbook won't do, since it follows a drag that may yet be undone.
+live saved = storage.slot("bendings", Sketchbook {}, from_text: read_sketchbook)
+pub live unfinished = @saved.value
 
 pub var work: Bending? = none
 pub var news = News.begun
+var night_number: NightNumber = 1
 
-pub fn begin(sign: Sign) {
-  @work = Bending(sign)
+pub fn begin(number: NightNumber, sign: Sign) {
+  @saved.read_again()
+  @night_number = number
+  @work = left_off(number, sign) else Bending(sign)
   @news = :begun
+}
+
+fn left_off(number: NightNumber, sign: Sign) -> Bending? {
+  sketch = try @unfinished.find(number, sign.word)
+  bending = try replay(sign, try sketch.route)
+  if sketch.heights == sign.heights and not bending.bare.is_empty() { bending } else { none }
+}
+
+// Drops any bending that was done while this word hung at other heights.
+pub fn came_to_rest(number: NightNumber, sign: Sign) {
+  if @unfinished.find(number, sign.word) is some(sketch) and sketch.heights != sign.heights {
+    @saved.change(it => it.discard(number, sign.word))
+  }
 }
 
 pub fn put_down() { @work = none }
@@ -36,6 +60,14 @@ pub fn ask_for_hint() {
 }
 
 fn update(take next: Bending, happened: News) {
+  (number, word, route) = (@night_number, next.sign.word, route_so_far(next))
+  if route.is_empty() or next.bare.is_empty() {
+    @saved.change(it => it.discard(number, word))
+  } else {
+    sketch = Sketch { night: number, word, heights: next.sign.heights, route }
+    @saved.change(it => it.keep(sketch))
+  }
+
   @work = next
   @news = happened
 }

@@ -71,6 +71,7 @@ view Slider(label: Str, index: Size, height: Height) {
   fn take_hold(event: PointerEvent) {
     if event.button != 0 or (@grip is some(held) and held.pointer != event.id) { return }
     @grip = Grip { pointer: event.id, y: event.y, height }
+    bench.take_hold(index)
   }
 
   fn follow(event: PointerEvent) {
@@ -78,6 +79,11 @@ view Slider(label: Str, index: Size, height: Height) {
     if held.pointer != event.id { return }
     notches = (held.y - event.y) / event.height * frame_height / notch_height
     bench.slide(index, held.height + notches.round().to_int_clamped(-2 * reach, 2 * reach))
+  }
+
+  fn let_go() {
+    @grip = none
+    bench.let_go(index)
   }
 
   fn put_back() {
@@ -99,8 +105,8 @@ view Slider(label: Str, index: Size, height: Height) {
     aria-valuetext={describe(height)}
     on.pointerdown={take_hold(event)}
     on.pointermove={follow(event)}
-    on.pointerup={if @grip?.pointer == event.id { @grip = none }}
-    on.lostpointercapture={if @grip?.pointer == event.id { @grip = none }}
+    on.pointerup={if @grip?.pointer == event.id { let_go() }}
+    on.lostpointercapture={if @grip?.pointer == event.id { let_go() }}
     on.pointercancel={if @grip?.pointer == event.id { put_back() }}
     on.keydown.escape={put_back()}
     on.keydown={press(index, event)}

@@ -2,10 +2,12 @@
 import json { Json }
 import ./alphabet { Word }
 import ./night { NightNumber }
+import ./notation { Route }
 import ./salvage { sound_entries }
 import ./sign { Height, Sign }
 
-pub data Sketch { night: NightNumber, word: Word, heights: List<Height> }
+// Only a sketch of some bending has a route.
+pub data Sketch { night: NightNumber, word: Word, heights: List<Height>, route: Route? = none }
   where heights.size == word.size
 
 Sketch is Json
