@@ -45,8 +45,8 @@
   .tally { flex-basis: 100%; }
   .advice { min-height: 3em; }
   .buttons { order: 1; flex: 1; gap: 2px; }
-  .buttons .ghost { padding-inline: 8px; }
-  .buttons .primary { flex: 1; min-width: 0; }
+  .buttons button { flex: auto; padding-inline: 6px; }
+  .buttons .primary { flex: 1 1 7rem; min-width: 0; margin-left: 2px; }
 }
 
 @media (min-width: 560px) and (max-height: 520px) {
@@ -54,7 +54,13 @@
   .tally { flex-wrap: wrap; gap: 4px 0; }
   .tally p { display: flex; align-items: baseline; gap: 8px; width: 100%; }
   .excess { flex: 1; }
-  .buttons { order: 1; flex-wrap: wrap; gap: 2px; }
-  .buttons .ghost { flex: 1; padding-inline: 8px; }
-  .buttons .primary { flex-basis: 100%; }
+  .progress p { flex-wrap: wrap; row-gap: 0; }
+  .buttons { order: 1; display: grid; grid-template-columns: 3fr 4fr; gap: 2px 4px; }
+  .buttons button { padding-inline: 4px; }
+  .buttons .primary { min-width: 0; margin: 0; }
+}
+
+/* The narrowest desks, upright and on their sides, have no room for the buttons' icons. */
+@media (max-width: 384px), (min-width: 560px) and (max-width: 620px) and (max-height: 520px) {
+  .buttons :global(svg) { display: none; }
 }

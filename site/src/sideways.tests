@@ -1,6 +1,8 @@
 // The page on a short, wide screen, such as a phone on its side.
 import test_tabs { BrowserTab, css, wait }
+import ./hands { bend_by_hand, hang_sign, press_knobs }
 import ./helpers { choose, hang, light_word, open_quiet_tab }
+import ./samples { first_bowl, murmur, skipping_a_bowl }
 
 with test_tabs
 
@@ -29,8 +31,8 @@ const workshop_parts = [
 ]
 
 // The parts that aren't wholly on the screen.
-fn Phone.out_of_sight(self) -> List<Text> {
-  workshop_parts.map(part => "{part}").filter(part => {
+fn Phone.out_of_sight(self, parts: [Str] = workshop_parts) -> List<Text> {
+  parts.map(part => "{part}").filter(part => {
     @tab.bounding_boxes(css(part)).any(box => {
       box.x < 0.0 or box.y < 0.0 or box.x + box.width > @width or box.y + box.height > @height
     })
@@ -88,8 +90,8 @@ test "choosing a word on a phone on its side brings its sign into sight, at its 
 }
 
 // The parts are all on the screen, and none is hidden behind another or squeezed away.
-fn Phone.expect_playable(self) {
-  expect @out_of_sight() == []
+fn Phone.expect_playable(self, parts: [Str] = workshop_parts) {
+  expect @out_of_sight(parts: parts) == []
   expect not @tab.overflows_horizontally(css("html, .desk, .buttons button, .word"))
   boxes = @tab.bounding_boxes(css(".stage, .tally p, .rod, .advice, .buttons button"))
   for index, box in boxes {
@@ -170,4 +172,29 @@ test "on a taller screen, the desk is under the sign, and choosing a word scroll
   choose(phone.tab, "ENCORE")
   wait(1s)
   expect phone.top_of("header") == top
+}
+
+test "on a phone, the sign and all the controls for bending are in sight together" {
+  set_time_limit(120s)
+  (width, height) = each((667, 375), (568, 320), (667, 300), (932, 430), (390, 844), (320, 640))
+  phone = open_phone(width, height)
+  tab = phone.tab
+  hang_sign(tab, murmur)
+  phone.expect_playable()
+  expect tab.bounding_box("Bend it").y == tab.bounding_box("Light it").y
+  tab.click("Bend it")
+  top = phone.top_of(".stage")
+  parts = [".board", ".count", ".tally small", ".advice", ".buttons button, .knob"]
+  for move in skipping_a_bowl {
+    tab.click("Hint")
+    phone.expect_playable(parts: parts)
+    press_knobs(tab, murmur, [move])
+    phone.expect_playable(parts: parts)
+  }
+
+  expect phone.top_of(".stage") == top
+  for control in ["Start over", "Leave"] { tab.click(control) }
+  bend_by_hand(tab, murmur, skipping_a_bowl[..2] + [first_bowl] + skipping_a_bowl[2..])
+  expect tab.texts(css(".word.lit")) == ["MURMUR lit with 1 by hand"]
+  phone.expect_playable()
 }
