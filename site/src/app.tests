@@ -4,6 +4,8 @@ import ./alphabet { Word }
 import ./drawn { center_of, dot, dots, drawn_tubes, fewest_by_euler, strokes_in, strokes_of }
 import ./helpers { hang, heights }
 import ./sign { Height }
+import ./hands
+import ./samples
 
 with test_tabs
 
@@ -227,4 +229,13 @@ test "no run of clicks and reloads breaks the page" {
   tab = helpers.open_quiet_tab()
   helpers.light_word(tab, "JAZZ", [0, 2, 1, -1])
   tab.run_random_steps(150)
+}
+
+test "no run of clicks and reloads breaks the bending" {
+  set_time_limit(300s)
+  tab = hands.open_to_bend(each(samples.jazz, samples.croon))
+  for _ in 0..6 {
+    tab.run_random_steps(10)
+    tab.press("b")
+  }
 }

@@ -59,7 +59,12 @@ tested claim if hand.work is some(work) {
   work.sign.strokes == @sign.strokes and show.power is :off and @aid is :nothing
 }
 
-fn starting_drafts(for_night: Night, hung: Sketchbook, half_bent: Sketchbook, kept: Album) -> List<Sign> {
+fn starting_drafts(
+  for_night: Night,
+  hung: Sketchbook,
+  half_bent: Sketchbook,
+  kept: Album,
+) -> List<Sign> {
   for_night.choices.map(choice => {
     if hung.find(for_night.number, choice.word) is some(sketch) { return sketch.sign() }
     if half_bent.find(for_night.number, choice.word) is some(sketch) { return sketch.sign() }
@@ -213,7 +218,10 @@ pub fn let_go(index: Size) {
 
 // Taking the rails away lets go too.
 fn let_all_go() {
-  if not @held.is_empty() and @sign.heights != @before_drag { hand.came_to_rest(@night.number, @sign) }
+  if not @held.is_empty() and @sign.heights != @before_drag {
+    hand.came_to_rest(@night.number, @sign)
+  }
+
   @held.clear()
 }
 

@@ -2,6 +2,7 @@
 .house { width: min(560px, 100vw - 20px); max-width: none; }
 
 h2 { font: italic 600 1.5rem var(--serif); outline: none; }
+h3 { margin: 16px 0 6px; font: italic 600 1.15rem var(--serif); }
 p { max-width: none; color: #d9d4f2; }
 
 .examples { display: grid; grid-template-columns: repeat(4, 1fr); gap: 12px; margin: 16px 0; }

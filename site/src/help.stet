@@ -28,13 +28,26 @@ pub view Help(children: view(), on.close) {
       "to trace it. Half of each night’s words can’t meet the budget, so choose well: ends that are "
       "deep inside a letter, like the foot of a T, can never be joined."
     </p>
+    <h3>"Bending by hand"</h3>
+    <p>
+      "Once a sign is within budget, press Bend it to find the route yourself, with as many tubes as "
+      "its count. Start a tube at a ringed joint, where the glass ends or branches. Then lay one run "
+      "at a time, from the tube’s tip to the next joint: drag along the glass, or press a run or its "
+      "arrow. A tube ends when its tip has no bare run, and laying the last run lights the sign."
+    </p>
+    <p>
+      "Nothing warns you of a dead end. Undo takes back a run, and Hint shows a way on or says how "
+      "many to take back. You can leave and come back, but moving a letter drops what you’ve laid."
+    </p>
     <div class="keys">
       <p>
         "On a letter, "
         <kbd>"↑"</kbd> <kbd>"↓"</kbd>
         " slide it, and "
         <kbd>"←"</kbd> <kbd>"→"</kbd>
-        " pick another."
+        " pick another. While you bend, the arrows pick a joint or a run, and "
+        <kbd>"Enter"</kbd>
+        " takes it."
       </p>
       children()
     </div>

@@ -2,6 +2,8 @@ import test_tabs { css, wait }
 import ./drawn { drawn_tubes, portrait_tubes, strokes_in, strokes_of }
 import ./helpers { choose, hang, open_quiet_tab }
 import ./sign { Height }
+import ./hands
+import ./samples
 
 with test_tabs
 
@@ -69,4 +71,12 @@ test "the shortcuts work, but can't light a sign that's over the budget" {
   expect tab.count(css(".breath")) == 1
   tab.press("?")
   expect tab.is_visible("Back to the sign")
+}
+
+test "the help explains bending, and closing it by Escape doesn't leave the bending" {
+  tab = hands.open_to_bend(samples.jazz)
+  tab.press("?")
+  expect tab.is_visible("Bending by hand") and tab.has_text(css(".help"), "press Bend it")
+  tab.press("escape")
+  expect tab.count(css("dialog")) == 0 and tab.is_visible("Leave")
 }
