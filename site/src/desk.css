@@ -1,4 +1,5 @@
 .desk {
+  container-type: inline-size;
   display: flex;
   flex-wrap: wrap;
   align-items: center;
@@ -19,7 +20,7 @@
 .buttons .primary:enabled { box-shadow: 0 0 22px #ff4f9a80; }
 
 .tally, .rack, .excess { display: flex; align-items: center; }
-.tally { flex: 1; min-width: 0; min-height: 48px; }
+.tally { flex: 1 1 16rem; min-width: 0; min-height: 48px; }
 .tally p { flex: none; display: grid; margin: 0; width: 6.6rem; line-height: 1.15; }
 .tally small { color: var(--soft); }
 .count { font-size: 1.45rem; white-space: nowrap; }
@@ -39,6 +40,15 @@
 .excess .rod { flex: 0 1 24px; min-width: 0; }
 .excess .rod::before { rotate: 12deg; opacity: 0.8; }
 .spare::before { border: 1px dashed #6b6494; }
+
+/* In a small window, the buttons give up their icons to stay beside the rack. */
+@media (min-width: 861px) and (min-height: 521px) {
+  @container (max-width: 740px) {
+    .buttons :global(svg) { display: none; }
+    .buttons button { padding-inline: 10px; }
+    .buttons .primary { min-width: 6.2rem; }
+  }
+}
 
 @media (max-width: 860px) {
   .desk { padding: 10px 12px; }

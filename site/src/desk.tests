@@ -86,3 +86,16 @@ test "lighting a sign stops the tracing of its tube" {
   tab.click("Light it")
   expect tab.count(css(".rod[aria-pressed=true]")) == 0
 }
+
+test "in a small window, the buttons keep clear of the rack" {
+  set_time_limit(120s)
+  tab = open_quiet_tab()
+  choose(tab, "ENCORE")
+  for (width, height) in [(870, 700), (1024, 768), (1366, 600), (1366, 700), (1280, 800)] {
+    tab.resize(width, height)
+    boxes = tab.bounding_boxes(css(".rod, .buttons button"))
+    for index, box in boxes {
+      expect box.width >= 8.0 and not boxes[..index].any(earlier => earlier.overlaps(box))
+    }
+  }
+}

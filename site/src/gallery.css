@@ -41,6 +41,7 @@ li { margin: 0; }
 
 .caption b { letter-spacing: 0.1em; }
 .caption span { color: var(--soft); }
+.by-hand { white-space: nowrap; }
 .single .caption span { color: var(--gold); }
 
 @media (max-width: 520px) {

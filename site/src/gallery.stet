@@ -46,7 +46,7 @@ view Card(entry: Entry) {
       " "
       <span>
         "Night {entry.night} · {tubes(@sign.tubes.size)}"
-        if @sign.is_by_hand { " · by hand" }
+        if @sign.is_by_hand { " · " <span class="by-hand">"by hand"</span> }
       </span>
     </span>
   </button>
