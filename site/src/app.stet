@@ -29,13 +29,12 @@ claim before bench.revisit(entry) {
   bench.better_work(entry) returned none or dialog.confirm returned true
 }
 
-type Shortcut = light | bend | undo | leave | hint | help
+type Shortcut = light | bend | undo | hint | help
 
 const commands = [
   shortcuts.Command { id: Shortcut.light, label: "Light the sign", keys: "l" },
   shortcuts.Command { id: Shortcut.bend, label: "Bend it by hand", keys: "b" },
   shortcuts.Command { id: Shortcut.undo, label: "Take back a run", keys: "u" },
-  shortcuts.Command { id: Shortcut.leave, label: "Leave the bending", keys: "escape" },
   shortcuts.Command { id: Shortcut.hint, label: "Ask for a hint", keys: "h" },
   shortcuts.Command { id: Shortcut.help, label: "How to play", keys: "?" },
 ]
@@ -48,7 +47,6 @@ fn run(shortcut: Shortcut) {
     :light => bench.light()
     :bend => jig.begin()
     :undo => jig.undo()
-    :leave => jig.leave()
     :hint => if hand.work is none { bench.ask_for_hint() } else { jig.hint() }
     :help => @is_helping = true
   }
@@ -59,6 +57,7 @@ view Page() {
     id="club"
     class="club dark {mood(bench.night.number)}"
     on.keydown={if @listener.press(event, commands) is some(id) { run(id) }}
+    on.keydown.escape={jig.leave()}
   >
     <Masthead/>
     <main>

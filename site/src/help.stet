@@ -45,9 +45,11 @@ pub view Help(children: view(), on.close) {
         <kbd>"↑"</kbd> <kbd>"↓"</kbd>
         " slide it, and "
         <kbd>"←"</kbd> <kbd>"→"</kbd>
-        " pick another. While you bend, the arrows pick a joint or a run, and "
+        " pick another. While you bend, the arrows pick a joint or a run, "
         <kbd>"Enter"</kbd>
-        " takes it."
+        " takes it, and "
+        <kbd>"Esc"</kbd>
+        " leaves."
       </p>
       children()
     </div>
