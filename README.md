@@ -5,8 +5,9 @@ A jazz club wants a new sign each night, and the glass bender has only two or th
 - **Slide a letter** by dragging it, by the arrows at the ends of its rail, or by the arrow keys. Escape, or an interrupted touch, undoes a drag.
 - **Choose well.** Four of each night's eight words can meet the budget, and often one needs only a single tube. A word is crossed off once you've found its best and that's still too many.
 - **Press a tube in the rack** to trace it. **Hint** shows a letter to move, and **Peek** shows the sign that set the budget.
+- **Bend it** lets you find the route yourself. Drag along the glass, or press a joint, a run or its arrow. By keyboard, B begins, the arrows or Tab pick a move, Enter makes it, U undoes, H hints and Escape leaves.
 - **Nights** are numbered, and aren't tied to the calendar. They go round twelve subjects, and an address such as `?night=7` is the same puzzle for everyone.
-- Lit signs, crossed-off words and unfinished work are kept in your browser. Pressing a sign in the gallery puts it back on the wall, in place of any unfinished work on that word. If that work takes fewer tubes, it asks first, and declining changes nothing.
+- Lit signs, crossed-off words and unfinished work are kept in your browser. Pressing a sign in the gallery puts it back on the wall, in place of any unfinished work on that word, other than bending of that very sign. If that work takes fewer tubes, it asks first, and declining changes nothing.
 - **Turning the sound off** fades the note that's sounding within a tenth of a second, in every tab. Turned on again, it resumes with the next note.
 - **On a phone on its side,** or any screen at least 560 pixels wide and at most 520 high, the count and the buttons stand beside the sign, and choosing a word or a card scrolls them into sight.
 
@@ -33,7 +34,7 @@ The brief leaves these open, and the page decides them so:
 - No word is dealt that would meet the budget before a letter has been moved.
 - A saved sign is only shown as lit, on the wall or in the gallery, if its word is on its night's list and it's within that night's budget.
 - Moving a letter puts the light out. If undoing a drag leaves a sign that's been lit for this night, it glows again at once, with no solo. One that's slid back by hand needs Light it. After a reload, the only signs that are known to have been lit are the gallery's.
-- A word opens with its unfinished work if it has any, and otherwise with its best saved sign.
+- A word opens with its unfinished work if it has any, which includes unfinished bending, and otherwise with its best saved sign.
 - A saved sign that's damaged is left out, and the others are kept.
 
 ### Bending by hand
@@ -45,6 +46,17 @@ The brief leaves these open, and the page decides them so:
 - The last run lights and saves the sign, with your route. In the gallery fewer tubes win, then a hand-bent sign, and then the newer. Whenever the letters hang as in a hand-bent sign there, that route is shown and lit.
 - Unfinished bending is kept for each night and word, until that word's letters come to rest at other heights.
 - A saved route that's damaged, or doesn't fit its sign, is dropped, and the sign is kept without "by hand".
+
+The ticket leaves these open, and the page decides them so:
+
+- A start with no run yet is saved with the bending. Undo drops it along with the run before, and if there's no run, only Start over clears it. If it's a bad start, Hint shows another.
+- While a start can be changed, pressing another joint starts there. Afterward, pressing the next joint lays the run to it.
+- A drag never starts a second tube. If it's interrupted, the whole runs that it has laid stay laid.
+- Each move has a knob that's about 40 pixels across. Where the glass is crowded, its mark stands aside, with a line to its place.
+- Letters are at rest when none is held. So a drag that wanders back before it's let go keeps the bending, and a reload or a change of word in the middle of a drag leaves the letters where they are.
+- Light it keeps unfinished bending. Choosing another word, night or card leaves the bending, as Leave does.
+- A route that the gallery didn't take, or no longer has, is still the one that's shown and lit at its heights until a reload. Lighting it again counts as by hand.
+- A saved route only fits if the rules above would have laid it. One that was edited into another such route can't be told from your own.
 
 ## What's proved
 
@@ -58,7 +70,11 @@ The brief leaves these open, and the page decides them so:
 - No handler starts a solo for a sign that a night hasn't accepted, or switches the wall on before a night has accepted some sign. That the sign that glows was lit for tonight, and is within tonight's budget, is only tested, after every event of the page tests.
 - **No handler puts a gallery's sign on the wall unless it has looked for better work on that word and found none, or has asked and been told yes.** Of the work that's found, it counts as better just when some of it takes fewer tubes. Finding the work, on the bench and in storage, and what the question says, are only tested.
 - Moving a letter changes no other letter's height, and keeps it in the frame.
-- A new sign replaces the album's signs for the same night and word, unless one of those takes fewer tubes, and then nothing changes. No other sign is lost or moved.
+- **A hand-bent sign covers each stroke exactly once with the fewest tubes,** whether it was just laid or read from a save. While you bend, each stroke is bare or in one tube, and no more tubes are begun than the sign's count.
+- **A run that's laid goes after all the earlier ones, in the direction that was asked for.** A move that's refused changes nothing. The sign is finished just when no run is bare, and then has the tubes that were laid. Which moves are allowed, and Undo, are only tested.
+- **A saved sign only counts as hand-bent if it was lit, and has the very route that was saved with it.** That the page saves the route you laid, that a sound route is always read back, and where it says "by hand", are only tested.
+- A hint in bending is a move that's on offer and passes the check of whether the sign can be finished. It only takes runs back if no such move passes, and then the fewest that pass. That the check is right is only tested.
+- A new sign replaces the album's signs for the same night and word, unless one of those takes fewer tubes, or ties and is hand-bent when the new one isn't. Then nothing changes. No other sign is lost or moved.
 - Keeping the unfinished work on one word loses none on another word or night.
 
 The proofs are about calls that return. They don't show that nothing panics, and none says what a view draws. Saving to the browser's storage and reading it back are only tested.
@@ -68,6 +84,9 @@ The proofs are about calls that return. They don't show that nothing panics, and
 - **That the strokes are the ones you see.** The proof takes strokes to be joined when they share an end. A test tries every pair of letters at every offset, and finds that they touch in no other way.
 - **That each tube is drawn as one unbroken line.** Tests read each piece of a tube's path back: on the bench, on the lit wall, in the gallery and in Peek. They compare one sign with strokes that were worked out by hand, and generated ones with the count that Euler's rule gives. The breath has to be at the front of the lit glass.
 - **That no arrangement of a word takes fewer tubes than the bender's,** which "needs 4", the hints and the crossing off rely on. It's compared with tracing every arrangement of every listed word, and it's proved that a night deals no other words.
+- **That following Hint finishes the sign, and takes back no more than it must.** The moves on offer, Undo and the hint are compared with a search over a separate model of the rules, at every position that play can reach. That's done for one best sign of each listed word that can meet a budget, and for generated pairs of letters.
+- **That every move can be picked, and has a name of its own.** Random play on each of those words checks the knobs, presses on the glass, and drags that are a few pixels off it. Whole signs are bent in Chromium by mouse and by touch, and in the simulated browser by keyboard. What a screen reader is given is read back, but none has been tried.
+- When unfinished bending is kept and dropped, and that the breath, the wall, the rack and the gallery keep your route.
 - **That an address stays the same puzzle.** The words, the budget and each word's fewest are pinned for all 9,999 nights, and each night has eight different words, of which four can meet the budget. That runs as native code, and a few nights are compared with what the page deals.
 - **That your work is as you left it.** Generated evenings of moves, lightings, traces, reloads and changes of night are compared with a plain record of what was done.
 - **That the sign and the desk are in sight together on a short, wide screen,** at ten sizes from 568×320 to 1280×500, in Chromium and not on a real phone.
@@ -86,16 +105,19 @@ It's all in site/src, but for the script in test/ that records the sound.
 | strokes, tube, route | Tubes, how two are fused, and the fewest that cover some strokes |
 | alphabet, sign, bender | The capitals, a word hung at some heights, and the search for its best |
 | subjects, night, verdict | The word lists, each night's deal, and the advice |
+| runs, bending, coach, notation | Joints and runs, the rules of laying them, their hints, and how a route is saved |
+| knobs, aim, pull, directions | Where each move's knob goes, what a press or a drag means, and the moves in words |
 | album, sketchbook, salvage | The finished and unfinished signs that are saved, and how a damaged save is read |
 | picture, solo, melody | Where things are drawn, the way of the breath, and its notes |
-| bench, show, sax | The page's state, the lighting, and the sound |
-| app, stage, street, glass, rails, desk, order, gallery, help | The views, each with its own style sheet |
-| helpers.tests, drawn.tests | The steps that page tests share, and how they read the glass back |
+| bench, hand, show, sax | The page's state, the bending that's under way, the lighting, and the sound |
+| app, stage, street, glass, rails, jig, desk, order, gallery, help | The views, each with its own style sheet |
+| helpers.tests, hands.tests, samples.tests, drawn.tests | The steps and signs that tests share, and how they read the glass back |
 | sideways.tests | What's in sight on short, wide screens |
+| pointing.tests, keeping.tests | Bending by mouse and touch, and what becomes of a hand-bent sign |
 | evening.tests | Generated play, and the record that it's compared with |
 
-The page uses Stet's look, icons, dialog, tooltips and shortcuts. It leaves out three parts that might have fit:
+The page uses Stet's look, icons, dialog, tooltips, shortcuts and list_keys. It leaves out three parts that might have fit:
 
 - extra/sortable's `dragging` has a finger rest on a thing before lifting it. A letter is a slider, which should move at once, and two can be held together.
-- extra/undo isn't needed, since any move is undone by sliding the letter back.
+- extra/undo isn't needed, since any move is undone by sliding the letter back. Bending's Undo works from the route itself, so that it outlasts a reload.
 - widgets/tabs would select a word at each arrow key, and so cut a solo short. The words are plain buttons.
