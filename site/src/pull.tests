@@ -51,3 +51,12 @@ test "a drag along any tube lays that tube, even if it's a little off the glass"
       == ways.map(way => way.corners())
   }
 }
+
+test "a drag can pick a way up partway along it" {
+  bending = bend(jazz, [tail, from_tail])
+  [apex, crossing] = on_jazz("16,-4 13,0") else panic("not two spots")
+  way = bending.ways_on().first_where(it => it.corners() == points(back(peak)))
+  var pull = Pull(bending, apex, held: way)
+  laid = pull.move_to(bending, crossing)
+  expect laid.map(it => it.corners()) == [points(back(peak))]
+}
