@@ -6,6 +6,7 @@ A jazz club wants a new sign each night, and the glass bender has only two or th
 - **Choose well.** Four of each night's eight words can meet the budget, and often one needs only a single tube. A word is crossed off once you've found its best and that's still too many.
 - **Press a tube in the rack** to trace it. **Hint** shows a letter to move, and **Peek** shows the sign that set the budget.
 - **Bend it** lets you find the route yourself. Drag along the glass, or press a joint, a run or its arrow. By keyboard, B begins, the arrows or Tab pick a move, Enter makes it, U undoes, H hints and Escape leaves.
+- **Share** gives a glowing sign's link, which opens that sign for a friend, with your route.
 - **Nights** are numbered, and aren't tied to the calendar. They go round twelve subjects, and an address such as `?night=7` is the same puzzle for everyone.
 - Lit signs, crossed-off words and unfinished work are kept in your browser. Pressing a sign in the gallery puts it back on the wall, in place of any unfinished work on that word, other than bending of that very sign. If that work takes fewer tubes, it asks first, and declining changes nothing.
 - **Turning the sound off** fades the note that's sounding within a tenth of a second, in every tab. Turned on again, it resumes with the next note.
@@ -25,6 +26,8 @@ It's written in Stet, whose web pages are experimental. It has only been tried i
 3. Each night's budget comes from a sign that the game has built.
 4. A sign says "by hand" only if its route is the one you laid, and covers every stroke exactly once with the fewest tubes.
 5. While you bend, following Hint always finishes the sign, and never takes back more runs than it has to.
+6. A link from Share opens the very sign that was shared, with the same route.
+7. Opening a link never changes the gallery, and a link that's refused or declined loses none of your work.
 
 The brief leaves these open, and the page decides them so:
 
@@ -57,6 +60,25 @@ The ticket leaves these open, and the page decides them so:
 - Light it keeps unfinished bending. Choosing another word, night or card leaves the bending, as Leave does.
 - A route that the gallery didn't take, or no longer has, is still the one that's shown and lit at its heights until a reload. Lighting it again counts as by hand.
 - A saved route only fits if the rules above would have laid it. One that was edited into another such route can't be told from your own.
+
+### Sharing
+
+- A glowing sign offers Share, which shows its link as text, with a button to copy it. If the browser refuses to copy, the page says so. The link is the page's whole address, and ends as in `?night=1&word=JAZZ&hang=0,2,1,-1&route=…`.
+- A link opens its night, with the word at those heights. It shows the sender's tubes in place of any other route, until you move a letter, change word or night, or reload. The sign is dark unless you've lit it before, and until then it's unfinished work like any other.
+- The page asks before a link replaces unfinished work that takes fewer tubes. A sign that's safe in the gallery isn't asked about.
+- The address becomes the night's plain one, so neither a reload nor Back opens the link again.
+- Light it plays along the sender's tubes, and saves the sign by the gallery's usual rules. If the gallery takes it, that route stays with it, on its card and on the wall.
+- If the route is missing or doesn't fit, the bender's is shown. If the word isn't on the night's list, the heights aren't one for each letter from -2 to 2, or the sign is over budget, the night opens as usual, and the page says that the link's sign can't be shown. With no valid night, it says so on the night where you left off.
+
+The ticket leaves these open, and the page decides them so:
+
+- A sender's route is never "by hand", since you didn't lay it (rule 4). So in the gallery it ranks as the bender's does, and loses a tie to a sign that you bent.
+- A link's route fits if it's the bender's, or the rules of bending would have laid it. Without one that fits, the bender's is shown even where you have a route of your own.
+- You've lit a sign before if you lit that word at those heights for that night, by any route.
+- The sender's tubes also give way when you press a card, or finish bending the sign yourself. Like unfinished bending, they outlast a drag that's undone or wanders back.
+- Unfinished bending is asked about even if its sign is in the gallery. A link to the very sign that you're bending keeps it.
+- While the page asks, the link's word is chosen, so that you see the work that it would replace.
+- An address is taken for a link if it has any of `word`, `hang` and `route`. The notice of a bad one stays until it's dismissed.
 
 ## What's proved
 
