@@ -2,18 +2,20 @@
 import json { Json }
 import ./alphabet { Word }
 import ./night { Night, NightNumber }
-import ./notation { Route, bent_along, route_of }
+import ./notation { Route, bent_along, route_of, sent_along }
 import ./salvage { sound_entries }
 import ./sign { Height, Sign }
 
 // A sign that isn't lit is the best that its word can do, and was still over the budget. No count
-// of tubes is saved, so that's always worked out afresh. Only a hand-bent sign has a route.
+// of tubes is saved, so that's always worked out afresh. Only a hand-bent sign has a `route`.
 pub data Entry {
   night: NightNumber,
   word: Word,
   heights: List<Height>,
   is_lit: Bool,
   route: Route? = none,
+  // A friend's route has its own field, so that an older page can't take it for the player's.
+  sent_route: Route? = none,
 } where heights.size == word.size
 
 Entry is Json
@@ -25,7 +27,24 @@ pub fn Entry.sign(self) -> Sign {
   claim if result.is_by_hand { @is_lit and @route == route_of(result.tubes) }
 
   plain = Sign(@word, @heights)
-  if @is_lit { bent_along(plain, @route) } else { plain }
+  if @is_lit { bent_along(sent_along(plain, @sent_route), @route) } else { plain }
+}
+
+// The entry for this sign, with its route unless that's the bender's.
+pub fn entry_of(night: NightNumber, sign: Sign, is_lit: Bool) -> Entry {
+  claim result.night == night and result.word == sign.word and result.heights == sign.heights
+
+  // Saving a sign never makes it hand-bent.
+  claim if result.sign().is_by_hand { sign.is_by_hand }
+
+  var entry = Entry { night, word: sign.word, heights: sign.heights, is_lit }
+  if sign.is_by_hand {
+    entry.route = route_of(sign.tubes)
+  } else if sign.tubes != Sign(sign.word, sign.heights).tubes {
+    entry.sent_route = route_of(sign.tubes)
+  }
+
+  entry
 }
 
 pub fn Entry.is_for(self, night: NightNumber, word: Str) -> Bool {

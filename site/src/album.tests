@@ -40,9 +40,11 @@ test "fewer tubes win, then a sign that's bent by hand, and then the newer" {
   ranked = [
     (1, Entry { ..with_two, route: tubes_laid_by(jazz_moves) }),
     (2, with_two),
+    (2, Entry { ..with_two, sent_route: tubes_laid_by(jazz_moves) }),
     (3, three_by_hand()),
     (3, Entry { ..three_by_hand(), route: turned }),
     (4, with_three),
+    (4, Entry { ..three_by_hand(), route: none, sent_route: turned }),
     (4, Entry { ..three_by_hand(), is_lit: false }),
     (4, Entry { ..with_three, route: turned }),
   ]
@@ -60,4 +62,17 @@ test "a sign outlasts a route that can't be read, and so does its neighbor's rou
   entry = `{"night":1,"word":"JAZZ","heights":[0,2,1,-1],"is_lit":true,"route":` + "{damaged}}"
   album = read_album(`{"entries":[` + "{entry},{json.encode(three_by_hand())}]}")
   expect album == Album { entries: [with_two, three_by_hand()] }
+}
+
+test "a sign is read back with its route, and is only by hand if it was saved so" {
+  bent = bent_along(samples.jazz, tubes_laid_by(jazz_moves))
+  sign = each(samples.jazz, bent, bent.passed_on())
+  album = read_album(json.encode(Album { entries: [entry_of(1, sign, is_lit: true)] }))
+  expect album?.find(1, "JAZZ")?.sign() == sign
+}
+
+test "a friend's route that's damaged, or is another sign's, is dropped and the sign is kept" {
+  damaged = each(`"tail"`, "[7]", "[[]]", "[]", json.encode(tubes_laid_by(jazz_in_three_moves)))
+  entry = `{"night":1,"word":"JAZZ","heights":[0,2,1,-1],"is_lit":true,"sent_route":` + "{damaged}}"
+  expect read_album(`{"entries":[` + "{entry}]}")?.find(1, "JAZZ")?.sign() == samples.jazz
 }

@@ -1,7 +1,7 @@
 // Tonight's order, and the signs that are being worked on for it.
 import router
 import storage
-import ./album { Album, Entry, read_album }
+import ./album { Album, Entry, entry_of, read_album }
 import ./bender { Aid, hint_for }
 import ./bending { Move }
 import ./hand
@@ -30,7 +30,12 @@ pub var aid = Aid.nothing
 var held = Set<Size>()
 var before_drag = List<Height>()
 
-live hanging = @drafts[@chosen]
+// Letters that hang as in the album's sign have its route, which may be a friend's.
+live hanging = match @finished[@chosen] {
+  some(kept) if kept.heights == @drafts[@chosen].heights => kept
+  else => @drafts[@chosen]
+}
+
 live own_route: Route? = @routes.get(entry_for(@night, @hanging, is_lit: true))
 pub live sign = bent_along(@hanging, @own_route)
 pub live verdict = judge(@night, @night.choices[@chosen], @sign)
@@ -105,7 +110,7 @@ fn remember(entry: Entry) {
   if entry.route is some(route) { @routes[without_route(entry)] = route }
 }
 
-fn without_route(entry: Entry) -> Entry { Entry { ..entry, route: none } }
+fn without_route(entry: Entry) -> Entry { Entry { ..entry, route: none, sent_route: none } }
 
 task present_first_sign { present_night() }
 
@@ -250,8 +255,7 @@ fn hang(moved: Sign) {
 }
 
 fn keep(is_lit: Bool) {
-  var entry = entry_for(@night, @sign, is_lit)
-  if @sign.is_by_hand { entry.route = route_of(@sign.tubes) }
+  entry = entry_of(@night.number, @sign, is_lit)
   remember(entry)
   @saved.change(it => it.keep(entry))
 }

@@ -142,3 +142,18 @@ test "a sign glows with the bender's tubes if my route was altered, or it was sa
 }
 
 fn route_field(moves: [Text]) -> Text { `,"route":` + json.encode(tubes_laid_by(moves)) }
+
+test "a friend's route in the gallery is on its card and on the wall, and isn't by hand" {
+  tab = open_quiet_tab()
+  sent = route_field(jazz_moves).replace("route", "sent_route")
+  entry = `{"night":1,"word":"JAZZ","heights":[0,2,1,-1],"is_lit":true` + "{sent}}"
+  tab.store(:local, "album", `{"entries":[` + "{entry}]}")
+  tab.reload()
+  expect glowing_tubes(tab, ".stage") == drawing_of(jazz_moves)
+  for control in ["Level", "Hint"] { tab.click(control) }
+  light_word(tab, "JAZZ", [0, 2, 1, -1])
+  expect_solo_along(tab, jazz_moves)
+  expect portrait_tubes(tab, ".gallery") == drawing_of(jazz_moves)
+  expect cards(tab) == ["JAZZ Night 1 · 2 tubes"]
+    and tab.texts(css(".word.lit")) == ["JAZZ lit with 2"]
+}

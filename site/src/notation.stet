@@ -45,3 +45,11 @@ pub fn bent_along(sign: Sign, route: Route?) -> Sign {
 
   replay(sign, route else return sign)?.finished() else sign
 }
+
+// The same for a route that a friend sent, which is never the player's own work.
+pub fn sent_along(sign: Sign, route: Route?) -> Sign {
+  claim result.word == sign.word and result.heights == sign.heights and not result.is_by_hand
+  claim result.tubes == sign.tubes or route == route_of(result.tubes)
+
+  bent_along(sign, route).passed_on()
+}

@@ -14,7 +14,7 @@ pub type Sign {
   pub readonly heights: List<Height>,
   pub readonly strokes: List<Stroke>,
   pub readonly tubes: List<Tube>,
-  // Whether the tubes are the player's, and not the bender's.
+  // Whether the tubes are the player's, and not the bender's or a friend's.
   pub readonly is_by_hand: Bool = false,
 }
   claim @heights.size == @word.size
@@ -45,6 +45,9 @@ pub fn Sign.bent(self, tubes: [Tube]) -> Sign {
 
   Sign { ..self, tubes, is_by_hand: true }
 }
+
+// The same tubes, for someone who didn't lay them.
+pub fn Sign.passed_on(self) -> Sign { Sign { ..self, is_by_hand: false } }
 
 pub fn Sign.is_level(self) -> Bool { @heights.all(height => height == 0) }
 
