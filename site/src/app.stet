@@ -2,6 +2,7 @@ import icons { Icon }
 import site
 import widgets/dialog
 import widgets/shortcuts
+import widgets/toasts
 import widgets/tooltips
 import ./bench
 import ./desk { Desk }
@@ -73,6 +74,7 @@ view Page() {
       <Help on.close={@is_helping = false}><shortcuts.Sheet commands={commands}/></Help>
     }
     <dialog.ConfirmDialog/>
+    <toasts.ToastList/>
     <tooltips.Tooltips/>
   </div>
 }

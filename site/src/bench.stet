@@ -7,6 +7,7 @@ import ./bending { Move }
 import ./hand
 import ./night { Night, NightNumber }
 import ./notation { Route, bent_along, route_of }
+import ./sharing
 import ./show
 import ./sign { Height, Sign }
 import ./sketchbook { Sketch, Sketchbook, read_sketchbook }
@@ -26,6 +27,9 @@ pub var drafts = starting_drafts(@night, @sketches.value, hand.unfinished, @albu
 pub var chosen = starting_choice(@night, @album)
 pub var aid = Aid.nothing
 
+// The sign that a link brought, for as long as its tubes are shown in place of any others.
+var received: Sign? = none
+
 // The letters that are being dragged, and how the word hung before the first of them was.
 var held = Set<Size>()
 var before_drag = List<Height>()
@@ -37,7 +41,12 @@ live hanging = match @finished[@chosen] {
 }
 
 live own_route: Route? = @routes.get(entry_for(@night, @hanging, is_lit: true))
-pub live sign = bent_along(@hanging, @own_route)
+
+pub live sign = match @received {
+  some(sent) if sent.heights == @hanging.heights => sent
+  else => bent_along(@hanging, @own_route)
+}
+
 pub live verdict = judge(@night, @night.choices[@chosen], @sign)
 
 // For each of tonight's words, the best sign that was lit or that showed it to be hopeless.
@@ -56,6 +65,7 @@ var routes = Map<Entry, Route>()
 tested claim @drafts.map(draft => draft.word) == @night.choices.map(choice => choice.word)
 tested claim if show.power is not :off { @night.accepts(@sign) and @aid is :nothing }
 tested claim if show.power is not :off { @was_lit }
+tested claim if @received is some(sent) { sent.word == @hanging.word }
 tested claim if show.power is :playing { show.phrases == phrases_for(@sign) }
 tested claim if @aid is :hint(hint) { hint_for(@sign) == hint }
 tested claim if @aid is :tracing(tube) { tube < @sign.tubes.size }
@@ -84,15 +94,15 @@ fn starting_choice(for_night: Night, kept: Album) -> Size {
   for_night.choices.find_where(choice => choice.word == latest.word) else 0
 }
 
-// The address always names the night, so that it can be reloaded or sent to a friend.
+// The address always names the night, so that it can be reloaded or sent to a friend. A sign's link
+// is taken out of it, so that it's only opened once.
 task follow_address {
   restart on router.url
 
-  if night_in_address() is some(number) {
-    open(number)
-  } else {
-    router.replace(link_to(@night.number))
-  }
+  (named, link) = (night_in_address(), sharing.link_in_address())
+  if named is some(number) { open(number) }
+  if named is none or link is not none { router.replace(link_to(@night.number)) }
+  if link is some(sent) { sharing.open_link(sent, has_night: named is not none) }
 }
 
 // Another tab may light a sign too.
@@ -127,6 +137,7 @@ fn night_in_address() -> NightNumber? { NightNumber.of(try router.query("night")
 fn open(number: NightNumber) {
   if number == @night.number { return }
   let_all_go()
+  @received = none
   @night = Night(number)
   @drafts = starting_drafts(@night, @sketches.value, hand.unfinished, @album)
   @chosen = starting_choice(@night, @album)
@@ -148,14 +159,32 @@ pub fn revisit(entry: Entry) {
   open(entry.night)
   choose(@night.choices.find_where(choice => choice.word == entry.word) else return)
   @drafts[@chosen] = entry.sign()
-  hand.came_to_rest(@night.number, @sign)
+  @received = none
+  come_to_rest()
   discard_sketch()
   present()
+}
+
+// Puts a link's sign for tonight on the wall, in place of any work on its word.
+pub fn receive(sent: Sign) {
+  choose(@night.choices.find_where(choice => choice.word == sent.word) else return)
+  @drafts[@chosen] = Sign(sent.word, sent.heights)
+  @received = sent
+  come_to_rest()
+  if @was_lit { discard_sketch() } else { keep_sketch() }
+  present()
+}
+
+// A link's tubes and any unfinished bending only last while the letters rest at their heights.
+fn come_to_rest() {
+  if @received?.heights != @sign.heights { @received = none }
+  hand.came_to_rest(@night.number, @sign)
 }
 
 pub fn choose(index: Size) {
   if index == @chosen { return }
   let_all_go()
+  @received = none
   @chosen = index
   present()
 }
@@ -193,6 +222,7 @@ pub fn bend(move: Move) {
   keep_sketch()
   bent = hand.make(move) else return
   hand.put_down()
+  @received = none
   @routes[entry_for(@night, bent, is_lit: true)] = route_of(bent.tubes)
   light()
 }
@@ -223,10 +253,7 @@ pub fn let_go(index: Size) {
 
 // Taking the rails away lets go too.
 fn let_all_go() {
-  if not @held.is_empty() and @sign.heights != @before_drag {
-    hand.came_to_rest(@night.number, @sign)
-  }
-
+  if not @held.is_empty() and @sign.heights != @before_drag { come_to_rest() }
   @held.clear()
 }
 
@@ -246,7 +273,7 @@ fn hang(moved: Sign) {
   if hand.work is not none or moved.heights == @sign.heights { return }
   @drafts[@chosen] = moved
   keep_sketch()
-  if @held.is_empty() { hand.came_to_rest(@night.number, moved) }
+  if @held.is_empty() { come_to_rest() }
   show.switch_off()
 
   // A hint may take several nudges to follow, so it stays for as long as it's still the next step.

@@ -1,8 +1,8 @@
 // The ways that page tests bend the glass, and read it back. Moves are written as in samples.tests.
-import test_tabs { BrowserTab, css }
+import test_tabs { BrowserTab, css, wait }
 import ./directions { name_move }
-import ./drawn { Dot, center_of }
-import ./helpers { choose, hang, open_quiet_tab }
+import ./drawn { Dot, center_of, distance, glowing_tubes, head_of_breath }
+import ./helpers { choose, hang, is_glowing, open_quiet_tab }
 import ./samples { bend, move_of, tubes_laid_by }
 import ./sign { Sign }
 
@@ -57,4 +57,20 @@ pub fn traced_sizes(tab: BrowserTab) -> List<Int> {
     tab.click("Trace tube {index + 1}")
     said else panic("the rack says nothing of this tube")
   })
+}
+
+pub fn cards(tab: BrowserTab) -> List<Text> { tab.texts(css(".caption")) }
+
+// Watches a solo that has just begun. The breath goes 25 units in a frame, so it's seen that near
+// to each corner.
+pub fn expect_solo_along(tab: BrowserTab, moves: [Text]) {
+  var to_pass: List<Dot> = drawing_of(moves).flat_map(tube => tube).reversed()
+  for _ in 0..120 {
+    wait(100ms)
+    if tab.count(css(".breath")) == 0 or tab.count(css(".stage .core path")) == 0 { continue }
+    head = head_of_breath(tab)
+    while to_pass.last() is some(next) and distance(head, next) <= 26.0 { _ = to_pass.pop() }
+  }
+
+  expect to_pass == [] and is_glowing(tab) and glowing_tubes(tab, ".stage") == drawing_of(moves)
 }

@@ -1,45 +1,18 @@
 // What becomes of a sign once it has been bent by hand.
 import json
 import test_tabs { BrowserTab, css, wait }
-import ./drawn { Dot, distance, drawn_tubes, glowing_tubes, head_of_breath, portrait_tubes }
-import ./hands { bend_by_hand, drawing_of, hang_sign, traced_sizes }
+import ./drawn { drawn_tubes, glowing_tubes, portrait_tubes }
+import ./hands { bend_by_hand, cards, drawing_of, expect_solo_along, hang_sign, traced_sizes }
 import ./helpers { hang, heights, is_glowing, light_word, open_quiet_tab }
 import ./samples {
-  back, bar, croon, croon_moves, from_hook, from_tail, hook, jazz, jazz_in_three_moves, jazz_moves,
-  left_crossing, peak, right_foot, tail, tubes_laid_by, up_left_leg, up_right_leg,
+  back, bar, croon, croon_moves, from_hook, from_tail, jazz, jazz_in_three_moves, jazz_moves,
+  left_crossing, other_moves, peak, tail, tubes_laid_by,
 }
 import ./sign { Sign }
 
 with test_tabs
 
 const in_three: Sign = Sign("JAZZ", [-1, 1, 0, 0])
-
-const other_moves: List<Text> = [
-  hook,
-  from_hook,
-  back(up_left_leg),
-  right_foot,
-  up_right_leg,
-  back(peak),
-  bar,
-  back(from_tail),
-]
-
-fn cards(tab: BrowserTab) -> List<Text> { tab.texts(css(".caption")) }
-
-// Watches a solo that has just begun. The breath goes 25 units in a frame, so it's seen that near
-// to each corner.
-fn expect_solo_along(tab: BrowserTab, moves: [Text]) {
-  var to_pass: List<Dot> = drawing_of(moves).flat_map(tube => tube).reversed()
-  for _ in 0..120 {
-    wait(100ms)
-    if tab.count(css(".breath")) == 0 or tab.count(css(".stage .core path")) == 0 { continue }
-    head = head_of_breath(tab)
-    while to_pass.last() is some(next) and distance(head, next) <= 26.0 { _ = to_pass.pop() }
-  }
-
-  expect to_pass == [] and is_glowing(tab) and glowing_tubes(tab, ".stage") == drawing_of(moves)
-}
 
 test "the breath, the wall, the rack, the card and Play again all keep my route" {
   set_time_limit(120s)

@@ -38,6 +38,18 @@ pub const jazz_moves: List<Text> = [
   back(from_hook),
 ]
 
+// The same sign by a third route.
+pub const other_moves: List<Text> = [
+  hook,
+  from_hook,
+  back(up_left_leg),
+  right_foot,
+  up_right_leg,
+  back(peak),
+  bar,
+  back(from_tail),
+]
+
 // The same word at [-1, 1, 0, 0], where the last Z touches nothing.
 pub const jazz_in_three_moves: List<Text> = [
   "42,6", "42,6 41,8 32,8 42,0 33,0 32,2", "32,6", "32,6 31,8 22,8 32,0 23,0 22,2 19,2",

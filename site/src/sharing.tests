@@ -1,0 +1,185 @@
+import test_tabs { BrowserTab, css, wait }
+import ./drawn { drawn_tubes, glowing_tubes, portrait_tubes }
+import ./hands { bend_by_hand, cards, drawing_of, expect_solo_along, press_knobs, traced_sizes }
+import ./helpers { choose, hang, heights, is_glowing, light_word, open_quiet_tab }
+import ./link { link_for }
+import ./samples { bend, jazz, jazz_moves, other_moves }
+
+with test_tabs
+
+const refusal = "The link’s sign can’t be shown."
+
+// JAZZ in tubes of 15 and 7 strokes, where the bender's are of 4 and 18.
+fn friends_link() -> Text {
+  "/" + link_for(bend(jazz, jazz_moves).finished() else panic("unfinished")).query(1)
+}
+
+fn on_the_wall(tab: BrowserTab) -> Text? { tab.attribute(css(".stage > svg"), "aria-label") }
+
+fn all_saved(tab: BrowserTab) -> List<Text?> {
+  ["album", "sketches", "bendings"].map(key => tab.stored(:local, key))
+}
+
+test "a link's sign is unfinished work like any other" {
+  tab = open_quiet_tab("/?night=1&word=MURMUR&hang=2,-2,2,2,-2,2")
+  for _ in 0..2 {
+    expect on_the_wall(tab) == "The sign MURMUR, unlit, in 1 tube" and tab.address() == "/?night=1"
+    expect heights(tab) == [2, -2, 2, 2, -2, 2] and tab.stored(:local, "album") is none
+    tab.reload()
+    choose(tab, "MURMUR")
+  }
+
+  tab.click("Light it")
+  expect cards(tab) == ["MURMUR Night 1 · 1 tube"]
+  tab.click("Lower letter 1, M")
+  tab.reload()
+  choose(tab, "MURMUR")
+  expect heights(tab) == [1, -2, 2, 2, -2, 2] and tab.texts(css(".count")) == ["2 tubes"]
+}
+
+test "Back doesn't open a link again" {
+  tab = open_quiet_tab("/?night=2")
+  tab.visit(friends_link())
+  tab.click("Level")
+  tab.click("The night after")
+  tab.back()
+  choose(tab, "JAZZ")
+  expect tab.address() == "/?night=1" and heights(tab) == [0, 0, 0, 0]
+  tab.back()
+  expect tab.address() == "/?night=2"
+}
+
+table Interlude     | keeps: Bool {
+  the_same_word     | true
+  a_look_at_bending | true
+  an_undone_drag    | true
+  a_nudge           | false
+  two_drags         | false
+  another_word      | false
+  another_night     | false
+  a_reload          | false
+}
+
+fn drag_j(tab: BrowserTab, notches: F64, is_undone: Bool) {
+  rail = "Height of letter 1, J"
+  notch = tab.bounding_box(rail).height / 8.0
+  tab.point_at(rail, 20.0, 4.0 * notch)
+  tab.pointer_down()
+  tab.point_at(rail, 20.0, (4.0 - notches) * notch)
+  if is_undone { tab.press("escape") }
+  tab.pointer_up()
+}
+
+test "the sender's tubes are shown until I move a letter, change word or night, or reload" {
+  set_time_limit(120s)
+  interlude = Interlude.all[each(0..Interlude.all.size)]
+  tab = open_quiet_tab(friends_link())
+  expect drawn_tubes(tab) == drawing_of(jazz_moves)
+  match interlude {
+    :the_same_word => {}
+    :a_look_at_bending => for control in ["Bend it", "Leave"] { tab.click(control) }
+    :an_undone_drag => drag_j(tab, 1.0, is_undone: true)
+    :a_nudge => for control in ["Raise letter 1, J", "Lower letter 1, J"] { tab.click(control) }
+    :two_drags => for notches in [1.0, -1.0] { drag_j(tab, notches, is_undone: false) }
+    :another_word => choose(tab, "TUNE")
+    :another_night => for control in ["The night after", "The night before"] { tab.click(control) }
+    :a_reload => tab.reload()
+  }
+
+  choose(tab, "JAZZ")
+  expect heights(tab) == [0, 2, 1, -1] and not is_glowing(tab)
+  expect traced_sizes(tab) == if interlude.keeps { [15, 7] } else { [4, 18] }
+}
+
+test "the solo goes along the sender's tubes, and the gallery keeps them, but not as by hand" {
+  tab = open_quiet_tab(friends_link())
+  tab.click("Light it")
+  expect_solo_along(tab, jazz_moves)
+  for _ in 0..2 {
+    for word in ["TUNE", "JAZZ"] { choose(tab, word) }
+    expect glowing_tubes(tab, ".stage") == drawing_of(jazz_moves)
+    expect portrait_tubes(tab, ".gallery") == drawing_of(jazz_moves)
+    expect cards(tab) == ["JAZZ Night 1 · 2 tubes"] and tab.count(css(".by-hand")) == 0
+    tab.reload()
+  }
+}
+
+test "the sender's tubes are shown in place of mine, which the gallery keeps" {
+  tab = open_quiet_tab()
+  bend_by_hand(tab, jazz, other_moves)
+  album = tab.stored(:local, "album")
+  tab.visit(friends_link())
+  expect is_glowing(tab) and glowing_tubes(tab, ".stage") == drawing_of(jazz_moves)
+  tab.click("Play again")
+  expect_solo_along(tab, jazz_moves)
+  expect tab.stored(:local, "album") == album
+  tab.click(css(".keepsake"))
+  expect glowing_tubes(tab, ".stage") == drawing_of(other_moves)
+}
+
+test "a link with no route shows the bender's, in place of mine or a friend's" {
+  is_mine = each(true, false)
+  tab = open_quiet_tab(friends_link())
+  if is_mine { bend_by_hand(tab, jazz, jazz_moves) } else { tab.click("Light it") }
+  tab.visit("/?night=1&word=JAZZ&hang=0,2,1,-1")
+  expect traced_sizes(tab) == [4, 18] and portrait_tubes(tab, ".gallery") == drawing_of(jazz_moves)
+
+  // Lit again, it's the newer, which is enough to beat a friend's.
+  tab.click("Play again")
+  for word in ["TUNE", "JAZZ"] { choose(tab, word) }
+  expect traced_sizes(tab) == if is_mine { [15, 7] } else { [4, 18] }
+  expect portrait_tubes(tab, ".gallery") == glowing_tubes(tab, ".stage")
+}
+
+test "bending a link's sign myself lights my own route" {
+  tab = open_quiet_tab(friends_link())
+  bend_by_hand(tab, jazz, other_moves)
+  expect_solo_along(tab, other_moves)
+  expect cards(tab) == ["JAZZ Night 1 · 2 tubes · by hand"]
+}
+
+test "a bad link says so, and leaves all as it was" {
+  query = each(
+    "night=1&word=LOON&hang=0,-1,-1,-2",
+    "night=1&word=JAZZ&hang=0,2,1",
+    "night=1&word=JAZZ&hang=0,3,1,-1",
+    "night=1&word=JAZZ&hang=0,0,0,0",
+    "night=1&word=JAZZ",
+    "night=1&word=",
+    "night=1&hang=0,2,1,-1",
+    "night=1&word=TUNE&hang=0,-1,-2,0",
+    "night=1&word=%FF%&hang=%00",
+    "night=0&word=JAZZ&hang=0,2,1,-1",
+    "word=JAZZ&hang=0,2,1,-1",
+  )
+  tab = open_quiet_tab()
+  choose(tab, "JAZZ")
+  hang(tab, [-1, 1, 0, -2])
+  light_word(tab, "CROON", [-2, -1, 0, 0, 0])
+  before = all_saved(tab)
+  tab.visit("/?{query}")
+  wait(1m)
+  expect tab.is_visible(refusal) and tab.address() == "/?night=1" and all_saved(tab) == before
+  expect heights(tab) == [-2, -1, 0, 0, 0] and is_glowing(tab)
+  choose(tab, "JAZZ")
+  expect heights(tab) == [-1, 1, 0, -2]
+  tab.visit("/?night=1")
+  expect not tab.is_visible(refusal)
+}
+
+test "a link is judged by its own night's budget, and opens that night either way" {
+  tab = open_quiet_tab("/?night=3&word=LOON&hang=-2,-2,-2,-2&route=nonsense")
+  expect tab.is_visible(refusal) and tab.is_visible("budget 2") and tab.address() == "/?night=3"
+  tab.visit("/?night=3&word=LOON&hang=0,-1,-1,-2&route=nonsense")
+  expect not tab.is_visible(refusal) and tab.is_visible("budget 2")
+  expect on_the_wall(tab) == "The sign LOON, unlit, in 2 tubes" and heights(tab) == [0, -1, -1, -2]
+}
+
+test "a link with no valid night says so on the night where I left off" {
+  tab = open_quiet_tab("/?night=3")
+  light_word(tab, "LOON", [0, -1, -1, -2])
+  tab.visit("/?night=10000&word=LEMUR&hang=1,0,2,-2,2")
+  expect tab.is_visible(refusal) and tab.address() == "/?night=3" and is_glowing(tab)
+  tab.click("Dismiss")
+  expect not tab.is_visible(refusal)
+}
