@@ -30,6 +30,11 @@ claim before bench.revisit(entry) {
   bench.better_work(entry) returned none or dialog.confirm returned true
 }
 
+// The same goes for a link's sign.
+claim before bench.receive(entry) {
+  bench.better_work(entry) returned none or dialog.confirm returned true
+}
+
 type Shortcut = light | bend | undo | hint | help
 
 const commands = [

@@ -144,12 +144,20 @@ fn open(number: NightNumber) {
   present_night()
 }
 
-// The count of the work that `revisit` would replace, if that takes fewer tubes than the entry.
-// Another tab, or a failed save, can leave one sign in the sketchbook and another on the bench.
+// The count of the work that `revisit` or `receive` would replace, if that takes fewer tubes than
+// the entry. Another tab, or a failed save, can leave one sign in the sketchbook and another on the
+// bench.
 pub fn better_work(entry: Entry) -> Int? {
   @sketches.read_again()
   var work = @drafts.filter(draft => entry.is_for(@night.number, draft.word))
   if @sketches.value.find(entry.night, entry.word) is some(sketch) { work.push(sketch.sign()) }
+
+  // A sign that's in the gallery is safe there, though any unfinished bending of it isn't.
+  if @album.find(entry.night, entry.word) is some(kept) and kept.is_lit {
+    work.retain(it => it.heights != kept.heights)
+  }
+
+  if hand.find_unfinished(entry.night, entry.word) is some(sketch) { work.push(sketch.sign()) }
   entry.beaten_by(work)
 }
 
@@ -157,7 +165,7 @@ pub fn better_work(entry: Entry) -> Int? {
 pub fn revisit(entry: Entry) {
   if entry.night != @night.number { router.push(link_to(entry.night)) }
   open(entry.night)
-  choose(@night.choices.find_where(choice => choice.word == entry.word) else return)
+  if not choose_word(entry.word) { return }
   @drafts[@chosen] = entry.sign()
   @received = none
   come_to_rest()
@@ -166,10 +174,10 @@ pub fn revisit(entry: Entry) {
 }
 
 // Puts a link's sign for tonight on the wall, in place of any work on its word.
-pub fn receive(sent: Sign) {
-  choose(@night.choices.find_where(choice => choice.word == sent.word) else return)
-  @drafts[@chosen] = Sign(sent.word, sent.heights)
-  @received = sent
+pub fn receive(entry: Entry) {
+  if not choose_word(entry.word) { return }
+  @drafts[@chosen] = Sign(entry.word, entry.heights)
+  @received = entry.sign()
   come_to_rest()
   if @was_lit { discard_sketch() } else { keep_sketch() }
   present()
@@ -179,6 +187,12 @@ pub fn receive(sent: Sign) {
 fn come_to_rest() {
   if @received?.heights != @sign.heights { @received = none }
   hand.came_to_rest(@night.number, @sign)
+}
+
+// Returns false if the word isn't on tonight's list.
+pub fn choose_word(word: Str) -> Bool {
+  choose(@night.choices.find_where(choice => choice.word == word) else return false)
+  true
 }
 
 pub fn choose(index: Size) {

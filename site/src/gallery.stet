@@ -1,7 +1,7 @@
 // Every sign that has been lit, on any night.
-import widgets/dialog
 import ./album { Entry }
 import ./bench
+import ./consent { may_replace_work }
 import ./glass { Portrait, mood }
 import ./stage
 import ./verdict { tubes }
@@ -55,25 +55,8 @@ view Card(entry: Entry) {
 action put_on_wall(entry: Entry) {
   skip if running
 
-  // Another tab may change the work while the question is open, and then it's asked again.
-  var agreed: Int? = none
-  while bench.better_work(entry) is some(count) and agreed != count {
-    if not await may_replace(entry, count) { return }
-    agreed = count
-  }
-
+  if not await may_replace_work(entry, "the gallery") { return }
   bench.revisit(entry)
   Window.scroll_to("club")
   stage.bring_into_sight()
-}
-
-fn may_replace(entry: Entry, count: Int) -> Bool {
-  kept = tubes(entry.sign().tubes.size)
-  await dialog.confirm(
-    "Replace your better sign?",
-    detail: "Your unfinished {entry.word} takes {tubes(count)}, and the one in the gallery takes {kept}.",
-    accept: "Replace it",
-    decline: "Keep my work",
-    is_destructive: true,
-  )
 }

@@ -29,6 +29,12 @@ fn left_off(number: NightNumber, sign: Sign) -> Bending? {
   if sketch.heights == sign.heights and not bending.bare.is_empty() { bending } else { none }
 }
 
+// This looks in storage again, since another tab may have been bending.
+pub fn find_unfinished(number: NightNumber, word: Str) -> Sketch? {
+  @saved.read_again()
+  @unfinished.find(number, word)
+}
+
 // Drops any bending that was done while this word hung at other heights.
 pub fn came_to_rest(number: NightNumber, sign: Sign) {
   if @unfinished.find(number, sign.word) is some(sketch) and sketch.heights != sign.heights {

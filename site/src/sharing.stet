@@ -1,7 +1,9 @@
 // Opens the link that a friend has sent.
 import router
 import widgets/toasts
+import ./album { entry_of }
 import ./bench
+import ./consent { may_replace_work }
 import ./link { Link }
 import ./stage
 
@@ -13,11 +15,16 @@ pub fn link_in_address() -> Link? {
 
 // The link's night is already open, if it names one.
 pub action open_link(link: Link, has_night: Bool) {
+  restart if running
+
   sign = (if has_night { link.sign(bench.night) } else { none }) else {
     toasts.show("The link’s sign can’t be shown.", kind: :warning, duration: 0s)
     return
   }
 
-  bench.receive(sign)
+  // Any question is asked over the work that it's about.
+  _ = bench.choose_word(sign.word)
   stage.bring_into_sight()
+  entry = entry_of(bench.night.number, sign, is_lit: true)
+  if await may_replace_work(entry, "the link") { bench.receive(entry) }
 }

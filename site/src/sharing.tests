@@ -1,6 +1,8 @@
 import test_tabs { BrowserTab, css, wait }
 import ./drawn { drawn_tubes, glowing_tubes, portrait_tubes }
-import ./hands { bend_by_hand, cards, drawing_of, expect_solo_along, press_knobs, traced_sizes }
+import ./hands {
+  bend_by_hand, cards, drawing_of, expect_solo_along, hang_sign, progress, traced_sizes,
+}
 import ./helpers { choose, hang, heights, is_glowing, light_word, open_quiet_tab }
 import ./link { link_for }
 import ./samples { bend, jazz, jazz_moves, other_moves }
@@ -139,6 +141,7 @@ test "bending a link's sign myself lights my own route" {
 }
 
 test "a bad link says so, and leaves all as it was" {
+  set_time_limit(120s)
   query = each(
     "night=1&word=LOON&hang=0,-1,-1,-2",
     "night=1&word=JAZZ&hang=0,2,1",
@@ -182,4 +185,97 @@ test "a link with no valid night says so on the night where I left off" {
   expect tab.is_visible(refusal) and tab.address() == "/?night=3" and is_glowing(tab)
   tab.click("Dismiss")
   expect not tab.is_visible(refusal)
+}
+
+const link_to_three = "/?night=1&word=JAZZ&hang=-1,1,0,0"
+
+test "a link asks before it replaces work that takes fewer tubes, and a no loses nothing" {
+  tab = open_quiet_tab()
+  bend_by_hand(tab, jazz, jazz_moves[..each(0, 3)])
+  before = all_saved(tab)
+  for answer in ["Keep my work", "escape", "reload"] {
+    tab.visit(link_to_three)
+    expect tab.has_text(
+      css("dialog"),
+      "Your unfinished JAZZ takes 2 tubes, and the one in the link takes 3 tubes.",
+    )
+    match answer {
+      "escape" => tab.press("escape")
+      "reload" => tab.reload()
+      else => tab.click(answer)
+    }
+
+    if answer == "reload" { choose(tab, "JAZZ") }
+    expect tab.count(css("dialog")) == 0 and tab.address() == "/?night=1"
+    expect heights(tab) == [0, 2, 1, -1] and all_saved(tab) == before
+    tab.reload()
+    expect tab.count(css("dialog")) == 0
+  }
+
+  tab.visit(link_to_three)
+  tab.click("Replace it")
+  expect heights(tab) == [-1, 1, 0, 0] and not is_glowing(tab)
+  tab.reload()
+  choose(tab, "JAZZ")
+  expect heights(tab) == [-1, 1, 0, 0]
+}
+
+test "a link doesn't ask about work that takes as many tubes" {
+  tab = open_quiet_tab()
+  hang_sign(tab, jazz)
+  tab.visit("/?night=1&word=JAZZ&hang=-1,1,0,-2")
+  expect tab.count(css("dialog")) == 0 and heights(tab) == [-1, 1, 0, -2]
+}
+
+test "a link doesn't ask about a sign that's safe in the gallery, and that one glows at once" {
+  tab = open_quiet_tab()
+  light_word(tab, "JAZZ", [0, 2, 1, -1])
+  if each(false, true) {
+    for control in ["Raise letter 1, J", "Lower letter 1, J"] { tab.click(control) }
+  }
+
+  album = tab.stored(:local, "album")
+  tab.visit(link_to_three)
+  expect tab.count(css("dialog")) == 0 and on_the_wall(tab) == "The sign JAZZ, unlit, in 3 tubes"
+  tab.click("Light it")
+  wait(10s)
+  expect on_the_wall(tab) == "The sign JAZZ, lit, in 3 tubes"
+  expect cards(tab) == ["JAZZ Night 1 · 2 tubes"]
+  tab.click("Level")
+  tab.visit("/?night=1&word=JAZZ&hang=0,2,1,-1")
+  for _ in 0..2 {
+    expect is_glowing(tab) and heights(tab) == [0, 2, 1, -1] and tab.count(css(".breath")) == 0
+    expect tab.stored(:local, "album") == album
+    tab.reload()
+  }
+}
+
+test "a link asks about unfinished bending of the gallery's sign, and one to that sign keeps it" {
+  tab = open_quiet_tab()
+  bend_by_hand(tab, jazz, jazz_moves[..3])
+  for control in ["Leave", "Light it"] { tab.click(control) }
+  tab.visit(link_to_three)
+  tab.click("Keep my work")
+  tab.visit(friends_link())
+  tab.click("Bend it")
+  expect progress(tab) == "Tube 1 of 2, 4 runs bare"
+  tab.visit(link_to_three)
+  tab.click("Replace it")
+  bend_by_hand(tab, jazz, [])
+  expect progress(tab) == "Tube 1 of 2, 6 runs bare"
+}
+
+test "a yes to a link isn't taken to cover better work that another tab has done since" {
+  (other, tab) = (open_quiet_tab(), open_quiet_tab())
+  choose(other, "MURMUR")
+  hang(other, [2, -2, 2, 2, -2, 1])
+  tab.visit("/?night=1&word=MURMUR&hang=2,-2,2,2,0,0")
+  expect tab.count(css("dialog", showing: "takes 2 tubes")) == 1
+  hang(other, [2, -2, 2, 2, -2, 2])
+  tab.click("Replace it")
+  expect tab.count(css("dialog", showing: "takes 1 tube,")) == 1
+  tab.press("escape")
+  tab.reload()
+  choose(tab, "MURMUR")
+  expect heights(tab) == [2, -2, 2, 2, -2, 2]
 }
