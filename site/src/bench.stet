@@ -2,12 +2,12 @@
 import router
 import storage
 import ./album { Album, Entry, entry_of, read_album }
+import ./arrival
 import ./bender { Aid, hint_for }
 import ./bending { Move }
 import ./hand
 import ./night { Night, NightNumber }
 import ./notation { Route, bent_along, route_of }
-import ./sharing
 import ./show
 import ./sign { Height, Sign }
 import ./sketchbook { Sketch, Sketchbook, read_sketchbook }
@@ -99,10 +99,10 @@ fn starting_choice(for_night: Night, kept: Album) -> Size {
 task follow_address {
   restart on router.url
 
-  (named, link) = (night_in_address(), sharing.link_in_address())
+  (named, link) = (night_in_address(), arrival.link_in_address())
   if named is some(number) { open(number) }
   if named is none or link is not none { router.replace(link_to(@night.number)) }
-  if link is some(sent) { sharing.open_link(sent, has_night: named is not none) }
+  if link is some(sent) { arrival.open_link(sent, has_night: named is not none) }
 }
 
 // Another tab may light a sign too.
