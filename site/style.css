@@ -18,8 +18,8 @@
 
 html, body { background: #0a0814; }
 dialog { border-color: var(--edge); background: var(--panel); }
-/* A notice stays until it's dismissed, so it's kept clear of the sign and the desk. */
-.toasts { --toasts-inset: 4px 10px auto auto; }
+/* A notice stays until it's dismissed, so it's put over the title, which nobody presses. */
+.toasts { --toasts-inset: 0 auto auto 6px; width: max-content; }
 button.ghost:enabled:hover { background: #262045; }
 
 /* The colors of the tubes. Only the first three are ever lit, so each night puts others first. */

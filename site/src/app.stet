@@ -14,10 +14,13 @@ import ./jig
 import ./night { Night }
 import ./order { Order, Words }
 import ./sax
+import ./share { BrowserCopier, Copier }
 import ./show
 import ./stage { Stage }
 
 const config = site.Config { base: "./" }
+
+with Copier = BrowserCopier {}
 
 // No handler starts a solo, or switches the sign on, unless a night has accepted a sign. For a
 // solo, it's the sign that's played.

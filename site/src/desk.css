@@ -44,7 +44,7 @@
 /* In a small window, the buttons give up their icons to stay beside the rack. */
 @media (min-width: 861px) and (min-height: 521px) {
   @container (max-width: 740px) {
-    .buttons :global(svg) { display: none; }
+    .desk :global(button svg) { display: none; }
     .buttons button { padding-inline: 10px; }
     .buttons .primary { min-width: 6.2rem; }
   }
@@ -72,5 +72,5 @@
 
 /* The narrowest desks, upright and on their sides, have no room for the buttons' icons. */
 @media (max-width: 384px), (min-width: 560px) and (max-width: 620px) and (max-height: 520px) {
-  .buttons :global(svg) { display: none; }
+  .desk :global(button svg) { display: none; }
 }

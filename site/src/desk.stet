@@ -6,6 +6,7 @@ import ./directions { count_runs, name_tube, prompt, recount }
 import ./glass { gas }
 import ./hand
 import ./jig
+import ./share { Share }
 import ./show
 import ./verdict { advice, applause, describe_hint, describe_tube, tubes }
 
@@ -109,6 +110,11 @@ view Tally(count: Int, budget: Int) {
     <div class="excess">
       for index in budget..count { <Rod index={index}/> }
     </div>
+
+    // Back can change the night behind the dialog, and the key then closes it.
+    if show.power is :on {
+      <Share key={bench.night.number} night={bench.night.number} sign={bench.sign}/>
+    }
   </div>
 }
 

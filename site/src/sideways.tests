@@ -93,7 +93,7 @@ test "choosing a word on a phone on its side brings its sign into sight, at its 
 fn Phone.expect_playable(self, parts: [Str] = workshop_parts) {
   expect @out_of_sight(parts: parts) == []
   expect not @tab.overflows_horizontally(css("html, .desk, .buttons button, .word"))
-  boxes = @tab.bounding_boxes(css(".stage, .tally p, .rod, .advice, .buttons button"))
+  boxes = @tab.bounding_boxes(css(".stage, .tally p, .rod, .share, .advice, .buttons button"))
   for index, box in boxes {
     expect box.width >= 8.0 and not boxes[..index].any(earlier => earlier.overlaps(box))
   }
@@ -196,5 +196,39 @@ test "on a phone, the sign and all the controls for bending are in sight togethe
   for control in ["Start over", "Leave"] { tab.click(control) }
   bend_by_hand(tab, murmur, skipping_a_bowl[..2] + [first_bowl] + skipping_a_bowl[2..])
   expect tab.texts(css(".word.lit")) == ["MURMUR lit with 1 by hand"]
+  phone.expect_playable()
+}
+
+test "a glowing sign, Share and the desk are in sight together, and a finger can copy the link" {
+  set_time_limit(120s)
+  (width, height) = each(
+    (390, 844),
+    (667, 375),
+    (568, 320),
+    (621, 320),
+    (667, 300),
+    (320, 640),
+    (385, 700),
+    (920, 700),
+  )
+  phone = open_phone(width, height, "/?night=1&word=MURMUR&hang=2,-2,2,2,-2,2")
+  tab = phone.tab
+  light_word(tab, "MURMUR", [2, -2, 2, 2, -2, 2])
+  before = tab.bounding_box(css(".tally"))
+  wait(15s)
+  phone.expect_playable(parts: [".board", ".count", ".advice", ".desk button"])
+  expect tab.bounding_box(css(".tally")) == before
+  expect tab.bounding_box("Share").width >= 40.0 and tab.bounding_box("Share").height >= 40.0
+  tab.tap("Share")
+  wait(1s)
+  tab.tap("Copy link")
+  expect phone.out_of_sight(parts: ["dialog", "dialog :is(textarea, p, button)"]) == []
+  expect tab.copied() == tab.value("Link")
+}
+
+test "on a short, wide screen, a link's sign opens in sight" {
+  phone = open_phone(568, 320)
+  phone.tab.visit("/?night=1&word=MURMUR&hang=2,-2,2,2,-2,2")
+  wait(1s)
   phone.expect_playable()
 }
