@@ -39,6 +39,11 @@ pub view Help(children: view(), on.close) {
       "Nothing warns you of a dead end. Undo takes back a run, and Hint shows a way on or says how "
       "many to take back. You can leave and come back, but moving a letter drops what you’ve laid."
     </p>
+    <h3>"Sharing a sign"</h3>
+    <p>
+      "Once a sign glows, press Share for a link to send to a friend. It hangs the sign on their "
+      "wall, with the tubes that are on yours, ready for them to light."
+    </p>
     <div class="keys">
       <p>
         "On a letter, "

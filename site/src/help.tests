@@ -80,3 +80,9 @@ test "the help explains bending, and closing it by Escape doesn't leave the bend
   tab.press("escape")
   expect tab.count(css("dialog")) == 0 and tab.is_visible("Leave")
 }
+
+test "the help explains sharing" {
+  tab = open_quiet_tab()
+  tab.click("How to play")
+  expect tab.is_visible("Sharing a sign") and tab.has_text(css(".help"), "press Share")
+}
