@@ -1,6 +1,6 @@
 // Plays generated evenings on the page, and compares it with a plain record of what the player did.
 import random
-import test_tabs { BrowserTab, css }
+import test_tabs { BrowserTab, css, role }
 import ./helpers { choose, hang, heights, open_quiet_tab }
 import ./sign { Height, Sign }
 
@@ -23,6 +23,8 @@ type Move =
   | trace_a_tube
   | take_from_gallery
   | reload
+  | open_link(is_best: Bool, is_welcome: Bool)
+  | open_bad_link
 
 type Work {
   hung: List<Int>,
@@ -48,7 +50,8 @@ fn Evening.play(edit self, move: Move, tab: BrowserTab) {
       work.is_finished = true
       work.ever_lit.push(work.hung)
     }
-    :trace_a_tube => for _ in 0..2 { tab.click("Trace tube 1") }
+    // The rod's tooltip has the same words, and comes up if the pointer rests there.
+    :trace_a_tube => for _ in 0..2 { tab.click(role(:button, "Trace tube 1")) }
     :take_from_gallery => if work.best_lit is some(kept) {
       tab.click(card_of(piece, tab))
       is_work_better = piece.tubes(work.hung) < piece.tubes(kept)
@@ -62,6 +65,15 @@ fn Evening.play(edit self, move: Move, tab: BrowserTab) {
       @come_back()
       choose(tab, piece.word)
     }
+    :open_link(is_best, is_welcome) => {
+      sent: List<Int> = if is_best { piece.best } else { piece.fair }
+      @visit_link(sent, tab)
+      @take_link(sent, is_welcome, tab)
+    }
+    :open_bad_link => {
+      @visit_link(level(piece), tab)
+      choose(tab, piece.word)
+    }
     :turn_to(next) => {
       if next.night != piece.night {
         tab.visit("/?night={next.night}")
@@ -72,6 +84,30 @@ fn Evening.play(edit self, move: Move, tab: BrowserTab) {
       choose(tab, next.word)
     }
   }
+}
+
+fn Evening.visit_link(edit self, sent: [Int], tab: BrowserTab) {
+  album = tab.stored(:local, "album")
+  tab.visit("/?night={@piece.night}&word={@piece.word}&hang={sent.map(it => "{it}").join(",")}")
+  @come_back()
+  expect tab.stored(:local, "album") == album
+}
+
+fn Evening.take_link(edit self, sent: [Int], is_welcome: Bool, tab: BrowserTab) {
+  (piece, album) = (@piece, tab.stored(:local, "album"))
+  edit work = @work[Int(piece)]
+  is_asked = work.hung != work.best_lit and piece.tubes(work.hung) < piece.tubes(sent)
+  expect tab.count(css("dialog")) == if is_asked { 1 } else { 0 }
+  if is_asked {
+    tab.click(if is_welcome { "Replace it" } else { "Keep my work" })
+  }
+
+  if is_welcome or not is_asked {
+    work.hung = sent
+    work.is_finished = work.hung == work.best_lit
+  }
+
+  expect tab.stored(:local, "album") == album
 }
 
 fn Work.rehang(edit self, wanted: [Int], tab: BrowserTab) {
@@ -102,17 +138,32 @@ expect Piece.all.all(piece => piece.tubes(piece.fair) == piece.tubes(piece.best)
 
 // An evening takes a few seconds, so there are a few long ones. Each ends with a look at every
 // piece.
-fn moves_for(seed: Int) -> List<Move> {
+fn moves_for(seed: Int, extra: [Move]) -> List<Move> {
   turns = Piece.all.map(piece => Move.turn_to(piece))
   choices = turns
     + [:hang_fair, :hang_best, :level, :light, :light, :trace_a_tube, :take_from_gallery, :reload]
+    + extra
   var rng = random.new(seed)
   List.filled_by(40, _ => choices[rng.below(choices.size)]) + turns
 }
 
 test "every word is as the player left it" {
   set_time_limit(120s)
-  moves = moves_for(each(0..8))
+  play_evening(moves_for(each(0..8), []))
+}
+
+test "every word is as the player left it, or as a link that they let in hung it" {
+  set_time_limit(120s)
+  links: List<Move> = [
+    :open_link(is_best: true, is_welcome: true),
+    :open_link(is_best: false, is_welcome: true),
+    :open_link(is_best: false, is_welcome: false),
+    :open_bad_link,
+  ]
+  play_evening(moves_for(each(0..8), links))
+}
+
+fn play_evening(moves: [Move]) {
   tab = open_quiet_tab()
   choose(tab, "JAZZ")
   var evening = Evening { piece: :jazz, work: Piece.all.map(piece => Work { hung: level(piece) }) }
