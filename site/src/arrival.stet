@@ -4,6 +4,7 @@ import widgets/toasts
 import ./album { entry_of }
 import ./bench
 import ./consent { may_replace_work }
+import ./hand
 import ./link { Link }
 import ./stage
 
@@ -16,6 +17,12 @@ pub fn link_in_address() -> Link? {
 // The link's night is already open, if it names one.
 pub action open_link(link: Link, has_night: Bool) {
   restart if running
+
+  // Opening a link never changes the gallery. These three only save unfinished work.
+  claim never uses Storage.set except [bench.keep_sketch, bench.discard_sketch, hand.came_to_rest]
+
+  // Nothing is saved unless the link's sign goes on the wall, or choosing its word ends a drag.
+  claim never uses Storage.set except [bench.receive, bench.let_all_go]
 
   sign = (if has_night { link.sign(bench.night) } else { none }) else {
     toasts.show("The link’s sign can’t be shown.", kind: :warning, duration: 0s)

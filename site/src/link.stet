@@ -21,6 +21,11 @@ pub fn Link.query(self, night: NightNumber) -> Text {
 pub fn Link.sign(self, night: Night) -> Sign? {
   claim if result is some(sign) { night.accepts(sign) and not sign.is_by_hand }
 
+  // Its tubes are the very ones in the link, or else the bender's.
+  claim if result is some(sign) {
+    read_route(@route) == route_of(sign.tubes) or sign.tubes == Sign(sign.word, sign.heights).tubes
+  }
+
   word = try Word.of(@word)
   heights = try read_heights(@hang)
   if heights.size != word.size { return none }
@@ -28,12 +33,27 @@ pub fn Link.sign(self, night: Night) -> Sign? {
   if night.accepts(sign) { sign } else { none }
 }
 
+// A shared sign's link is never refused, and never opens another word or other heights.
+pub proof fn opens_as_shared(night: Night, sign: Sign) {
+  claim if night.accepts(sign) and link_for(sign).sign(night) returns opened {
+    opened is some(it) and it.word == sign.word and it.heights == sign.heights
+  }
+
+  heights_read_back(sign.heights)
+}
+
+proof fn heights_read_back(heights: [Height]) {
+  require heights.size > 0
+  claim write_heights(heights).parts(',') == heights.map(height => signed_decimal(height))
+  claim read_heights(write_heights(heights)) == heights
+}
+
 fn write_heights(heights: [Height]) -> Text { heights.map(height => "{height}").join(",") }
 
 fn read_heights(text: Str) -> List<Height>? {
-  var heights = List<Height>()
-  for part in text.split(',') { heights.push(try Height.of(try part.to_int())) }
-  heights
+  parts = text.split(',').list()
+  heights = parts.filter_map(part => Height.of(try part.to_int()))
+  if heights.size == parts.size { heights } else { none }
 }
 
 // As in "0,6.2,8_10,4.13,0", which has two tubes of two corners each.
