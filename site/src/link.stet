@@ -5,11 +5,17 @@ import ./notation { Route, route_of, sent_along }
 import ./sign { Height, Sign }
 import ./strokes { Point }
 
+part proofs/reading_back
+
 // What an address says of a sign. Anyone may have written it, and a part that's missing is empty.
 pub data Link { word: Text, hang: Text, route: Text }
 
 pub fn link_for(sign: Sign) -> Link {
-  Link { word: sign.word, hang: write_heights(sign.heights), route: write_route(sign) }
+  Link {
+    word: sign.word,
+    hang: write_heights(sign.heights),
+    route: write_route(route_of(sign.tubes)),
+  }
 }
 
 // No part of a link from `link_for` needs escaping.
@@ -39,39 +45,40 @@ pub proof fn opens_as_shared(night: Night, sign: Sign) {
     opened is some(it) and it.word == sign.word and it.heights == sign.heights
   }
 
-  heights_read_back(sign.heights)
-}
+  // It has the route that was shared, unless that's taken not to fit. link.tests finds that it
+  // always does.
+  claim if link_for(sign).sign(night) returns opened {
+    if opened is some(it) {
+      route_of(it.tubes) == route_of(sign.tubes) or it.tubes == Sign(it.word, it.heights).tubes
+    }
+  }
 
-proof fn heights_read_back(heights: [Height]) {
-  require heights.size > 0
-  claim write_heights(heights).parts(',') == heights.map(height => signed_decimal(height))
-  claim read_heights(write_heights(heights)) == heights
+  heights_read_back(sign.heights)
+  if sign.tubes.size > 0 { route_reads_back(route_of(sign.tubes)) }
 }
 
 fn write_heights(heights: [Height]) -> Text { heights.map(height => "{height}").join(",") }
 
 fn read_heights(text: Str) -> List<Height>? {
-  parts = text.split(',').list()
-  heights = parts.filter_map(part => Height.of(try part.to_int()))
-  if heights.size == parts.size { heights } else { none }
+  read_list(text, ',', part => Height.of(try part.to_int()))
 }
 
 // As in "0,6.2,8_10,4.13,0", which has two tubes of two corners each.
-fn write_route(sign: Sign) -> Text {
-  route_of(sign.tubes).map(tube => tube.map(it => "{it.x},{it.y}").join(".")).join("_")
+fn write_route(route: Route) -> Text { route.map(write_tube).join("_") }
+fn write_tube(corners: [Point]) -> Text { corners.map(write_corner).join(".") }
+fn write_corner(corner: Point) -> Text { "{corner.x},{corner.y}" }
+
+fn read_route(text: Str) -> Route? { read_list(text, '_', read_tube) }
+fn read_tube(text: Str) -> List<Point>? { read_list(text, '.', read_corner) }
+
+fn read_corner(text: Str) -> Point? {
+  (x, y) = text.cut(',')
+  Point { x: try x.to_int(), y: try y?.to_int() }
 }
 
-fn read_route(text: Str) -> Route? {
-  var route = List<List<Point>>()
-  for tube in text.split('_') {
-    var corners = List<Point>()
-    for corner in tube.split('.') {
-      (x, y) = corner.cut(',')
-      corners.push(Point { x: try x.to_int(), y: try y?.to_int() })
-    }
-
-    route.push(corners)
-  }
-
-  route
+// Returns none unless every part can be read.
+fn read_list<T: Owned>(text: Str, separator: u8, read_part: fn(Str) -> T?) -> List<T>? {
+  parts = text.split(separator).list()
+  items = parts.filter_map(part => read_part(part))
+  if items.size == parts.size { items } else { none }
 }
