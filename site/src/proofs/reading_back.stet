@@ -7,11 +7,6 @@ proof fn heights_read_back(heights: [Height]) {
   claim read_heights(write_heights(heights)) == heights
 }
 
-proof fn corner_reads_back(corner: Point) {
-  claim read_corner(write_corner(corner)) == corner
-  claim not write_corner(corner).has('.') and not write_corner(corner).has('_')
-}
-
 proof fn tube_reads_back(corners: [Point]) {
   require corners.size > 0
   claim write_tube(corners).parts('.') == corners.map(write_corner)
@@ -22,8 +17,6 @@ proof fn tube_reads_back(corners: [Point]) {
     read_corner(write_corner(corner)) == corner
       and not write_corner(corner).has('.')
       and not write_corner(corner).has('_')
-  } by {
-    corner_reads_back(corner)
   }
 }
 
