@@ -6,7 +6,7 @@ A jazz club wants a new sign each night, and the glass bender has only two or th
 - **Choose well.** Four of each night's eight words can meet the budget, and often one needs only a single tube. A word is crossed off once you've found its best and that's still too many.
 - **Press a tube in the rack** to trace it. **Hint** shows a letter to move, and **Peek** shows the sign that set the budget.
 - **Bend it** lets you find the route yourself. Drag along the glass, or press a joint, a run or its arrow. By keyboard, B begins, the arrows or Tab pick a move, Enter makes it, U undoes, H hints and Escape leaves.
-- **Share** gives a glowing sign's link, which opens that sign for a friend, with your route.
+- **Share** gives a glowing sign's link, which opens that sign for a friend, with the route that's on your wall.
 - **Nights** are numbered, and aren't tied to the calendar. They go round twelve subjects, and an address such as `?night=7` is the same puzzle for everyone.
 - Lit signs, crossed-off words and unfinished work are kept in your browser. Pressing a sign in the gallery puts it back on the wall, in place of any unfinished work on that word, other than bending of that very sign. If that work takes fewer tubes, it asks first, and declining changes nothing.
 - **Turning the sound off** fades the note that's sounding within a tenth of a second, in every tab. Turned on again, it resumes with the next note.
@@ -46,7 +46,7 @@ The brief leaves these open, and the page decides them so:
 - A *joint* is where a stroke ends alone, or three or more meet. A ring with neither has one, at its leftmost point. A *run* is the glass from one joint to the next, and can be laid either way.
 - A tube starts at any joint with a bare run, and its start can be changed until its first run is laid. It takes one whole bare run at a time from its tip, and ends when the tip has none. You get as many tubes as the sign's count. Any other move changes nothing.
 - Undo takes back one run, and a tube's start goes with its first. Nothing warns of a dead end until the last tube has ended. Hint lays nothing: it shows a move from which you can finish, or else says the fewest runs to take back.
-- The last run lights and saves the sign, with your route. In the gallery fewer tubes win, then a hand-bent sign, and then the newer. Whenever the letters hang as in a hand-bent sign there, that route is shown and lit.
+- The last run lights and saves the sign, with your route. In the gallery fewer tubes win, then a hand-bent sign, and then the newer. Whenever the letters hang as in a hand-bent sign there, that route is shown and lit, unless a link has brought another.
 - Unfinished bending is kept for each night and word, until that word's letters come to rest at other heights.
 - A saved route that's damaged, or doesn't fit its sign, is dropped, and the sign is kept without "by hand".
 
@@ -90,11 +90,14 @@ The ticket leaves these open, and the page decides them so:
 - A night accepts a sign just when its word is on the list and it's within the budget.
 - **The gallery's list is the newest signs that were saved as lit and that their own nights accept,** and no others.
 - No handler starts a solo for a sign that a night hasn't accepted, or switches the wall on before a night has accepted some sign. That the sign that glows was lit for tonight, and is within tonight's budget, is only tested, after every event of the page tests.
-- **No handler puts a gallery's sign on the wall unless it has looked for better work on that word and found none, or has asked and been told yes.** Of the work that's found, it counts as better just when some of it takes fewer tubes. Finding the work, on the bench and in storage, and what the question says, are only tested.
+- **No handler puts a gallery's sign or a link's on the wall unless it has looked for better work on that word and found none, or has asked and been told yes.** Of the work that's found, it counts as better just when some of it takes fewer tubes. Finding the work, on the bench and in storage, leaving out a sign that's safe in the gallery, asking again if another tab changes the work, and what the question says, are only tested.
 - Moving a letter changes no other letter's height, and keeps it in the frame.
 - **A hand-bent sign covers each stroke exactly once with the fewest tubes,** whether it was just laid or read from a save. While you bend, each stroke is bare or in one tube, and no more tubes are begun than the sign's count.
 - **A run that's laid goes after all the earlier ones, in the direction that was asked for.** A move that's refused changes nothing. The sign is finished just when no run is bare, and then has the tubes that were laid. Which moves are allowed, and Undo, are only tested.
 - **A saved sign only counts as hand-bent if it was lit, and has the very route that was saved with it.** That the page saves the route you laid, that a sound route is always read back, and where it says "by hand", are only tested.
+- **The link that's written for a sign is never refused by a night that accepts that sign, and reads back as the same word at the same heights.** Its route reads back as the one that was shared, or else gives way to the bender's. That it never gives way is only tested, and so are putting the link's parts in an address, and hanging its sign on the wall.
+- Whatever a link says, a sign that's read from it is one that the night accepts, isn't hand-bent, and has either the link's very route or the bender's. Saving a sign that isn't hand-bent never makes it so.
+- **Opening a link writes to storage only through the three functions that keep and drop unfinished work, and never through the gallery's.** It only calls them to put the link's sign on the wall, or to end a drag. That a refused or declined link leaves your work as it was is only tested.
 - A hint in bending is a move that's on offer and passes the check of whether the sign can be finished. It only takes runs back if no such move passes, and then the fewest that pass. That the check is right is only tested.
 - A new sign replaces the album's signs for the same night and word, unless one of those takes fewer tubes, or ties and is hand-bent when the new one isn't. Then nothing changes. No other sign is lost or moved.
 - Keeping the unfinished work on one word loses none on another word or night.
@@ -108,9 +111,11 @@ The proofs are about calls that return. They don't show that nothing panics, and
 - **That no arrangement of a word takes fewer tubes than the bender's,** which "needs 4", the hints and the crossing off rely on. It's compared with tracing every arrangement of every listed word, and it's proved that a night deals no other words.
 - **That following Hint finishes the sign, and takes back no more than it must.** The moves on offer, Undo and the hint are compared with a search over a separate model of the rules, at every position that play can reach. That's done for one best sign of each listed word that can meet a budget, and for generated pairs of letters.
 - **That every move can be picked, and has a name of its own.** Random play on each of those words checks the knobs, presses on the glass, and drags that are a few pixels off it. Whole signs are bent in Chromium by mouse and by touch, and in the simulated browser by keyboard. What a screen reader is given is read back, but none has been tried.
+- **That a shared route always fits its sign.** On sixty nights, each word that can meet the budget is shared with the bender's route and two random hand-bent ones. Page tests send a link from one browser to a second and a third.
+- When a link's tubes are shown and give way, what the gallery keeps of them, bad links, and Share by keyboard and by touch. A refusal to copy is tested with a stand-in for the clipboard.
 - When unfinished bending is kept and dropped, and that the breath, the wall, the rack and the gallery keep your route.
 - **That an address stays the same puzzle.** The words, the budget and each word's fewest are pinned for all 9,999 nights, and each night has eight different words, of which four can meet the budget. That runs as native code, and a few nights are compared with what the page deals.
-- **That your work is as you left it.** Generated evenings of moves, lightings, traces, reloads and changes of night are compared with a plain record of what was done.
+- **That your work is as you left it.** Generated evenings of moves, lightings, traces, reloads, links and changes of night are compared with a plain record of what was done.
 - **That the sign and the desk are in sight together on a short, wide screen,** at ten sizes from 568×320 to 1280×500, in Chromium and not on a real phone.
 - The controls, interrupted drags and solos, the figures and messages, the address, two tabs at once, damaged saves, and small screens.
 - The melody's notes, and that a solo plays in Chromium without an error. Nobody has listened to it.
@@ -129,16 +134,17 @@ It's all in site/src, but for the script in test/ that records the sound.
 | subjects, night, verdict | The word lists, each night's deal, and the advice |
 | runs, bending, coach, notation | Joints and runs, the rules of laying them, their hints, and how a route is saved |
 | knobs, aim, pull, directions | Where each move's knob goes, what a press or a drag means, and the moves in words |
+| link, arrival, consent | How a sign is written in a link, opening one, and the question before better work is replaced |
 | album, sketchbook, salvage | The finished and unfinished signs that are saved, and how a damaged save is read |
 | picture, solo, melody | Where things are drawn, the way of the breath, and its notes |
 | bench, hand, show, sax | The page's state, the bending that's under way, the lighting, and the sound |
-| app, stage, street, glass, rails, jig, desk, order, gallery, help | The views, each with its own style sheet |
+| app, stage, street, glass, rails, jig, desk, order, gallery, share, help | The views, each with its own style sheet |
 | helpers.tests, hands.tests, samples.tests, drawn.tests | The steps and signs that tests share, and how they read the glass back |
 | sideways.tests | What's in sight on short, wide screens |
 | pointing.tests, keeping.tests | Bending by mouse and touch, and what becomes of a hand-bent sign |
 | evening.tests | Generated play, and the record that it's compared with |
 
-The page uses Stet's look, icons, dialog, tooltips, shortcuts and list_keys. It leaves out three parts that might have fit:
+The page uses Stet's look, icons, dialog, toasts, tooltips, shortcuts and list_keys. It leaves out three parts that might have fit:
 
 - extra/sortable's `dragging` has a finger rest on a thing before lifting it. A letter is a slider, which should move at once, and two can be held together.
 - extra/undo isn't needed, since any move is undone by sliding the letter back. Bending's Undo works from the route itself, so that it outlasts a reload.

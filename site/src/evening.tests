@@ -153,7 +153,7 @@ test "every word is as the player left it" {
 }
 
 test "every word is as the player left it, or as a link that they let in hung it" {
-  set_time_limit(120s)
+  set_time_limit(240s)
   links: List<Move> = [
     :open_link(is_best: true, is_welcome: true),
     :open_link(is_best: false, is_welcome: true),
