@@ -82,27 +82,43 @@ The ticket leaves these open, and the page decides them so:
 
 ## What's proved
 
-- **For any set of strokes, the route's tubes are unbroken and cover each stroke exactly once, and no other set of tubes does so with fewer.** Every sign holds such a route for its strokes, and a tube's corners are the ends of its strokes, in order. This is proved of the algorithm, which doesn't check its answer as it runs. The argument is in site/src/proofs/fewest.stet. Turning a word into strokes, and corners into a picture, are only tested.
-- **A night's budget is two or three, and is the count of a sign that the night holds, for a word on its list.** So every night can be won. The deal looks for such a sign as it runs, and would panic without one. That it never does is only tested, on all 9,999 nights.
-- A night's words are all from the list of the subject that it names, the subjects come round in turn, and no word meets the budget while it's level.
-- **The fewest that a night gives for a word is the count of a sign that the bender builds for it.** A word is counted as able to meet the budget just when that sign does, and such a word is never called hopeless. That no arrangement beats the bender's is only tested.
-- A hint moves a letter to where it hangs in the sign that the bender would make from yours, and there's one just when the two differ. That this sign is the best, and the fewest nudges away, is only tested.
-- A night accepts a sign just when its word is on the list and it's within the budget.
-- **The gallery's list is the newest signs that were saved as lit and that their own nights accept,** and no others.
-- No handler starts a solo for a sign that a night hasn't accepted, or switches the wall on before a night has accepted some sign. That the sign that glows was lit for tonight, and is within tonight's budget, is only tested, after every event of the page tests.
-- **No handler puts a gallery's sign or a link's on the wall unless it has looked for better work on that word and found none, or has asked and been told yes.** Of the work that's found, it counts as better just when some of it takes fewer tubes. Finding the work, on the bench and in storage, leaving out a sign that's safe in the gallery, asking again if another tab changes the work, and what the question says, are only tested.
-- Moving a letter changes no other letter's height, and keeps it in the frame.
-- **A hand-bent sign covers each stroke exactly once with the fewest tubes,** whether it was just laid or read from a save. While you bend, each stroke is bare or in one tube, and no more tubes are begun than the sign's count.
-- **A run that's laid goes after all the earlier ones, in the direction that was asked for.** A move that's refused changes nothing. The sign is finished just when no run is bare, and then has the tubes that were laid. Which moves are allowed, and Undo, are only tested.
-- **A saved sign only counts as hand-bent if it was lit, and has the very route that was saved with it.** That the page saves the route you laid, that a sound route is always read back, and where it says "by hand", are only tested.
-- **The link that's written for a sign is never refused by a night that accepts that sign, and reads back as the same word at the same heights.** Its route reads back as the one that was shared, or else gives way to the bender's. That it never gives way is only tested, and so are putting the link's parts in an address, and hanging its sign on the wall.
-- Whatever a link says, a sign that's read from it is one that the night accepts, isn't hand-bent, and has either the link's very route or the bender's. Saving a sign that isn't hand-bent never makes it so.
-- **Opening a link writes to storage only through the three functions that keep and drop unfinished work, and never through the gallery's.** It only calls them to put the link's sign on the wall, or to end a drag. That a refused or declined link leaves your work as it was is only tested.
-- A hint in bending is a move that's on offer and passes the check of whether the sign can be finished. It only takes runs back if no such move passes, and then the fewest that pass. That the check is right is only tested.
-- A new sign replaces the album's signs for the same night and word, unless one of those takes fewer tubes, or ties and is hand-bent when the new one isn't. Then nothing changes. No other sign is lost or moved.
-- Keeping the unfinished work on one word loses none on another word or night.
+The proofs are about the game's rules, and a few things that the page may never do. They don't show that nothing panics. What the page draws and says, and saving to the browser's storage and reading it back, are only tested.
 
-The proofs are about calls that return. They don't show that nothing panics, and none says what a view draws. Saving to the browser's storage and reading it back are only tested.
+### Tubes
+
+- **For any set of strokes, the route's tubes are unbroken and cover each stroke exactly once, and no other set of tubes does so with fewer.** Every sign has such a route, and a tube's corners are the ends of its strokes, in order. The argument is in site/src/proofs/fewest.stet. Turning a word into strokes is only tested.
+- Moving a letter changes no other letter's height, and keeps it in the frame.
+
+### Nights and advice
+
+- **A night's budget is two or three, and is the count of a real sign for a word on its list.** So every night can be won. The deal looks for that sign as it runs, and would panic without one. That it always finds one is only tested, on all 9,999 nights.
+- A night's words are all from its subject's list, the subjects come round in turn, and no word meets the budget while it's level.
+- A night accepts a sign just when its word is on the list and it's within the budget.
+- A solo is only played for a sign that some night has accepted. That the sign that glows was lit for tonight, and is within tonight's budget, is only tested.
+- **The fewest tubes that a night gives for a word is the count of the bender's sign for it.** The word is said to be able to meet the budget just when that sign does, and is then never called hopeless. That no arrangement beats the bender's is only tested.
+- Hint shows a letter's place in the sign that the bender would make from yours, and there's a hint just when the two differ. That this sign is the best, and the fewest nudges away, is only tested.
+
+### Bending by hand
+
+- **A hand-bent sign covers each stroke exactly once with the fewest tubes,** whether it was just laid or read from a save. While you bend, each stroke is bare or in one tube, and no more tubes are begun than the sign's count.
+- **A run that you lay goes after all the earlier ones, in the direction that you chose.** A move that's refused changes nothing. The sign is finished just when no run is bare, and then has the tubes that you laid. Which moves are allowed, and Undo, are only tested.
+- **A saved sign only counts as hand-bent if it was lit, and has the very route that was saved with it.** That this is the route you laid, and that a sound route is always read back, are only tested.
+- Hint only shows a move that's on offer and passes the bender's check that the sign can still be finished. If no move passes, it names the fewest runs to take back that do. That the check is right is only tested.
+
+### The gallery and your work
+
+- **The gallery lists the newest signs that were saved as lit and that their own nights accept,** and no others.
+- A new sign replaces the saved one for the same night and word, unless that one takes fewer tubes, or ties and is hand-bent when the new one isn't. No other sign is lost or moved.
+- Keeping unfinished work on one word loses none on another word or night.
+- **A card or a link only puts its sign on the wall once the page has looked for better work on that word, and has found none or been told yes.** Work is better if it takes fewer tubes. Finding that work, and asking again if another tab changes it, are only tested.
+
+Nothing proves that unfinished work is safe from anything else. Lighting a sign can lose it, after Back, with a second tab, or when storage is full: see REVIEWS.md.
+
+### Sharing
+
+- **A shared sign's link is never refused by a night that accepts that sign, and reads back as the same word at the same heights.** Its route reads back as the one that was shared, or else as the bender's. That it's always the shared one is only tested, and so are making the whole address and hanging the sign on the wall.
+- Whatever a link says, a sign that's read from it is one that the night accepts, and has either the link's route or the bender's. It isn't hand-bent, and saving it doesn't make it so.
+- **Rule 7, that a link never changes the gallery and a refused or declined one loses no work, is mostly only tested.** What's proved is that the step that hangs a link's sign saves only by way of the code for unfinished work. That leaves out what that code writes, and the steps before it, which read the address and open the night.
 
 ## What's only tested
 
@@ -115,7 +131,7 @@ The proofs are about calls that return. They don't show that nothing panics, and
 - When a link's tubes are shown and give way, what the gallery keeps of them, bad links, and Share by keyboard and by touch. A refusal to copy is tested with a stand-in for the clipboard.
 - When unfinished bending is kept and dropped, and that the breath, the wall, the rack and the gallery keep your route.
 - **That an address stays the same puzzle.** The words, the budget and each word's fewest are pinned for all 9,999 nights, and each night has eight different words, of which four can meet the budget. That runs as native code, and a few nights are compared with what the page deals.
-- **That your work is as you left it.** Generated evenings of moves, lightings, traces, reloads, links and changes of night are compared with a plain record of what was done.
+- **That your work is as you left it.** Generated evenings of moves, lightings, traces, reloads, links and changes of night are compared with a plain record of what was done. They're played in one tab, without Back, and with room in storage.
 - **That the sign and the desk are in sight together on a short, wide screen,** at ten sizes from 568×320 to 1280×500, in Chromium and not on a real phone.
 - The controls, interrupted drags and solos, the figures and messages, the address, two tabs at once, damaged saves, and small screens.
 - The melody's notes, and that a solo plays in Chromium without an error. Nobody has listened to it.
