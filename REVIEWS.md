@@ -46,3 +46,48 @@ Not tried: any other browser, a real phone, a screen reader, or the sound.
 ### What README.md calls proved
 
 It said that opening a link is proved never to write to the gallery. The claims say less. In a scratch copy, `stet prove` still passed with the gallery wiped whenever the address held a link, and again with `keep_sketch` saving to the gallery. The program as committed does neither. README.md now says which part is proved.
+
+## 2027-01-09, a second look (467d93c)
+
+Three more bugs. The code hasn't changed since the review above, so its two still stand. Everything below was seen on the built page in Chromium, in a new browser, and is on night 1 unless it says otherwise. Touch was emulated.
+
+### Bugs
+
+**1. A drag that's undone destroys a better sign, and its bending, if they were saved in another tab.** The review above leaves it to the owner whether a nudge in an older tab may do this. Here the player takes the move back, and still loses the work.
+
+- Input: choose JAZZ, and leave it level. In a second tab, open `?night=1&word=JAZZ&hang=0,2,1,-1`, press Bend it, lay three runs, and close the tab. In the first tab, drag the J up a notch, and press Escape before letting go. Reload, and choose JAZZ.
+- Right answer: JAZZ hangs at [0,2,1,-1], with three runs laid. README.md says that Escape undoes a drag, and that bending is kept until the letters come to rest at other heights. No letter was let go anywhere new.
+- What it did: JAZZ is level, in 5 tubes. Hung at [0,2,1,-1] again, it has all six runs bare. Nothing was asked or said.
+
+**2. Start over deletes saved bending even while it's marked as disabled.**
+
+- Input: open `?night=1&word=JAZZ&hang=0,2,1,-1`, press Bend it, and lay nothing. Open the same link in a second tab, press Bend it, lay three runs, and close that tab. In the first tab, Start over is still `aria-disabled`. Press it, reload, choose JAZZ, and press Bend it.
+- Right answer: the three runs are still laid, as they are without that press. A disabled button does nothing, and this tab showed nothing to take back.
+- What it did: all six runs are bare.
+- It happens in one tab too, if the link is opened again there, and you go Back to the first page before the press.
+
+**3. On a phone, the tap that lays the last run can also move a letter, which puts the sign out before its solo.** It takes one tab, and a finger that slips a few pixels the way that the arrow points.
+
+- Input: by touch at 390×844, open `?night=83&word=DUO&hang=1,0,2`, and press Bend it. Start at the U's top left end, go to the O, and round it. Start at the D's top left fork, and go round the D. One arrow is left, which stands above the D and points left. Tap it, and let the finger slip 8 pixels to the left before it lifts.
+- Right answer: the solo plays along your route, and DUO glows at [1,0,2]. README.md says that the last run lights the sign, and nobody pressed a letter's arrow.
+- What it did: the D jumps up to [2,0,2], the wall is dark, and the desk says "Light it!". After a reload it still hangs so. The hand-bent sign is safe in the gallery.
+- A slip of 6 pixels does the same, and so does 667×375. Slips of 0, 4 and 14 pixels light the sign, and so does a mouse. It was also seen on DAWN, DREAM and DRUMS, each with the D at 1 and its top serif laid last.
+
+### For the owner to decide
+
+- **Level throws away a solved sign and its bending in one press,** with no question and no way back. It's next to Bend it. Bend JAZZ at [0,2,1,-1] until one run is bare, press Leave, and then Level.
+- **A card drops unfinished bending on a tie, without asking,** as a link does. Light JAZZ at [0,2,1,-1], hang it at [-1,1,0,-2], bend most of it, and press its card.
+- **Play again counts as a newer sign, so it can replace a hand-bent one in the gallery.** Bend JAZZ to the end at [0,2,1,-1]. In a second tab, bend it to the end at [-1,1,0,-2]. Press Play again in the first, and the second sign and its route are gone.
+- **On a phone, a tap on a start can lay a short run too,** if the finger slips 8 pixels. That happened in 4 of 646 such taps on hinted moves, as at the B's middle left end in `?night=59&word=BASS&hang=0,1,0,2`. The start can then only be changed after Undo.
+
+### Tried, and found sound
+
+- All 9,999 nights as the page's JavaScript deals them, against a separate count of every arrangement by Euler's rule. Each has eight words, of which four can meet the budget and one has it as its best. The level counts and the promise of a single tube are right.
+- About 3,900 random steps in one tab, by mouse, touch and keys, with undone drags, cards, reloads and Back between nights. They lit 189 signs, 64 of them by hand. The counts and the drawn strokes were always right, and no heights, bending or gallery sign went missing.
+- Random bending of every arrangement that takes three tubes or fewer, in a test that isn't committed. There was always room for the knobs, and each move that was tried could be picked by its knob and by its glass. A few knobs stand more than five radii from their glass, which is further than knobs.tests allows.
+- Double presses on Bend it, Leave and two dialogs' buttons. Shortcuts in How to play and Share, with a capital letter, and in the middle of a drag. A drag that's let go outside the picture, and Back during a card's question.
+- 93 window sizes from 280 to 2560 pixels wide, with 11 tubes, while bending, when lit, and with How to play open. From 320 up, no control is covered or cut off. At 280, Share can stick out of the desk, and a full rack's rods overlap.
+- A year of finished nights, which is 2,920 saved signs. The page loads in under half a second, and a nudge takes under a tenth.
+- An album that's cut short. The page says that it can't be read, and keeps a copy of the text when the next sign is lit.
+
+Not tried: any other browser, a real phone, a screen reader, or the sound. What README.md calls proved wasn't checked again, as the issue asked.
