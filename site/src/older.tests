@@ -1,7 +1,12 @@
 // What an older page does to work that was saved after it loaded.
+import json
 import test_tabs { BrowserTab, css, wait }
 import ./hands { cards }
-import ./helpers { choose, heights, is_glowing, light_word, open_quiet_tab }
+import ./helpers { choose, hang, heights, is_glowing, light_word, open_quiet_tab }
+import ./notation { Route }
+import ./samples { left_foot, tubes_laid_by }
+import ./sign { Height }
+import ./sketchbook { Sketch, Sketchbook }
 
 with test_tabs
 
@@ -26,4 +31,48 @@ test "Play again leaves a better sign that a link brought to another tab" {
   tab.click("Light it")
   tab.reload()
   expect heights(tab) == in_two and is_glowing(tab) and cards(tab) == ["JAZZ Night 1 · 2 tubes"]
+}
+
+// The ways that another page can leave a word unfinished. Bending is alone once its sign is lit.
+table Newer    | is_hung: Bool | is_bent: Bool {
+  hung         | true          | false
+  hung_to_bend | true          | true
+  lit_to_bend  | false         | true
+}
+
+// The same heights on another night, and another word, are there to be left alone too.
+fn sketches_of(hung: [Int], has_jazz: Bool, route: Route? = none) -> Text {
+  jazz = Sketch { night: 1, word: "JAZZ", heights: hung.map(height => Height(height)), route }
+  var entries: List<Sketch> = [Sketch { ..jazz, night: 25 }, Sketch { ..jazz, word: "TUNE" }]
+  if has_jazz { entries.push(jazz) }
+  json.encode(Sketchbook { entries })
+}
+
+// An open tab hears of the save, and a page that Back will bring up may not.
+fn save_newer(tab: BrowserTab, newer: Newer, hung: [Int], is_heard: Bool) {
+  bendings = sketches_of(hung, newer.is_bent, route: tubes_laid_by([left_foot]))
+  tab.store(:local, "sketches", sketches_of(hung, newer.is_hung), is_heard: is_heard)
+  tab.store(:local, "bendings", bendings, is_heard: is_heard)
+}
+
+test "lighting a sign ends the unfinished work at its very heights, and no other" {
+  set_time_limit(120s)
+  hung = each(in_three, in_two, [-1, 1, 0, 1], [0, 0, 0, 0])
+  newer = Newer.all[each(0..Newer.all.size)]
+  tab = open_quiet_tab()
+  choose(tab, "JAZZ")
+  hang(tab, in_three)
+  for button in ["Light it", "Play again"] {
+    for is_heard in [true, false] {
+      if button == "Light it" { tab.click("Trace tube 1") }
+      save_newer(tab, newer, hung, is_heard)
+      bendings = tab.stored(:local, "bendings")
+      tab.click(button)
+      expect tab.stored(:local, "sketches") == sketches_of(hung, newer.is_hung and hung != in_three)
+      expect tab.stored(:local, "bendings") == bendings
+    }
+  }
+
+  reopen_jazz(tab)
+  expect heights(tab) == hung
 }
