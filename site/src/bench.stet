@@ -212,11 +212,14 @@ fn present() {
 
 // The sign is saved first, so that leaving in the middle of the solo loses nothing.
 pub fn light() {
+  // Lighting saves to the album and ends its own sketch, and does nothing else to what's saved.
+  claim never uses Storage.set except [keep, finish_sketch]
+
   offered = @sign
   if hand.work is not none or not @night.accepts(offered) { return }
   @aid = :nothing
   keep(is_lit: true)
-  discard_sketch()
+  finish_sketch()
   show.play(offered)
 }
 
@@ -314,4 +317,9 @@ fn keep_sketch() {
 fn discard_sketch() {
   (number, word) = (@night.number, @sign.word)
   @sketches.change(it => it.discard(number, word))
+}
+
+fn finish_sketch() {
+  (number, word, heights) = (@night.number, @sign.word, @sign.heights)
+  @sketches.change(it => it.finish(number, word, heights))
 }

@@ -47,3 +47,14 @@ pub fn Sketchbook.discard(edit self, night: NightNumber, word: Str) {
 
   @entries.retain(sketch => not (sketch.night == night and sketch.word == word))
 }
+
+// Ends the work that this sign finishes. Another tab may have hung the word some other way since.
+pub fn Sketchbook.finish(edit self, night: NightNumber, word: Str, heights: [Height]) {
+  // A sketch stays just if it's for another night, of another word or at other heights.
+  claim every other: Sketch {
+    @entries.has(other) == ((old @entries).has(other)
+      and (other.night != night or other.word != word or other.heights != heights))
+  }
+
+  @entries.retain(it => not (it.night == night and it.word == word and it.heights == heights))
+}
