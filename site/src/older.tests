@@ -1,10 +1,12 @@
 // What an older page does to work that was saved after it loaded.
 import json
 import test_tabs { BrowserTab, css, wait }
-import ./hands { cards }
-import ./helpers { choose, hang, heights, is_glowing, light_word, open_quiet_tab }
+import ./hands { cards, press_knobs, progress }
+import ./helpers {
+  Undoing, choose, drag, hang, heights, is_glowing, light_word, open_quiet_tab, undo,
+}
 import ./notation { Route }
-import ./samples { left_foot, tubes_laid_by }
+import ./samples { jazz, jazz_moves, left_foot, tubes_laid_by }
 import ./sign { Height }
 import ./sketchbook { Sketch, Sketchbook }
 
@@ -33,6 +35,59 @@ test "Play again leaves a better sign that a link brought to another tab" {
   expect heights(tab) == in_two and is_glowing(tab) and cards(tab) == ["JAZZ Night 1 · 2 tubes"]
 }
 
+fn lay_three_runs_in_another_tab() {
+  other = open_quiet_tab(link_to_two)
+  other.click("Bend it")
+  press_knobs(other, jazz, jazz_moves[..4])
+  other.close()
+}
+
+fn expect_bare_runs(tab: BrowserTab, bare: Int) {
+  reopen_jazz(tab)
+  expect heights(tab) == in_two
+  tab.click("Bend it")
+  expect progress(tab) == "Tube 1 of 2, {bare} runs bare"
+}
+
+test "a drag that's undone leaves the sign and the bending that another tab saved" {
+  set_time_limit(120s)
+  undoing = each(Undoing.escape, Undoing.interrupted_touch)
+  tab = open_quiet_tab()
+  choose(tab, "JAZZ")
+  lay_three_runs_in_another_tab()
+  drag(tab, undoing, [1])
+  expect heights(tab) == [1, 0, 0, 0]
+  undo(tab, undoing)
+  expect_bare_runs(tab, 3)
+}
+
+test "a letter that's let go somewhere new replaces what another tab saved" {
+  set_time_limit(120s)
+  tab = open_quiet_tab()
+  choose(tab, "JAZZ")
+  lay_three_runs_in_another_tab()
+  drag(tab, :escape, [1])
+  tab.pointer_up()
+  reopen_jazz(tab)
+  expect heights(tab) == [1, 0, 0, 0]
+}
+
+test "Start over leaves another tab's bending while it's disabled, and clears it once it isn't" {
+  set_time_limit(120s)
+  tab = open_quiet_tab(link_to_two)
+  tab.click("Bend it")
+  lay_three_runs_in_another_tab()
+  for button in ["Start over", "Undo"] {
+    expect tab.attribute(button, "aria-disabled") == "true"
+    tab.press_in(button, "enter")
+  }
+
+  expect_bare_runs(tab, 3)
+  tab.click("Start over")
+  expect progress(tab) == "Tube 1 of 2, 6 runs bare"
+  expect_bare_runs(tab, 6)
+}
+
 // The ways that another page can leave a word unfinished. Bending is alone once its sign is lit.
 table Newer    | is_hung: Bool | is_bent: Bool {
   hung         | true          | false
@@ -42,9 +97,9 @@ table Newer    | is_hung: Bool | is_bent: Bool {
 
 // The same heights on another night, and another word, are there to be left alone too.
 fn sketches_of(hung: [Int], has_jazz: Bool, route: Route? = none) -> Text {
-  jazz = Sketch { night: 1, word: "JAZZ", heights: hung.map(height => Height(height)), route }
-  var entries: List<Sketch> = [Sketch { ..jazz, night: 25 }, Sketch { ..jazz, word: "TUNE" }]
-  if has_jazz { entries.push(jazz) }
+  sketch = Sketch { night: 1, word: "JAZZ", heights: hung.map(height => Height(height)), route }
+  var entries: List<Sketch> = [Sketch { ..sketch, night: 25 }, Sketch { ..sketch, word: "TUNE" }]
+  if has_jazz { entries.push(sketch) }
   json.encode(Sketchbook { entries })
 }
 

@@ -1,37 +1,7 @@
 import test_tabs { BrowserTab, css, wait }
-import ./helpers { advice, choose, hang, heights, is_glowing, light_word, open_quiet_tab }
+import ./helpers { Undoing, advice, choose, drag, hang, heights, is_glowing, light_word, open_quiet_tab, undo }
 
 with test_tabs
-
-type Undoing = escape | interrupted_touch
-
-const first_letter = "Height of letter 1, J"
-
-// Takes hold of the J, and drags it through these distances from where it was, in notches.
-fn drag(tab: BrowserTab, undoing: Undoing, path: [Int]) {
-  notch = tab.bounding_box(first_letter).height / 8.0
-  match undoing {
-    :escape => {
-      tab.point_at(first_letter, 20.0, 4.0 * notch)
-      tab.pointer_down()
-      for rise in path { tab.point_at(first_letter, 20.0, F64(4 - rise) * notch) }
-    }
-    :interrupted_touch => {
-      tab.finger_down(first_letter, 20.0, 4.0 * notch)
-      for rise in path { tab.finger_move(first_letter, 20.0, F64(4 - rise) * notch) }
-    }
-  }
-}
-
-fn undo(tab: BrowserTab, undoing: Undoing) {
-  match undoing {
-    :escape => {
-      tab.press("escape")
-      tab.pointer_up()
-    }
-    :interrupted_touch => tab.cancel_touch()
-  }
-}
 
 fn is_dark(tab: BrowserTab) -> Bool { tab.count(css(".stage .neon, .open")) == 0 }
 
