@@ -3,7 +3,7 @@ import ./drawn { drawn_tubes, glowing_tubes, portrait_tubes }
 import ./hands {
   bend_by_hand, cards, drawing_of, expect_solo_along, hang_sign, progress, traced_sizes,
 }
-import ./helpers { choose, hang, heights, is_glowing, light_word, open_quiet_tab }
+import ./helpers { all_saved, choose, hang, heights, is_glowing, light_word, open_quiet_tab }
 import ./link { link_for }
 import ./samples { bend, jazz, jazz_moves, other_moves }
 
@@ -17,10 +17,6 @@ fn friends_link() -> Text {
 }
 
 fn on_the_wall(tab: BrowserTab) -> Text? { tab.attribute(css(".stage > svg"), "aria-label") }
-
-fn all_saved(tab: BrowserTab) -> List<Text?> {
-  ["album", "sketches", "bendings"].map(key => tab.stored(:local, key))
-}
 
 test "a link's sign is unfinished work like any other" {
   tab = open_quiet_tab("/?night=1&word=MURMUR&hang=2,-2,2,2,-2,2")

@@ -69,3 +69,7 @@ pub fn undo(tab: BrowserTab, undoing: Undoing) {
     :interrupted_touch => tab.cancel_touch()
   }
 }
+
+pub fn all_saved(tab: BrowserTab) -> List<Text?> {
+  ["album", "sketches", "bendings"].map(key => tab.stored(:local, key))
+}

@@ -3,7 +3,7 @@ import json
 import test_tabs { BrowserTab, css, wait }
 import ./hands { cards, press_knobs, progress }
 import ./helpers {
-  Undoing, choose, drag, hang, heights, is_glowing, light_word, open_quiet_tab, undo,
+  Undoing, all_saved, choose, drag, hang, heights, is_glowing, light_word, open_quiet_tab, undo,
 }
 import ./notation { Route }
 import ./samples { jazz, jazz_moves, left_foot, tubes_laid_by }
@@ -130,4 +130,66 @@ test "lighting a sign ends the unfinished work at its very heights, and no other
 
   reopen_jazz(tab)
   expect heights(tab) == hung
+}
+
+// All that a player can do without letting a letter go somewhere new, lighting or bending.
+type Idling =
+  | an_undone_drag
+  | an_interrupted_drag
+  | a_nudge_in_an_undone_drag
+  | a_drag_there_and_back
+  | each_disabled_button
+  | a_look_at_bending
+  | a_look_at_a_tube
+  | another_word
+  | another_night
+
+fn idle(tab: BrowserTab, idling: Idling) {
+  match idling {
+    :an_undone_drag | :a_nudge_in_an_undone_drag => {
+      drag(tab, :escape, [2, -1])
+      if idling is :a_nudge_in_an_undone_drag { tab.press("down") }
+      undo(tab, :escape)
+    }
+    :an_interrupted_drag => {
+      drag(tab, :interrupted_touch, [1])
+      undo(tab, :interrupted_touch)
+    }
+    :a_drag_there_and_back => {
+      drag(tab, :escape, [1, 0])
+      tab.pointer_up()
+    }
+    :each_disabled_button => press_disabled_buttons(tab)
+    :a_look_at_bending => {
+      for key in ["b", "h"] { tab.press(key) }
+      press_disabled_buttons(tab)
+      for key in ["u", "escape"] { tab.press(key) }
+    }
+    :a_look_at_a_tube => for _ in 0..2 { tab.press_in(css(".rack .gas-0"), "enter") }
+    :another_word => for word in ["TUNE", "JAZZ"] { choose(tab, word) }
+    :another_night => for arrow in ["The night after", "The night before"] { tab.click(arrow) }
+  }
+}
+
+fn press_disabled_buttons(tab: BrowserTab) {
+  for label in tab.texts(css(".desk button:is(:disabled, [aria-disabled=true])")) {
+    tab.fire_event(label, "click")
+  }
+}
+
+test "whatever leaves the letters and the bending as they were leaves all that's saved as it was" {
+  set_time_limit(240s)
+  (shown, is_lit) = each(([0, 0, 0, 0], false), (in_three, false), (in_three, true))
+  (newer, is_heard) =
+    each((Newer.hung_to_bend, true), (Newer.hung_to_bend, false), (Newer.lit_to_bend, true))
+  tab = open_quiet_tab()
+  choose(tab, "JAZZ")
+  hang(tab, shown)
+  if is_lit { tab.click("Light it") }
+  save_newer(tab, newer, in_two, is_heard)
+  before = all_saved(tab)
+  for idling in Idling.all {
+    idle(tab, idling)
+    expect (idling, all_saved(tab)) == (idling, before)
+  }
 }
