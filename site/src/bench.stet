@@ -122,12 +122,14 @@ fn remember(entry: Entry) {
 
 fn without_route(entry: Entry) -> Entry { Entry { ..entry, route: none, sent_route: none } }
 
-task present_first_sign { present_night() }
+task present_first_sign { present() }
 
-// If the page was closed in the middle of a drag, its letters came to rest there.
-fn present_night() {
-  for draft in @drafts { hand.came_to_rest(@night.number, draft) }
-  present()
+// If the page is left in the middle of a drag, its letters come to rest there.
+task let_go_on_leaving {
+  loop {
+    await Window.wait_for(["pagehide"])
+    let_all_go()
+  }
 }
 
 pub fn link_to(number: Int) -> Href { "?night={number}" }
@@ -141,7 +143,7 @@ fn open(number: NightNumber) {
   @night = Night(number)
   @drafts = starting_drafts(@night, @sketches.value, hand.unfinished, @album)
   @chosen = starting_choice(@night, @album)
-  present_night()
+  present()
 }
 
 // The count of the work that `revisit` or `receive` would replace, if that takes fewer tubes than
@@ -168,8 +170,7 @@ pub fn revisit(entry: Entry) {
   if not choose_word(entry.word) { return }
   @drafts[@chosen] = entry.sign()
   @received = none
-  come_to_rest()
-  discard_sketch()
+  come_to_rest(is_finished: true)
   present()
 }
 
@@ -178,13 +179,14 @@ pub fn receive(entry: Entry) {
   if not choose_word(entry.word) { return }
   @drafts[@chosen] = Sign(entry.word, entry.heights)
   @received = entry.sign()
-  come_to_rest()
-  if @was_lit { discard_sketch() } else { keep_sketch() }
+  come_to_rest(is_finished: @was_lit)
   present()
 }
 
-// A link's tubes and any unfinished bending only last while the letters rest at their heights.
-fn come_to_rest() {
+// Saves the sign on the wall in place of any work on its word. A link's tubes and any unfinished
+// bending only last while the letters rest at their heights.
+fn come_to_rest(is_finished: Bool) {
+  if is_finished { discard_sketch() } else { keep_sketch() }
   if @received?.heights != @sign.heights { @received = none }
   hand.came_to_rest(@night.number, @sign)
 }
@@ -268,9 +270,12 @@ pub fn let_go(index: Size) {
   if @held.size == 1 and @held.has(index) { let_all_go() } else { @held.swap_remove(index) }
 }
 
-// Taking the rails away lets go too.
+// Taking the rails away lets go too. A key can light the sign while its letter is still held.
 fn let_all_go() {
-  if not @held.is_empty() and @sign.heights != @before_drag { come_to_rest() }
+  if not @held.is_empty() and @sign.heights != @before_drag {
+    come_to_rest(is_finished: show.power is not :off)
+  }
+
   @held.clear()
 }
 
@@ -289,13 +294,24 @@ pub fn level() { hang(Sign.level(@sign.word)) }
 fn hang(moved: Sign) {
   if hand.work is not none or moved.heights == @sign.heights { return }
   @drafts[@chosen] = moved
-  keep_sketch()
-  if @held.is_empty() { come_to_rest() }
+
+  // A drag may yet be undone, so it isn't saved until it's let go.
+  if @held.is_empty() { come_to_rest(is_finished: false) }
   show.switch_off()
 
   // A hint may take several nudges to follow, so it stays for as long as it's still the next step.
   if not (@aid is :hint(hint) and hint_for(moved) == hint) { @aid = :nothing }
-  if @verdict is :hopeless { keep(is_lit: false) }
+  if @verdict is :hopeless { cross_off() }
+}
+
+fn cross_off() {
+  // A word with no sketch opens as it is in the album, where this drag may not leave it.
+  if not @held.is_empty() {
+    sketch = Sketch { night: @night.number, word: @sign.word, heights: @before_drag }
+    @sketches.change(it => if it.find(sketch.night, sketch.word) is none { it.keep(sketch) })
+  }
+
+  keep(is_lit: false)
 }
 
 fn keep(is_lit: Bool) {

@@ -71,6 +71,8 @@ pub fn Bending.moves(self) -> List<Move> {
 // The tube that's being laid or is next, counting from 1. Once they're used up, it's the last.
 pub fn Bending.tube_number(self) -> Int { @tubes.size + Int(@may_start()) }
 
+pub fn Bending.is_untouched(self) -> Bool { @laid.is_empty() and @start is none }
+
 pub fn Bending.is_out_of_tubes(self) -> Bool { @moves().is_empty() and not @bare.is_empty() }
 
 // Returns false if the rules don't allow the move.

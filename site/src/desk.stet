@@ -74,7 +74,7 @@ view BendingButtons(work: Bending) {
     <button class="ghost" on.click={jig.hint()}><Icon name={icons.lightbulb}/> "Hint"</button>
     <button
       class="ghost"
-      aria-disabled={work.laid.is_empty() and work.start is none}
+      aria-disabled={work.is_untouched()}
       on.click={hand.start_over()}
     >
       <Icon name={icons.rotate_ccw}/>

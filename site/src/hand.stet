@@ -8,7 +8,7 @@ import ./notation { replay, route_so_far }
 import ./sign { Sign }
 import ./sketchbook { Sketch, Sketchbook, read_sketchbook }
 
-// The bench's own sketchbook won't do, since it follows a drag that may yet be undone.
+// The bench's own sketchbook won't do, since lighting a sign ends its sketch and keeps its bending.
 live saved = storage.slot("bendings", Sketchbook {}, from_text: read_sketchbook)
 pub live unfinished = @saved.value
 
@@ -37,7 +37,7 @@ pub fn find_unfinished(number: NightNumber, word: Str) -> Sketch? {
 
 // Drops any bending that was done while this word hung at other heights.
 pub fn came_to_rest(number: NightNumber, sign: Sign) {
-  if @unfinished.find(number, sign.word) is some(sketch) and sketch.heights != sign.heights {
+  if find_unfinished(number, sign.word) is some(sketch) and sketch.heights != sign.heights {
     @saved.change(it => it.discard(number, sign.word))
   }
 }
@@ -58,7 +58,8 @@ pub fn undo() {
 }
 
 pub fn start_over() {
-  if @work is some(current) { update(Bending(current.sign), :started_over) }
+  current = @work else return
+  if not current.is_untouched() { update(Bending(current.sign), :started_over) }
 }
 
 pub fn ask_for_hint() {

@@ -42,10 +42,9 @@ pub fn is_glowing(tab: BrowserTab) -> Bool {
 
 pub type Undoing = escape | interrupted_touch
 
-const first_letter = "Height of letter 1, J"
-
-// Takes hold of the J, and drags it through these distances from where it was, in notches.
+// Takes hold of the first letter, and drags it through these distances from its place, in notches.
 pub fn drag(tab: BrowserTab, undoing: Undoing, path: [Int]) {
+  first_letter = css("#letter-0")
   notch = tab.bounding_box(first_letter).height / 8.0
   match undoing {
     :escape => {

@@ -171,10 +171,9 @@ fn idle(tab: BrowserTab, idling: Idling) {
   }
 }
 
+// A browser never presses one that's truly disabled, but these only say that they are.
 fn press_disabled_buttons(tab: BrowserTab) {
-  for label in tab.texts(css(".desk button:is(:disabled, [aria-disabled=true])")) {
-    tab.fire_event(label, "click")
-  }
+  for label in tab.texts(css("button[aria-disabled=true]")) { tab.press_in(label, "enter") }
 }
 
 test "whatever leaves the letters and the bending as they were leaves all that's saved as it was" {
@@ -192,4 +191,15 @@ test "whatever leaves the letters and the bending as they were leaves all that's
     idle(tab, idling)
     expect (idling, all_saved(tab)) == (idling, before)
   }
+}
+
+test "a nudge replaces its word's sign and bending, even if the page hasn't heard of them" {
+  tab = open_quiet_tab()
+  choose(tab, "JAZZ")
+  save_newer(tab, :hung_to_bend, in_two, is_heard: false)
+  tab.click("Raise letter 1, J")
+  expect tab.stored(:local, "bendings")
+    == sketches_of(in_two, false, route: tubes_laid_by([left_foot]))
+  reopen_jazz(tab)
+  expect heights(tab) == [1, 0, 0, 0]
 }

@@ -1,5 +1,7 @@
 import test_tabs { BrowserTab, css, wait }
-import ./helpers { Undoing, advice, choose, drag, hang, heights, is_glowing, light_word, open_quiet_tab, undo }
+import ./helpers {
+  Undoing, advice, choose, drag, hang, heights, is_glowing, light_word, open_quiet_tab, undo,
+}
 
 with test_tabs
 
@@ -124,4 +126,35 @@ test "an interrupted touch with two letters held relights the sign, unless one w
   tab.cancel_touch()
   expect heights(tab) == if is_let_go { [0, 2, 1, 1] } else { best }
   expect if is_let_go { is_dark(tab) } else { is_glowing(tab) }
+}
+
+test "a reload in the middle of a drag leaves the letters where they are" {
+  set_time_limit(120s)
+  tab = open_quiet_tab()
+  drag(tab, :escape, [2])
+  tab.reload()
+  expect heights(tab) == [2, 0, 0, 0, 0]
+}
+
+test "a drag that finds a hopeless word's best crosses it off, and can still be undone for good" {
+  set_time_limit(120s)
+  tab = open_quiet_tab()
+  choose(tab, "SWING")
+  drag(tab, :escape, [1])
+  undo(tab, :escape)
+  tab.reload()
+  choose(tab, "SWING")
+  expect heights(tab) == [0, 0, 0, 0, 0] and tab.texts(css(".hopeless")) == ["SWING needs 4"]
+}
+
+test "a sign that's lit in the middle of a drag is finished with once it's let go" {
+  set_time_limit(120s)
+  tab = open_quiet_tab()
+  light_word(tab, "JAZZ", best)
+  drag(tab, :escape, [2])
+  tab.press("l")
+  tab.pointer_up()
+  expect heights(tab) == [2, 2, 1, -1] and tab.count(css(".breath")) == 1
+  tab.reload()
+  expect heights(tab) == best
 }
