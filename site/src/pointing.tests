@@ -1,8 +1,8 @@
 // Bending with a mouse or a finger.
 import test_tabs { BrowserTab, css, wait }
 import ./drawn { glowing_tubes, laid_tubes }
-import ./hands { drawing_of, hang_sign, labels, open_to_bend, press_knobs, progress }
-import ./helpers { heights }
+import ./hands { cards, drawing_of, hang_sign, labels, open_to_bend, press_knobs, progress }
+import ./helpers { heights, open_quiet_tab }
 import ./knobs { spot_in_scene }
 import ./picture { Spot }
 import ./samples {
@@ -14,11 +14,11 @@ with test_tabs
 
 fn picture() -> Text { css(".jig > svg") }
 
-fn open_phone(sign: Sign, width: Int, height: Int) -> BrowserTab {
+fn open_phone(sign: Sign, width: Int, height: Int, night: Int = 1) -> BrowserTab {
   tab = test_tabs.open_blank_tab()
   tab.add_touch_screen()
   tab.store(:local, "muted", "true")
-  tab.visit("/")
+  tab.visit("/?night={night}")
   tab.set_frame_rate(10)
   tab.resize(width, height)
   hang_sign(tab, sign)
@@ -133,4 +133,42 @@ test "a drag ignores a second finger, and keeps its whole runs if it's interrupt
   expect tab.count(css(".jig polyline")) == 1
   tab.cancel_touch()
   expect progress(tab) == "Tube 1 of 2, 5 runs bare" and tab.count(css(".jig polyline")) == 0
+}
+
+const duo: Sign = Sign("DUO", [1, 0, 2])
+
+// The last run is the D's serif, which is so short that its arrow stands where the D's own will be.
+const duo_moves: List<Text> = [
+  "11,0",
+  "11,0 13,0 13,6 15,8 19,8 21,6 21,0 23,0",
+  "23,0 26,-4 31,-4 34,0 31,4 26,4 23,0",
+  "2,-2",
+  "2,-2 8,-2 11,2 8,6 2,6 2,-2",
+  "2,-2 0,-2",
+]
+
+// In pixels from the picture's corner.
+fn middle_of(tab: BrowserTab, target: Str) -> (F64, F64) {
+  (box, stage) = (tab.bounding_box(target), tab.bounding_box(css(".stage")))
+  (box.x + box.width / 2.0 - stage.x, box.y + box.height / 2.0 - stage.y)
+}
+
+test "the tap that lays the last run lights the sign, even if the finger slips" {
+  set_time_limit(240s)
+  (width, height) = each((390, 844), (667, 375))
+  slip = each(0.0, 6.0, 8.0, 14.0)
+  tab = open_phone(duo, width, height, night: 83)
+  press_knobs(tab, duo, duo_moves[..5])
+  (x, y) = middle_of(tab, css(".knob .arrow"))
+  tab.finger_down(css(".stage"), x, y)
+  tab.finger_move(css(".stage"), x - slip, y)
+  tab.finger_up()
+  wait(1s)
+  expect heights(tab) == [1, 0, 2] and tab.count(css(".breath")) == 1
+  expect_lit(tab, duo, duo_moves)
+  reloaded = open_quiet_tab("/?night=83")
+  expect_lit(reloaded, duo, duo_moves)
+  expect cards(reloaded) == ["DUO Night 83 · 2 tubes · by hand"]
+  tab.tap("Raise letter 1, D")
+  expect heights(tab) == [2, 0, 2]
 }
