@@ -2,7 +2,7 @@
 import test_tabs { BrowserTab, css, wait }
 import ./drawn { glowing_tubes, laid_tubes }
 import ./hands { cards, drawing_of, hang_sign, labels, open_to_bend, press_knobs, progress }
-import ./helpers { heights, open_quiet_tab }
+import ./helpers { all_saved, heights, open_quiet_tab }
 import ./knobs { spot_in_scene }
 import ./picture { Spot }
 import ./samples {
@@ -171,4 +171,29 @@ test "the tap that lays the last run lights the sign, even if the finger slips" 
   expect cards(reloaded) == ["DUO Night 83 · 2 tubes · by hand"]
   tab.tap("Raise letter 1, D")
   expect heights(tab) == [2, 0, 2]
+}
+
+// A key ends the bending here, so that the finger can be over any of the controls that come back.
+test "a touch that came down on the glass does nothing to what's under it once the bending ends" {
+  set_time_limit(240s)
+  is_finished = each(true, false)
+  tab = open_phone(duo, 390, 844, night: 83)
+  tab.press("escape")
+  controls = [
+    "Raise letter 1, D",
+    "Lower letter 1, D",
+    "Height of letter 2, U",
+    "Raise letter 2, U",
+    "Lower letter 3, O",
+  ]
+  for (x, y) in controls.map(control => middle_of(tab, control)) {
+    tab.press("b")
+    if progress(tab) != "Tube 2 of 2, 1 run bare" { press_knobs(tab, duo, duo_moves[..5]) }
+    tab.finger_down(css(".stage"), x, y)
+    if is_finished { press_knobs(tab, duo, duo_moves[5..]) } else { tab.press("escape") }
+    before = all_saved(tab)
+    tab.finger_up()
+    expect heights(tab) == [1, 0, 2] and all_saved(tab) == before
+    expect tab.is_focused(if is_finished { "Play again" } else { "Bend it" })
+  }
 }
