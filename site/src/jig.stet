@@ -127,8 +127,7 @@ pub view Jig(work: Bending) {
     }
   }
 
-  // A tap waits for its click. That would otherwise land on a letter's arrow, once the sign is
-  // done.
+  // A tap waits for its click, which the browser only sends if it takes the touch for a tap too.
   fn tap(event: PointerEvent) {
     if event.click_count == 0 or @grip?.is_down != false { return }
     if @grip.take()?.tapped is some(way) { make(:lay(way)) }
@@ -142,7 +141,6 @@ pub view Jig(work: Bending) {
     on.pointermove={follow(event)}
     on.pointerup={let_go(event)}
     on.pointercancel={if @grip?.pointer == event.id { @grip = none }}
-    on.mousedown={event.prevent_default()}
     on.click={tap(event)}
   >
     <svg viewBox="0 0 {scene_width} {scene_height}" aria-hidden="true">

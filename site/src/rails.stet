@@ -8,6 +8,7 @@ import ./picture {
 }
 import ./show
 import ./sign { Height, reach }
+import ./stage
 
 // A pointer that's holding a letter, and where the two were when it took hold.
 data Grip { pointer: Int, y: F64, height: Height }
@@ -54,6 +55,7 @@ view Nudge(label: Str, index: Size, notches: Int, is_stuck: Bool) {
     aria-label={label}
     disabled={is_stuck}
     on.click={
+      if event.click_count > 0 and stage.is_bending_press { return }
       bench.nudge(index, notches)
 
       // Scrolling to the letter would take this button out from under the pointer.
