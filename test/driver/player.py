@@ -54,3 +54,16 @@ class Player:
     def reopen(self, word):
         self.visit("?night=1")
         self.press(word)
+
+    def texts(self, selector):
+        return self.read(f'[...document.querySelectorAll("{selector}")].map((it) => it.textContent)')
+
+    def make_a_move(self):
+        """Starts a tube or lays a run, as the hint says."""
+        self.press("Hint")
+        self.read('document.querySelector(".hinted").click()')
+
+    def bend_until(self, bare):
+        self.press("Bend it")
+        while self.texts(".progress small") != [bare]:
+            self.make_a_move()
