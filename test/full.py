@@ -152,9 +152,13 @@ def check_any_step(player):
             wanted = [found_in(player, it) for it in history(player, past, steps, room=None)]
             for room in [0, 60]:
                 found = [found_in(player, it) for it in history(player, past, steps, room)]
-                for done in range(1, len(found)):
+                for done, step in enumerate(steps, 1):
+                    allowed = [found[done - 1], wanted[done]]
+                    # If a card's sign isn't saved in the gallery, it's hung as unfinished work.
+                    if step == "card":
+                        allowed.append(found[done - 1][:1] + wanted[done][1:])
                     case = f"Past {number}, with room for {room}, after {steps[:done]}"
-                    assert found[done] in (found[done - 1], wanted[done]), f"{case}: {found[done]}"
+                    assert found[done] in allowed, f"{case}: {found[done]}"
 
 
 signal.signal(signal.SIGALRM, lambda *_: sys.exit("Timed out."))

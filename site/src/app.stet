@@ -38,6 +38,13 @@ claim before bench.receive(entry) {
   bench.better_work(entry) returned none or dialog.confirm returned true
 }
 
+// No handler ends a word's work because its sign is in the gallery, or drops its bending because
+// its letters have moved, without seeing that the save of that didn't fail.
+claim before bench.finish_sketch() { bench.is_album_saved() returned true }
+claim before bench.discard_sketch() { bench.is_album_saved() returned true }
+claim before hand.finish(_, _) { bench.is_album_saved() returned true }
+claim before hand.came_to_rest(_, _) { bench.are_sketches_saved() returned true }
+
 type Shortcut = light | bend | undo | hint | help
 
 const commands = [

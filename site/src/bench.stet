@@ -186,9 +186,9 @@ pub fn receive(entry: Entry) {
 // Saves the sign on the wall in place of any work on its word. A link's tubes and any unfinished
 // bending only last while the letters rest at their heights.
 fn come_to_rest(is_finished: Bool) {
-  if is_finished { discard_sketch() } else { keep_sketch() }
+  if is_finished and is_album_saved() { discard_sketch() } else { keep_sketch() }
   if @received?.heights != @sign.heights { @received = none }
-  hand.came_to_rest(@night.number, @sign)
+  if are_sketches_saved() { hand.came_to_rest(@night.number, @sign) }
 }
 
 // Returns false if the word isn't on tonight's list.
@@ -221,7 +221,7 @@ pub fn light() {
   if hand.work is not none or not @night.accepts(offered) { return }
   @aid = :nothing
   keep(is_lit: true)
-  finish_sketch()
+  if is_album_saved() { finish_sketch() }
   show.play(offered)
 }
 
@@ -237,13 +237,20 @@ pub fn begin_bending() -> Bool {
 pub fn leave_bending() { present() }
 
 pub fn bend(move: Move) {
-  // Another tab may have hung the word some other way, which the next visit would open with.
-  keep_sketch()
-  bent = hand.make(move) else return
+  bent = hand.make(move) else {
+    // Another tab may have hung the word some other way, which the next visit would open with.
+    if hand.is_saved { keep_sketch() }
+    return
+  }
+
   hand.put_down()
   @received = none
   @routes[entry_for(@night, bent, is_lit: true)] = route_of(bent.tubes)
   light()
+  if is_album_saved() {
+    discard_sketch()
+    hand.finish(@night.number, bent.word)
+  }
 }
 
 pub fn ask_for_hint() {
@@ -313,6 +320,10 @@ fn cross_off() {
 
   keep(is_lit: false)
 }
+
+// Storage that's full still lets work be deleted, so that waits until what replaces it is saved.
+fn is_album_saved() -> Bool { not @saved.has_failed }
+fn are_sketches_saved() -> Bool { not @sketches.has_failed }
 
 fn keep(is_lit: Bool) {
   entry = entry_of(@night.number, @sign, is_lit)

@@ -72,11 +72,7 @@ view Buttons() {
 view BendingButtons(work: Bending) {
   <div class="buttons">
     <button class="ghost" on.click={jig.hint()}><Icon name={icons.lightbulb}/> "Hint"</button>
-    <button
-      class="ghost"
-      aria-disabled={work.is_untouched()}
-      on.click={hand.start_over()}
-    >
+    <button class="ghost" aria-disabled={work.is_untouched()} on.click={hand.start_over()}>
       <Icon name={icons.rotate_ccw}/>
       "Start over"
     </button>

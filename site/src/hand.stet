@@ -11,6 +11,7 @@ import ./sketchbook { Sketch, Sketchbook, read_sketchbook }
 // The bench's own sketchbook won't do, since lighting a sign ends its sketch and keeps its bending.
 live saved = storage.slot("bendings", Sketchbook {}, from_text: read_sketchbook)
 pub live unfinished = @saved.value
+pub live is_saved = not @saved.has_failed
 
 pub var work: Bending? = none
 pub var news = News.begun
@@ -42,14 +43,17 @@ pub fn came_to_rest(number: NightNumber, sign: Sign) {
   }
 }
 
+pub fn finish(number: NightNumber, word: Str) { @saved.change(it => it.discard(number, word)) }
+
 pub fn put_down() { @work = none }
 
-// Returns the sign if this move finishes it.
+// Returns the sign if this move finishes it. The saved bending then stays until `finish`.
 pub fn make(move: Move) -> Sign? {
   var next = try copy @work
   if not next.make(move) { return none }
+  if next.finished() is some(bent) { return bent }
   update(next, :made(move))
-  next.finished()
+  none
 }
 
 pub fn undo() {
@@ -68,7 +72,7 @@ pub fn ask_for_hint() {
 
 fn update(take next: Bending, happened: News) {
   (number, word, route) = (@night_number, next.sign.word, route_so_far(next))
-  if route.is_empty() or next.bare.is_empty() {
+  if route.is_empty() {
     @saved.change(it => it.discard(number, word))
   } else {
     sketch = Sketch { night: number, word, heights: next.sign.heights, route }

@@ -52,8 +52,9 @@ pub fn Sketchbook.discard(edit self, night: NightNumber, word: Str) {
 pub fn Sketchbook.finish(edit self, night: NightNumber, word: Str, heights: [Height]) {
   // A sketch stays just if it's for another night, of another word or at other heights.
   claim every other: Sketch {
-    @entries.has(other) == ((old @entries).has(other)
-      and (other.night != night or other.word != word or other.heights != heights))
+    @entries.has(other)
+      == ((old @entries).has(other)
+        and (other.night != night or other.word != word or other.heights != heights))
   }
 
   @entries.retain(it => not (it.night == night and it.word == word and it.heights == heights))
