@@ -1,7 +1,9 @@
 // Bending with a mouse or a finger.
 import test_tabs { BrowserTab, css, wait }
 import ./drawn { glowing_tubes, laid_tubes }
-import ./hands { cards, drawing_of, hang_sign, labels, open_to_bend, press_knobs, progress }
+import ./hands {
+  cards, drawing_of, hang_sign, is_tip_at, labels, open_to_bend, press_knobs, progress,
+}
 import ./helpers { all_saved, heights, open_quiet_tab }
 import ./knobs { spot_in_scene }
 import ./picture { Spot }
@@ -195,5 +197,21 @@ test "a touch that came down on the glass does nothing to what's under it once t
     tab.finger_up()
     expect heights(tab) == [1, 0, 2] and all_saved(tab) == before
     expect tab.is_focused(if is_finished { "Play again" } else { "Bend it" })
+  }
+}
+
+test "a tap by a joint starts there, and one on a ring that stands aside starts at the ring's" {
+  set_time_limit(120s)
+  bossa = Sign("BOSSA", [-1, -2, -2, 0, 1])
+  tab = open_phone(bossa, 390, 844, night: 6)
+  foot = pixels(tab, spots_of(bossa, "53,6")[0])
+  taps =
+    [(0.0, 0.0), (2.0, -2.0), (5.0, 0.0), (0.0, -5.0)].map(((x, y)) => (foot.0 + x, foot.1 + y))
+  ring = middle_of(tab, css(`[aria-label="Start at the A’s middle right end"] .ring`))
+  for (x, y) in taps + [ring] {
+    tab.finger_down(css(".stage"), x, y)
+    tab.finger_up()
+    expect is_tip_at(tab, if (x, y) == ring { "53,2" } else { "53,6" })
+    tab.tap("Start over")
   }
 }
