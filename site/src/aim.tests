@@ -1,4 +1,4 @@
-import ./knobs { desktop_radius, phone_radius }
+import ./knobs { Knob, desktop_radius, phone_radius }
 import ./samples {
   bar, bend, from_tail, jazz, jazz_moves, left_crossing, move_of, points, positions, right_crossing,
   right_foot, tail,
@@ -39,6 +39,47 @@ test "every move is picked by a press anywhere on its knob, or right on its glas
     near_edge = Spot { x: knob.spot.x + 0.7 * radius, y: knob.spot.y - 0.7 * radius }
     for spot in [on_glass, knob.face, near_edge] {
       expect move_at(bending, radius, spot) == knob.move
+    }
+  }
+}
+
+// Taps round one joint, and from each joint toward any knob that's close to it.
+fn taps_near(joints: [Spot], index: Size, knobs: [Knob], radius: F64, reach: F64) -> List<Spot> {
+  chosen = joints[index % joints.size]
+  var taps = [(1.0, 0.0), (-0.6, 0.8), (0.0, -0.5)].map(((x, y)) => Spot {
+    x: chosen.x + x * reach,
+    y: chosen.y + y * reach,
+  })
+
+  for joint in joints {
+    for knob in knobs {
+      gap = joint.distance_to(knob.spot)
+      if radius < gap <= radius + reach { taps.push(joint.toward(knob.spot, reach / gap)) }
+    }
+  }
+
+  taps
+}
+
+// The picture is 300 pixels wide on a small phone, and at least 520 on a larger screen.
+test "a tap within 6 pixels of a start picks the nearest start, or lays the glass that it's on" {
+  set_time_limit(240s)
+  (radius, pixel) = each((phone_radius, 800.0 / 300.0), (desktop_radius, 800.0 / 520.0))
+  for index, bending in positions(each(0..subjects.size)) {
+    word = bending.sign.word
+    var joints = bending.starts()
+    if joints.is_empty() { continue }
+    if bending.start is some(picked) { joints.push(picked) }
+    spots = joints.map(joint => spot_in_scene(word, joint))
+    for tap in taps_near(spots, index, knobs_for(bending, radius), radius, 6.0 * pixel) {
+      closest = spots.map(spot => spot.distance_to(tap)).min_by(gap => gap) else panic("no joint")
+      meant = joints.filter(joint => spot_in_scene(word, joint).distance_to(tap) == closest)
+      is_picked = meant.any(joint => joint == bending.start)
+      match move_at(bending, radius, tap) {
+        some(:start(joint)) => expect meant.has(joint)
+        some(:lay(way)) => expect is_picked or distance(track_of(word, way), tap) <= closest
+        none => expect is_picked
+      }
     }
   }
 }
