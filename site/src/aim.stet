@@ -11,10 +11,35 @@ pub const leeway = 44.0
 // A press this close to a joint is on the joint, unless that would leave too little of its run.
 const joint_size = 20.0
 
-// Glass that can't be laid means nothing, even if some that can is close by.
-pub fn move_at(bending: Bending, radius: F64, spot: Spot) -> Move? {
+// A finger can miss a joint by 6 pixels, and the browser may round where it was.
+const miss_in_pixels = 6.5
+
+// `pixel` is the size of one of the screen's.
+pub fn move_at(bending: Bending, radius: F64, pixel: F64, spot: Spot) -> Move? {
   knobs = knobs_for(bending, radius)
-  if knobs.first_where(it => it.spot.distance_to(spot) <= radius) is some(knob) { return knob.move }
+  move = match knobs.first_where(it => it.spot.distance_to(spot) <= radius) {
+    some(knob) => knob.move
+    none => move_on_glass(bending, spot)
+  }
+
+  if move is some(:lay(_)) { return move }
+
+  // A ring's knob can come right up to another joint, and there it's that joint that's meant.
+  joint = start_near(bending, spot, miss_in_pixels * pixel) else return move
+  if joint == bending.start { none } else { :start(joint) }
+}
+
+// The nearest joint where the tube can start, which may be the one that's already picked.
+fn start_near(bending: Bending, spot: Spot, reach: F64) -> Point? {
+  word = bending.sign.word
+  var joints = bending.starts()
+  if bending.start is some(picked) { joints.push(picked) }
+  joint = try joints.min_by(it => spot_in_scene(word, it).distance_to(spot))
+  if spot_in_scene(word, joint).distance_to(spot) <= reach { joint } else { none }
+}
+
+// Glass that can't be laid means nothing, even if some that can is close by.
+fn move_on_glass(bending: Bending, spot: Spot) -> Move? {
   word = bending.sign.word
   run = try bending.runs.min_by(it => distance(track_of(word, it), spot))
   track = track_of(word, run)

@@ -5,9 +5,15 @@ import ./samples {
 }
 import ./subjects { subjects }
 
+// A knob's radius and a pixel's size. The picture is 300 pixels wide on a small phone, and at least
+// 520 on a larger screen.
+const phone = (phone_radius, 800.0 / 300.0)
+const desktop = (desktop_radius, 800.0 / 520.0)
+
 fn press(bending: Bending, place: Str) -> Move? {
   spot = spot_in_scene(bending.sign.word, points(place)[0])
-  move_at(bending, each(phone_radius, desktop_radius), spot)
+  (radius, pixel) = each(phone, desktop)
+  move_at(bending, radius, pixel, spot)
 }
 
 test "a press on laid glass, on a run that's away from the tip, on the tip or on the wall is no move" {
@@ -21,9 +27,16 @@ test "a press on the next joint starts there if it can, and otherwise lays the r
   expect press(bend(jazz, [tail, from_tail]), right_foot) == move_of(started, jazz_moves[4])
 }
 
+// Where the tube can start, which includes the joint that's already picked.
+fn starts_of(bending: Bending) -> List<Point> {
+  var joints = bending.starts()
+  if bending.start is some(picked) { joints.push(picked) }
+  joints
+}
+
 test "every move is picked by a press anywhere on its knob, or right on its glass" {
   set_time_limit(120s)
-  radius = each(phone_radius, desktop_radius)
+  (radius, pixel) = each(phone, desktop)
   for index, bending in positions(each(0..subjects.size)) {
     moves = bending.moves()
     knob = knobs_for(bending, radius)[index % moves.size]
@@ -37,8 +50,14 @@ test "every move is picked by a press anywhere on its knob, or right on its glas
     }
 
     near_edge = Spot { x: knob.spot.x + 0.7 * radius, y: knob.spot.y - 0.7 * radius }
-    for spot in [on_glass, knob.face, near_edge] {
-      expect move_at(bending, radius, spot) == knob.move
+
+    // The edge of a ring's knob gives way to another start, as the next test checks.
+    gives_way = knob.move is :start(joint) and starts_of(bending).any(other => {
+      other != joint and spot_in_scene(word, other).distance_to(near_edge) <= 6.5 * pixel
+    })
+
+    for spot in [on_glass, knob.face, if gives_way { knob.spot } else { near_edge }] {
+      expect move_at(bending, radius, pixel, spot) == knob.move
     }
   }
 }
@@ -61,23 +80,23 @@ fn taps_near(joints: [Spot], index: Size, knobs: [Knob], radius: F64, reach: F64
   taps
 }
 
-// The picture is 300 pixels wide on a small phone, and at least 520 on a larger screen.
-test "a tap within 6 pixels of a start picks the nearest start, or lays the glass that it's on" {
+test "a tap within 6 pixels of a start picks the nearest start, unless it lays a run" {
   set_time_limit(240s)
-  (radius, pixel) = each((phone_radius, 800.0 / 300.0), (desktop_radius, 800.0 / 520.0))
+  (radius, pixel) = each(phone, desktop)
   for index, bending in positions(each(0..subjects.size)) {
     word = bending.sign.word
-    var joints = bending.starts()
+    joints = starts_of(bending)
     if joints.is_empty() { continue }
-    if bending.start is some(picked) { joints.push(picked) }
     spots = joints.map(joint => spot_in_scene(word, joint))
-    for tap in taps_near(spots, index, knobs_for(bending, radius), radius, 6.0 * pixel) {
+    knobs = knobs_for(bending, radius)
+    for tap in taps_near(spots, index, knobs, radius, 6.0 * pixel) {
       closest = spots.map(spot => spot.distance_to(tap)).min_by(gap => gap) else panic("no joint")
       meant = joints.filter(joint => spot_in_scene(word, joint).distance_to(tap) == closest)
       is_picked = meant.any(joint => joint == bending.start)
-      match move_at(bending, radius, tap) {
+      match move_at(bending, radius, pixel, tap) {
         some(:start(joint)) => expect meant.has(joint)
-        some(:lay(way)) => expect is_picked or distance(track_of(word, way), tap) <= closest
+        some(:lay(way)) => expect distance(track_of(word, way), tap) <= closest
+          or knobs.any(knob => knob.move == :lay(way) and knob.spot.distance_to(tap) <= radius)
         none => expect is_picked
       }
     }

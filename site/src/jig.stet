@@ -96,7 +96,7 @@ pub view Jig(work: Bending) {
     if event.button != 0 or is_taken { return }
     from = spot_under(event)
     var tapped: Run? = none
-    match move_at(work, @radius, from) {
+    match move_at(work, @radius, scene_width / event.width, from) {
       some(:start(joint)) => make(:start(joint))
       some(:lay(way)) => tapped = way
       none => {}
