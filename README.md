@@ -15,7 +15,7 @@ A jazz club wants a new sign each night, and the glass bender has only two or th
 It's written in Stet, whose web pages are experimental. It has only been tried in Chromium.
 
     stet run --watch    # serves it at http://127.0.0.1:8080, and needs Node 22.15 or later
-    stet test           # runs the tests, some of them in Chromium. --scripts adds one of the sound, which needs Python
+    stet test           # runs the tests, some of them in Chromium. --scripts adds three more, which need Python
     stet prove          # proves the claims
     stet release        # writes the site to site/dist
 
@@ -28,6 +28,9 @@ It's written in Stet, whose web pages are experimental. It has only been tried i
 5. While you bend, following Hint always finishes the sign, and never takes back more runs than it has to.
 6. A link from Share opens the very sign that was shared, with the same route.
 7. Opening a link never changes the gallery, and a link that's refused or declined loses none of your work.
+8. Light it and Play again never lose unfinished work at other heights, and an undone drag or a disabled button loses none at all.
+9. A save that fails costs nothing that was saved before it.
+10. A touch that bends the glass never moves a letter.
 
 The brief leaves these open, and the page decides them so:
 
@@ -49,6 +52,8 @@ The brief leaves these open, and the page decides them so:
 - The last run lights and saves the sign, with your route. In the gallery fewer tubes win, then a hand-bent sign, and then the newer. Whenever the letters hang as in a hand-bent sign there, that route is shown and lit, unless a link has brought another.
 - Unfinished bending is kept for each night and word, until that word's letters come to rest at other heights.
 - A saved route that's damaged, or doesn't fit its sign, is dropped, and the sign is kept without "by hand".
+- A tap within 6 pixels of a joint where a tube can start never starts it at one that's further off. The middle of a ring always picks that ring's joint.
+- The touch that lays the last run does nothing else, and the next one works as usual.
 
 The ticket leaves these open, and the page decides them so:
 
@@ -56,6 +61,7 @@ The ticket leaves these open, and the page decides them so:
 - While a start can be changed, pressing another joint starts there. Afterward, pressing the next joint lays the run to it.
 - A drag never starts a second tube. If it's interrupted, the whole runs that it has laid stay laid.
 - Each move has a knob that's about 40 pixels across. Where the glass is crowded, its mark stands aside, with a line to its place.
+- Within 6 pixels of a joint, a tap on an arrow's knob or on a run that can be laid still lays that run. Any other tap picks the nearest start, which may be the one that's already picked.
 - Letters are at rest when none is held. So a drag that wanders back before it's let go keeps the bending, and a reload or a change of word in the middle of a drag leaves the letters where they are.
 - Light it keeps unfinished bending. Choosing another word, night or card leaves the bending, as Leave does.
 - A route that the gallery didn't take, or no longer has, is still the one that's shown and lit at its heights until a reload. Lighting it again counts as by hand.
@@ -79,6 +85,27 @@ The ticket leaves these open, and the page decides them so:
 - Unfinished bending is asked about even if its sign is in the gallery. A link to the very sign that you're bending keeps it.
 - While the page asks, the link's word is chosen, so that you see the work that it would replace.
 - An address is taken for a link if it has any of `word`, `hang` and `route`. The notice of a bad one stays until it's dismissed.
+
+### Older pages, and full storage
+
+An *older page* is one that was loaded before some work was saved: an earlier tab, or one that Back brings up. It needn't show that work.
+
+- Lighting a sign ends only the unfinished work at those very heights. Work at other heights stays, and the word next opens with it.
+- A drag that's undone, and a button that's shown as disabled, leave saved work as it was.
+- If a sign can't be saved in the gallery, the page says so, and the sign is still unfinished work, with the bending that was saved.
+
+The ticket leaves these open, and the page decides them so:
+
+- A drag is saved when its letters come to rest somewhere new, so one that wanders back replaces nothing. If it finds a hopeless word's best on the way, the word is crossed off even if the drag is undone.
+- If a letter's move can't be saved, the word's bending is kept along with its old heights.
+- While the gallery can't be saved, a card's sign is saved as unfinished work.
+
+These are limits:
+
+- A letter that's let go somewhere new, or a change to the bending, replaces that word's saved work, even on an older page.
+- Level drops bending without asking, and so does a link or a card that ties with it at other heights.
+- Play again counts as the newer sign in a tie.
+- A finger that slips along a very short run may lay it.
 
 ## What's proved
 
@@ -111,8 +138,10 @@ The proofs are about the game's rules, and a few things that the page may never 
 - A new sign replaces the saved one for the same night and word, unless that one takes fewer tubes, or ties and is hand-bent when the new one isn't. No other sign is lost or moved.
 - Keeping unfinished work on one word loses none on another word or night.
 - **A card or a link only puts its sign on the wall once the page has looked for better work on that word, and has found none or been told yes.** Work is better if it takes fewer tubes. Finding that work, and asking again if another tab changes it, are only tested.
-
-Nothing proves that unfinished work is safe from anything else. Lighting a sign can lose it, after Back, with a second tab, or when storage is full: see REVIEWS.md.
+- **Rules 8 and 9, on what can't cost you saved work, are mostly only tested.** Three parts are proved:
+  - Ending the work at some heights removes that word's work for that night if it's at those heights, and no other.
+  - Lighting saves only by way of the code for the gallery and the code that ends such work. That it passes the lit sign's heights is only tested.
+  - The steps that end a lit sign's work, or drop bending because its letters have moved, only run once the page has asked whether a save failed, and heard that it didn't. That it asks after the right save is only tested.
 
 ### Sharing
 
@@ -132,6 +161,9 @@ Nothing proves that unfinished work is safe from anything else. Lighting a sign 
 - When unfinished bending is kept and dropped, and that the breath, the wall, the rack and the gallery keep your route.
 - **That an address stays the same puzzle.** The words, the budget and each word's fewest are pinned for all 9,999 nights, and each night has eight different words, of which four can meet the budget. That runs as native code, and a few nights are compared with what the page deals.
 - **That your work is as you left it.** Generated evenings of moves, lightings, traces, reloads, links and changes of night are compared with a plain record of what was done. They're played in one tab, without Back, and with room in storage.
+- **That an older page leaves newer work alone.** Page tests light signs, undo drags, press disabled buttons and look around, with newer work that the page has or hasn't heard of, and compare all that's saved. test/back.py lights a sign on a page that Chromium has restored after Back.
+- **That a save that fails costs nothing.** test/full.py fills Chromium's storage, and then lights, bends, nudges, presses a card and opens a link. After each step, a new visit has to find the work as it was, or as that step would have saved it.
+- **That a touch that bends never moves a letter, and that a tap picks the nearest start.** The first is tried with emulated touch in Chromium, and the second in random play on each word that can meet a budget. No real phone has been tried.
 - **That the sign and the desk are in sight together on a short, wide screen,** at ten sizes from 568×320 to 1280×500, in Chromium and not on a real phone.
 - The controls, interrupted drags and solos, the figures and messages, the address, two tabs at once, damaged saves, and small screens.
 - The melody's notes, and that a solo plays in Chromium without an error. Nobody has listened to it.
@@ -141,7 +173,7 @@ No test looks at pixels, so a style sheet could give the glass a wrong color or 
 
 ## The code
 
-It's all in site/src, but for the script in test/ that records the sound.
+It's all in site/src, but for the scripts in test/, which record the sound, go Back and fill the storage.
 
 | Files | What they have |
 |-|-|
@@ -158,6 +190,7 @@ It's all in site/src, but for the script in test/ that records the sound.
 | helpers.tests, hands.tests, samples.tests, drawn.tests | The steps and signs that tests share, and how they read the glass back |
 | sideways.tests | What's in sight on short, wide screens |
 | pointing.tests, keeping.tests | Bending by mouse and touch, and what becomes of a hand-bent sign |
+| older.tests | What an older page does to newer work |
 | evening.tests | Generated play, and the record that it's compared with |
 
 The page uses Stet's look, icons, dialog, toasts, tooltips, shortcuts and list_keys. It leaves out three parts that might have fit:
