@@ -136,3 +136,17 @@ test "a sign still lights when it can't be saved" {
   wait(10s)
   expect tab.count(css(".open")) == 1
 }
+
+test "the page says so each time that a sign can't be saved, even after its notice is dismissed" {
+  tab = open_quiet_tab()
+  helpers.choose(tab, "JAZZ")
+  helpers.hang(tab, [0, 2, 1, -1])
+  tab.set_storage_full(true)
+  for button in ["Light it", "Play again", "Play again"] {
+    expect not tab.screen().contains("be saved on this device")
+    tab.click(button)
+    expect tab.screen().contains("be saved on this device")
+    tab.click("Dismiss")
+    wait(1s)
+  }
+}
