@@ -1,6 +1,7 @@
 // Tonight's order, and the signs that are being worked on for it.
 import router
 import storage
+import widgets/toasts
 import ./album { Album, Entry, entry_of, read_album }
 import ./arrival
 import ./bender { Aid, hint_for }
@@ -220,8 +221,15 @@ pub fn light() {
   offered = @sign
   if hand.work is not none or not @night.accepts(offered) { return }
   @aid = :nothing
+  had_failed = @saved.has_failed
   keep(is_lit: true)
-  if is_album_saved() { finish_sketch() }
+  if is_album_saved() {
+    finish_sketch()
+  } else if had_failed {
+    // Stet's own notice only comes with the first failure, and may have been dismissed since.
+    toasts.show("This sign couldn’t be saved on this device.", kind: :warning)
+  }
+
   show.play(offered)
 }
 

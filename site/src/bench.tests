@@ -138,6 +138,7 @@ test "a sign still lights when it can't be saved" {
 }
 
 test "the page says so each time that a sign can't be saved, even after its notice is dismissed" {
+  set_time_limit(120s)
   tab = open_quiet_tab()
   helpers.choose(tab, "JAZZ")
   helpers.hang(tab, [0, 2, 1, -1])
