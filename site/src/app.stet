@@ -39,7 +39,7 @@ claim before bench.receive(entry) {
 }
 
 // No handler ends a word's work because its sign is in the gallery, or drops its bending because
-// its letters have moved, without seeing that the save of that didn't fail.
+// its letters have moved, unless it has asked whether a save failed and heard that it didn't.
 claim before bench.finish_sketch() { bench.is_album_saved() returned true }
 claim before bench.discard_sketch() { bench.is_album_saved() returned true }
 claim before hand.finish(_, _) { bench.is_album_saved() returned true }
