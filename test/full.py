@@ -38,6 +38,20 @@ def check_light_it(player):
     assert player.heights() == IN_TWO, "Light it lost the sign."
 
 
+def check_play_again_with_room(player):
+    player.begin_afresh("?night=1&word=JAZZ&hang=0,2,1,-1")
+    fill_storage(player)
+    player.press("Light it")
+    assert has_warned(player)
+    player.press("Dismiss")
+    player.read('localStorage.removeItem("filler")')
+    player.press("Play again")
+    assert not any("be saved" in text for text in player.texts("body")), "It warned again."
+    player.visit("?night=1")
+    assert player.heights() == IN_TWO and player.texts(".open"), "Play again didn't save the sign."
+    assert player.texts(".caption") == ["JAZZ Night 1 · 2 tubes"]
+
+
 def check_last_run(player):
     player.begin_afresh()
     player.hang("JAZZ", IN_TWO)
@@ -165,5 +179,6 @@ signal.signal(signal.SIGALRM, lambda *_: sys.exit("Timed out."))
 signal.alarm(300)
 with open_tab() as tab:
     check_light_it(Player(tab))
+    check_play_again_with_room(Player(tab))
     check_last_run(Player(tab))
     check_any_step(Player(tab))

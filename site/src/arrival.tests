@@ -275,3 +275,18 @@ test "a yes to a link isn't taken to cover better work that another tab has done
   choose(tab, "MURMUR")
   expect heights(tab) == [2, -2, 2, 2, -2, 2]
 }
+
+test "a sender's route that the gallery didn't take gives way to the bender's after another word" {
+  tab = open_quiet_tab()
+  light_word(tab, "JAZZ", [0, 2, 1, -1])
+  tab.visit(
+    "{link_to_three}&route=42,6.41,8.32,8.42,0.33,0.32,2"
+      + "_32,6.31,8.22,8.32,0.23,0.22,2.19,2.13,2.16,-2.19,2.22,6"
+      + "_10,6.13,2.10,2.8,2.8,8.6,10.2,10.0,8"
+  )
+  tab.click("Light it")
+  expect traced_sizes(tab) == [5, 10, 7]
+  for word in ["TUNE", "JAZZ"] { choose(tab, word) }
+  expect is_glowing(tab) and heights(tab) == [-1, 1, 0, 0] and traced_sizes(tab) == [4, 13, 5]
+  expect cards(tab) == ["JAZZ Night 1 · 2 tubes"]
+}

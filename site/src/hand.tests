@@ -4,7 +4,8 @@ import ./drawn { laid_tubes }
 import ./hands { bend_by_hand, drawing_of, is_tip_at, press_knobs, progress }
 import ./helpers { choose, heights, light_word, open_quiet_tab }
 import ./samples {
-  jazz, jazz_in_three_moves, jazz_moves, left_crossing, murmur, skipping_a_bowl, tubes_laid_by,
+  jazz, jazz_in_three_moves, jazz_moves, left_crossing, left_foot, murmur, skipping_a_bowl,
+  tubes_laid_by,
 }
 
 with test_tabs
@@ -143,4 +144,19 @@ test "unfinished bending that has been altered is dropped" {
   tab.store(:local, "bendings", text.replace(json.encode(tubes_laid_by(jazz_moves[..3])), altered))
   tab.reload()
   expect_found(tab, is_kept: false)
+}
+
+test "a start with no run outlasts a reload, and only Start over clears it" {
+  tab = open_quiet_tab("/?night=1&word=JAZZ&hang=0,2,1,-1")
+  tab.click("Bend it")
+  press_knobs(tab, jazz, [left_foot])
+  tab.reload()
+  bend_by_hand(tab, jazz, [])
+  expect is_tip_at(tab, left_foot) and progress(tab) == "Tube 1 of 2, 6 runs bare"
+  expect tab.texts(css("button[aria-disabled=true]")) == ["Undo"]
+  tab.click("Start over")
+  tab.reload()
+  bend_by_hand(tab, jazz, [])
+  expect tab.count(css(".flame")) == 0
+  expect tab.texts(css("button[aria-disabled=true]")) == ["Start over", "Undo"]
 }

@@ -130,3 +130,16 @@ test "a friend's route in the gallery is on its card and on the wall, and isn't 
   expect cards(tab) == ["JAZZ Night 1 · 2 tubes"]
     and tab.texts(css(".word.lit")) == ["JAZZ lit with 2"]
 }
+
+test "my route that the gallery didn't take lasts through Level and another night, until a reload" {
+  set_time_limit(120s)
+  tab = open_quiet_tab()
+  light_word(tab, "JAZZ", [0, 2, 1, -1])
+  bend_by_hand(tab, in_three, jazz_in_three_moves)
+  for control in ["Level", "The night after", "The night before"] { tab.click(control) }
+  hang_sign(tab, in_three)
+  expect traced_sizes(tab) == [5, 10, 7]
+  tab.reload()
+  expect heights(tab) == [-1, 1, 0, 0] and traced_sizes(tab) == [4, 13, 5]
+  expect cards(tab) == ["JAZZ Night 1 · 2 tubes"]
+}

@@ -203,3 +203,24 @@ test "a nudge replaces its word's sign and bending, even if the page hasn't hear
   reopen_jazz(tab)
   expect heights(tab) == [1, 0, 0, 0]
 }
+
+test "the last run replaces the heights that another tab saved, and ends the bending" {
+  set_time_limit(120s)
+  tab = open_quiet_tab("/?night=1&word=JAZZ&hang=-1,1,0,0")
+  tab.click("Bend it")
+  while not progress(tab).ends_with(" 1 run bare") { follow_hint(tab) }
+  other = open_quiet_tab()
+  choose(other, "JAZZ")
+  other.click("Level")
+  other.close()
+  while progress(tab) != "" { follow_hint(tab) }
+  reopen_jazz(tab)
+  expect heights(tab) == in_three and is_glowing(tab)
+  expect cards(tab) == ["JAZZ Night 1 · 3 tubes · by hand"]
+  tab.click("Bend it")
+  expect progress(tab) == "Tube 1 of 3, 7 runs bare"
+}
+
+fn follow_hint(tab: BrowserTab) {
+  for key in ["h", "enter"] { tab.press(key) }
+}

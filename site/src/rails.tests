@@ -1,4 +1,5 @@
 import test_tabs { BrowserTab, css, wait }
+import ./hands { progress }
 import ./helpers {
   Undoing, advice, choose, drag, hang, heights, is_glowing, light_word, open_quiet_tab, undo,
 }
@@ -157,4 +158,18 @@ test "a sign that's lit in the middle of a drag is finished with once it's let g
   expect heights(tab) == [2, 2, 1, -1] and tab.count(css(".breath")) == 1
   tab.reload()
   expect heights(tab) == best
+}
+
+test "bending that's begun in the middle of a drag leaves the letter where it's held, and saves it" {
+  set_time_limit(120s)
+  tab = open_quiet_tab("/?night=1&word=JAZZ&hang=0,2,1,-1")
+  drag(tab, :escape, [1])
+  tab.press("b")
+  expect progress(tab).starts_with("Tube 1 of 3,")
+  tab.pointer_up()
+  tab.press("escape")
+  expect heights(tab) == [1, 2, 1, -1]
+  other = open_quiet_tab()
+  choose(other, "JAZZ")
+  expect heights(other) == [1, 2, 1, -1]
 }
