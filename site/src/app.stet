@@ -13,6 +13,7 @@ import ./help { Help }
 import ./jig
 import ./night { Night }
 import ./order { Order, Words }
+import ./saves
 import ./sax
 import ./share { BrowserCopier, Copier }
 import ./show
@@ -40,10 +41,13 @@ claim before bench.receive(entry) {
 
 // No handler ends a word's work because its sign is in the gallery, or drops its bending because
 // its letters have moved, unless it has asked whether a save failed and heard that it didn't.
-claim before bench.finish_sketch() { bench.is_album_saved() returned true }
-claim before bench.discard_sketch() { bench.is_album_saved() returned true }
-claim before hand.finish(_, _) { bench.is_album_saved() returned true }
-claim before hand.came_to_rest(_, _) { bench.are_sketches_saved() returned true }
+claim before saves.delete_sketch_at_these_heights(_, _) { saves.is_album_saved() returned true }
+claim before saves.delete_sketch(_, _) { saves.is_album_saved() returned true }
+claim before saves.delete_finished_bending(_, _) { saves.is_album_saved() returned true }
+
+claim before saves.delete_bending_at_other_heights(_, _) {
+  saves.are_sketches_saved() returned true
+}
 
 type Shortcut = light | bend | undo | hint | help
 

@@ -4,8 +4,8 @@ import widgets/toasts
 import ./album { entry_of }
 import ./bench
 import ./consent { may_replace_work }
-import ./hand
 import ./link { Link }
+import ./saves
 import ./stage
 
 pub fn link_in_address() -> Link? {
@@ -19,7 +19,11 @@ pub action open_link(link: Link, has_night: Bool) {
   restart if running
 
   // Opening a link never changes the gallery. These three only save unfinished work.
-  claim never uses Storage.set except [bench.keep_sketch, bench.discard_sketch, hand.came_to_rest]
+  claim never uses Storage.set except [
+    saves.write_sketch,
+    saves.delete_sketch,
+    saves.delete_bending_at_other_heights,
+  ]
 
   // Nothing is saved unless the link's sign goes on the wall, or choosing its word ends a drag.
   claim never uses Storage.set except [bench.receive, bench.let_all_go]

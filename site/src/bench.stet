@@ -1,31 +1,23 @@
 // Tonight's order, and the signs that are being worked on for it.
 import router
-import storage
-import widgets/toasts
-import ./album { Album, Entry, entry_of, read_album }
+import ./album { Entry, entry_of }
 import ./arrival
 import ./bender { Aid, hint_for }
 import ./bending { Move }
 import ./hand
 import ./night { Night, NightNumber }
-import ./notation { Route, bent_along, route_of }
+import ./notation { Route, bent_along }
+import ./saves
 import ./show
 import ./sign { Height, Sign }
-import ./sketchbook { Sketch, Sketchbook, read_sketchbook }
 import ./solo { phrases_for }
 import ./verdict { judge }
 
-live saved = storage.slot("album", Album {}, from_text: read_album)
-pub live album = @saved.value
-pub live is_album_unreadable = @saved.is_unreadable
-
-live sketches = storage.slot("sketches", Sketchbook {}, from_text: read_sketchbook)
-
-pub var night = Night(night_in_address() else @album.latest_night())
+pub var night = Night(night_in_address() else saves.album.latest_night())
 
 // Each of tonight's words keeps its letters where they were left.
-pub var drafts = starting_drafts(@night, @sketches.value, hand.unfinished, @album)
-pub var chosen = starting_choice(@night, @album)
+pub var drafts = starting_drafts(@night)
+pub var chosen = starting_choice(@night)
 pub var aid = Aid.nothing
 
 // The sign that a link brought, for as long as its tubes are shown in place of any others.
@@ -51,12 +43,14 @@ pub live sign = match @received {
 pub live verdict = judge(@night, @night.choices[@chosen], @sign)
 
 // For each of tonight's words, the best sign that was lit or that showed it to be hopeless.
-pub live finished = @night.choices.map(choice => @album.find(@night.number, choice.word)?.sign())
+pub live finished =
+  @night.choices.map(choice => saves.album.find(@night.number, choice.word)?.sign())
+
 pub live lit_count = @finished.count(found => found is some(kept) and @night.accepts(kept))
 
 // Every sign that has been lit here, or seen in the album, since the page loaded. The album alone
 // won't do, since it has only one for each word, which a later sign may replace.
-var known = Set.of(@album.entries.map(without_route))
+var known = Set.of(saves.album.entries.map(without_route))
 live was_lit = @known.has(entry_for(@night, @sign, is_lit: true))
 
 // The latest route that was laid by hand, for each of those signs that has one.
@@ -75,23 +69,14 @@ tested claim if hand.work is some(work) {
   work.sign.strokes == @sign.strokes and show.power is :off and @aid is :nothing
 }
 
-fn starting_drafts(
-  for_night: Night,
-  hung: Sketchbook,
-  half_bent: Sketchbook,
-  kept: Album,
-) -> List<Sign> {
-  for_night.choices.map(choice => {
-    if hung.find(for_night.number, choice.word) is some(sketch) { return sketch.sign() }
-    if half_bent.find(for_night.number, choice.word) is some(sketch) { return sketch.sign() }
-    kept.find(for_night.number, choice.word)?.sign() else Sign.level(choice.word)
-  })
+fn starting_drafts(for_night: Night) -> List<Sign> {
+  for_night.choices.map(choice => saves.opening_sign(for_night.number, choice.word))
 }
 
 // The word that was lit most recently, or else the first.
-fn starting_choice(for_night: Night, kept: Album) -> Size {
-  latest =
-    kept.entries.last_where(entry => entry.is_lit and entry.night == for_night.number) else return 0
+fn starting_choice(for_night: Night) -> Size {
+  latest = saves.album.entries.last_where(entry => entry.is_lit and entry.night == for_night.number)
+    else return 0
   for_night.choices.find_where(choice => choice.word == latest.word) else 0
 }
 
@@ -108,9 +93,9 @@ task follow_address {
 
 // Another tab may light a sign too.
 task follow_album {
-  restart on @album
+  restart on saves.album
 
-  for entry in @album.entries { remember(entry) }
+  for entry in saves.album.entries { remember(entry) }
 
   // If it has bent this very sign another way, the breath is no longer in the glass.
   if show.power is :playing and show.phrases != phrases_for(@sign) { present() }
@@ -142,26 +127,16 @@ fn open(number: NightNumber) {
   let_all_go()
   @received = none
   @night = Night(number)
-  @drafts = starting_drafts(@night, @sketches.value, hand.unfinished, @album)
-  @chosen = starting_choice(@night, @album)
+  @drafts = starting_drafts(@night)
+  @chosen = starting_choice(@night)
   present()
 }
 
 // The count of the work that `revisit` or `receive` would replace, if that takes fewer tubes than
-// the entry. Another tab, or a failed save, can leave one sign in the sketchbook and another on the
-// bench.
+// the entry.
 pub fn better_work(entry: Entry) -> Int? {
-  @sketches.read_again()
-  var work = @drafts.filter(draft => entry.is_for(@night.number, draft.word))
-  if @sketches.value.find(entry.night, entry.word) is some(sketch) { work.push(sketch.sign()) }
-
-  // A sign that's in the gallery is safe there, though any unfinished bending of it isn't.
-  if @album.find(entry.night, entry.word) is some(kept) and kept.is_lit {
-    work.retain(it => it.heights != kept.heights)
-  }
-
-  if hand.find_unfinished(entry.night, entry.word) is some(sketch) { work.push(sketch.sign()) }
-  entry.beaten_by(work)
+  on_bench = copy @drafts.first_where(draft => entry.is_for(@night.number, draft.word))
+  entry.beaten_by(saves.work_at_stake(entry.night, entry.word, on_bench))
 }
 
 // Puts a sign from the album back on the wall, in place of any work on its word.
@@ -171,7 +146,7 @@ pub fn revisit(entry: Entry) {
   if not choose_word(entry.word) { return }
   @drafts[@chosen] = entry.sign()
   @received = none
-  come_to_rest(is_finished: true)
+  come_to_rest(is_lit: true)
   present()
 }
 
@@ -180,16 +155,15 @@ pub fn receive(entry: Entry) {
   if not choose_word(entry.word) { return }
   @drafts[@chosen] = Sign(entry.word, entry.heights)
   @received = entry.sign()
-  come_to_rest(is_finished: @was_lit)
+  come_to_rest(is_lit: @was_lit)
   present()
 }
 
 // Saves the sign on the wall in place of any work on its word. A link's tubes and any unfinished
 // bending only last while the letters rest at their heights.
-fn come_to_rest(is_finished: Bool) {
-  if is_finished and is_album_saved() { discard_sketch() } else { keep_sketch() }
+fn come_to_rest(is_lit: Bool) {
+  saves.save_at_rest(@night.number, @sign, is_lit)
   if @received?.heights != @sign.heights { @received = none }
-  if are_sketches_saved() { hand.came_to_rest(@night.number, @sign) }
 }
 
 // Returns false if the word isn't on tonight's list.
@@ -213,29 +187,24 @@ fn present() {
   if @was_lit and @night.accepts(@sign) { show.switch_on() } else { show.switch_off() }
 }
 
+fn may_light_or_bend(offered: Sign) -> Bool { hand.work is none and @night.accepts(offered) }
+
 // The sign is saved first, so that leaving in the middle of the solo loses nothing.
 pub fn light() {
   // Lighting saves to the album and ends its own sketch, and does nothing else to what's saved.
-  claim never uses Storage.set except [keep, finish_sketch]
+  claim never uses Storage.set except [saves.write_entry, saves.delete_sketch_at_these_heights]
 
   offered = @sign
-  if hand.work is not none or not @night.accepts(offered) { return }
+  if not may_light_or_bend(offered) { return }
   @aid = :nothing
-  had_failed = @saved.has_failed
-  keep(is_lit: true)
-  if is_album_saved() {
-    finish_sketch()
-  } else if had_failed {
-    // Stet's own notice only comes with the first failure, and may have been dismissed since.
-    toasts.show("This sign couldn’t be saved on this device.", kind: :warning)
-  }
-
+  remember(entry_of(@night.number, offered, is_lit: true))
+  saves.save_lit(@night.number, offered)
   show.play(offered)
 }
 
 // Returns false if the sign can't be bent, or already is being.
 pub fn begin_bending() -> Bool {
-  if hand.work is not none or not @night.accepts(@sign) { return false }
+  if not may_light_or_bend(@sign) { return false }
   let_all_go()
   point_out(:nothing)
   hand.begin(@night.number, @sign)
@@ -244,21 +213,15 @@ pub fn begin_bending() -> Bool {
 
 pub fn leave_bending() { present() }
 
+// The last run lights the sign.
 pub fn bend(move: Move) {
-  bent = hand.make(move) else {
-    // Another tab may have hung the word some other way, which the next visit would open with.
-    if hand.is_saved { keep_sketch() }
-    return
-  }
-
+  bent = hand.make(move) else return saves.save_heights_being_bent(@night.number, @sign)
   hand.put_down()
+  if not may_light_or_bend(bent) { return }
   @received = none
-  @routes[entry_for(@night, bent, is_lit: true)] = route_of(bent.tubes)
-  light()
-  if is_album_saved() {
-    discard_sketch()
-    hand.finish(@night.number, bent.word)
-  }
+  remember(entry_of(@night.number, bent, is_lit: true))
+  saves.save_hand_bent(@night.number, bent)
+  show.play(bent)
 }
 
 pub fn ask_for_hint() {
@@ -288,7 +251,7 @@ pub fn let_go(index: Size) {
 // Taking the rails away lets go too. A key can light the sign while its letter is still held.
 fn let_all_go() {
   if not @held.is_empty() and @sign.heights != @before_drag {
-    come_to_rest(is_finished: show.power is not :off)
+    come_to_rest(is_lit: show.power is not :off)
   }
 
   @held.clear()
@@ -311,50 +274,16 @@ fn hang(moved: Sign) {
   @drafts[@chosen] = moved
 
   // A drag may yet be undone, so it isn't saved until it's let go.
-  if @held.is_empty() { come_to_rest(is_finished: false) }
+  if @held.is_empty() { come_to_rest(is_lit: false) }
   show.switch_off()
 
   // A hint may take several nudges to follow, so it stays for as long as it's still the next step.
   if not (@aid is :hint(hint) and hint_for(moved) == hint) { @aid = :nothing }
-  if @verdict is :hopeless { cross_off() }
-}
-
-fn cross_off() {
-  // A word with no sketch opens as it is in the album, where this drag may not leave it.
-  if not @held.is_empty() {
-    sketch = Sketch { night: @night.number, word: @sign.word, heights: @before_drag }
-    @sketches.change(it => if it.find(sketch.night, sketch.word) is none { it.keep(sketch) })
+  if @verdict is :hopeless {
+    saves.save_crossed_off(@night.number, @sign, if @held.is_empty() { none } else { @before_drag })
   }
-
-  keep(is_lit: false)
-}
-
-// Storage that's full still lets work be deleted, so that waits until what replaces it is saved.
-fn is_album_saved() -> Bool { not @saved.has_failed }
-fn are_sketches_saved() -> Bool { not @sketches.has_failed }
-
-fn keep(is_lit: Bool) {
-  entry = entry_of(@night.number, @sign, is_lit)
-  remember(entry)
-  @saved.change(it => it.keep(entry))
 }
 
 fn entry_for(for_night: Night, hung: Sign, is_lit: Bool) -> Entry {
   Entry { night: for_night.number, word: hung.word, heights: hung.heights, is_lit }
-}
-
-fn keep_sketch() {
-  sketch = Sketch { night: @night.number, word: @sign.word, heights: @sign.heights }
-  @sketches.change(it => it.keep(sketch))
-}
-
-// The word is finished with, so the next visit finds its best sign on the wall.
-fn discard_sketch() {
-  (number, word) = (@night.number, @sign.word)
-  @sketches.change(it => it.discard(number, word))
-}
-
-fn finish_sketch() {
-  (number, word, heights) = (@night.number, @sign.word, @sign.heights)
-  @sketches.change(it => it.finish(number, word, heights))
 }

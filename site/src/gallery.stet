@@ -3,6 +3,7 @@ import ./album { Entry }
 import ./bench
 import ./consent { may_replace_work }
 import ./glass { Portrait, mood }
+import ./saves
 import ./stage
 import ./verdict { tubes }
 
@@ -13,11 +14,11 @@ pub view Gallery() {
   var shown = signs_at_a_time
 
   // The one extra tells whether there are older signs.
-  live entries = bench.album.lit(@shown + 1)
+  live entries = saves.album.lit(@shown + 1)
 
   <section class="gallery">
     <h2>"Your signs"</h2>
-    if bench.is_album_unreadable {
+    if saves.is_album_unreadable {
       <p>"The signs that this browser had saved can’t be read."</p>
     } else if @entries.is_empty() {
       <p>"Each sign that you light will hang here."</p>
