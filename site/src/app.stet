@@ -18,6 +18,7 @@ import ./sax
 import ./share { BrowserCopier, Copier }
 import ./show
 import ./stage { Stage }
+import ./wall
 
 const config = site.Config { base: "./" }
 
@@ -75,7 +76,7 @@ fn run(shortcut: Shortcut) {
 view Page() {
   <div
     id="club"
-    class="club dark {mood(bench.night.number)}"
+    class="club dark {mood(wall.night.number)}"
     on.keydown={if @listener.press(event, commands) is some(id) { run(id) }}
     on.keydown.escape={jig.leave()}
   >

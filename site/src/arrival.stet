@@ -1,5 +1,4 @@
 // Opens the link that a friend has sent.
-import router
 import widgets/toasts
 import ./album { entry_of }
 import ./bench
@@ -7,12 +6,7 @@ import ./consent { may_replace_work }
 import ./link { Link }
 import ./saves
 import ./stage
-
-pub fn link_in_address() -> Link? {
-  (word, hang, route) = (router.query("word"), router.query("hang"), router.query("route"))
-  if word is none and hang is none and route is none { return none }
-  Link { word: word else "", hang: hang else "", route: route else "" }
-}
+import ./wall
 
 // The link's night is already open, if it names one.
 pub action open_link(link: Link, has_night: Bool) {
@@ -28,7 +22,7 @@ pub action open_link(link: Link, has_night: Bool) {
   // Nothing is saved unless the link's sign goes on the wall, or choosing its word ends a drag.
   claim never uses Storage.set except [bench.receive, bench.let_all_go]
 
-  sign = (if has_night { link.sign(bench.night) } else { none }) else {
+  sign = (if has_night { link.sign(wall.night) } else { none }) else {
     toasts.show("The link’s sign can’t be shown.", kind: :warning, duration: 0s)
     return
   }
@@ -36,6 +30,6 @@ pub action open_link(link: Link, has_night: Bool) {
   // Any question is asked over the work that it's about.
   _ = bench.choose_word(sign.word)
   stage.bring_into_sight()
-  entry = entry_of(bench.night.number, sign, is_lit: true)
+  entry = entry_of(wall.night.number, sign, is_lit: true)
   if await may_replace_work(entry, "the link") { bench.receive(entry) }
 }

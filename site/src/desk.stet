@@ -9,16 +9,17 @@ import ./jig
 import ./share { Share }
 import ./show
 import ./verdict { advice, applause, describe_hint, describe_tube, tubes }
+import ./wall
 
 pub view Desk() {
   live message = match show.power {
     :off => match bench.aid {
-      :nothing => advice(bench.verdict, bench.sign, bench.night.budget())
-      :hint(hint) => describe_hint(hint, bench.sign)
-      :tracing(tube) => describe_tube(tube, bench.sign)
+      :nothing => advice(wall.verdict, wall.sign, wall.night.budget())
+      :hint(hint) => describe_hint(hint, wall.sign)
+      :tracing(tube) => describe_tube(tube, wall.sign)
     }
     :playing => "The saxophone takes one breath for each tube…"
-    :on => applause(bench.verdict, bench.sign, bench.night.budget())
+    :on => applause(wall.verdict, wall.sign, wall.night.budget())
   }
 
   <section class="desk" aria-label="Workbench">
@@ -26,7 +27,7 @@ pub view Desk() {
       <Progress work={work}/>
       <BendingButtons work={work}/>
     } else {
-      <Tally count={bench.sign.tubes.size} budget={bench.night.budget()}/>
+      <Tally count={wall.sign.tubes.size} budget={wall.night.budget()}/>
       <Buttons/>
     }
     <p class="advice" role="status">
@@ -41,18 +42,18 @@ pub view Desk() {
 }
 
 view Buttons() {
-  live is_over_budget = not bench.night.accepts(bench.sign)
+  live is_over_budget = not wall.night.accepts(wall.sign)
 
   <div class="buttons">
     <button
       class="ghost"
-      disabled={bench.verdict is :hopeless | :perfect}
+      disabled={wall.verdict is :hopeless | :perfect}
       on.click={bench.ask_for_hint()}
     >
       <Icon name={icons.lightbulb}/>
       "Hint"
     </button>
-    <button class="ghost" disabled={bench.sign.is_level()} on.click={bench.level()}>
+    <button class="ghost" disabled={wall.sign.is_level()} on.click={bench.level()}>
       <Icon name={icons.rotate_ccw}/>
       "Level"
     </button>
@@ -109,7 +110,7 @@ view Tally(count: Int, budget: Int) {
 
     // Back can change the night behind the dialog, and the key then closes it.
     if show.power is :on {
-      <Share key={bench.night.number} night={bench.night.number} sign={bench.sign}/>
+      <Share key={wall.night.number} night={wall.night.number} sign={wall.sign}/>
     }
   </div>
 }

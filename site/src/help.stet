@@ -1,9 +1,9 @@
 // The two dialogs: how to play, and where tonight's budget came from.
 import widgets/dialog
-import ./bench
 import ./glass { Diagram, Portrait }
 import ./sign { Sign }
 import ./verdict { tubes }
+import ./wall
 
 pub view Help(children: view(), on.close) {
   <dialog.Dialog class="help" aria-label="How to play" on.close={on.close()}>
@@ -70,7 +70,7 @@ view Example(sign: Sign, children: view()) {
 }
 
 pub view HouseSign(on.close) {
-  live sign = bench.night.house_sign
+  live sign = wall.night.house_sign
 
   <dialog.Dialog class="house" aria-label="The bender’s own sign" on.close={on.close()}>
     <h2>"The bender’s own sign"</h2>

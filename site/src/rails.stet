@@ -9,6 +9,7 @@ import ./picture {
 import ./show
 import ./sign { Height, reach }
 import ./stage
+import ./wall
 
 // A pointer that's holding a letter, and where the two were when it took hold.
 data Grip { pointer: Int, y: F64, height: Height }
@@ -17,12 +18,12 @@ pub view Rails() {
   <div
     class="rails"
     class.resting={show.power is not :off}
-    key={(bench.night.number, bench.sign.word)}
+    key={(wall.night.number, wall.sign.word)}
     role="group"
     aria-label="Letters"
   >
-    for index, height in bench.sign.heights key index {
-      <Rail word={bench.sign.word} index={index} height={height}/>
+    for index, height in wall.sign.heights key index {
+      <Rail word={wall.sign.word} index={index} height={height}/>
     }
   </div>
 }
@@ -121,7 +122,7 @@ fn press(index: Size, event: KeyEvent) {
     "ArrowUp" => bench.nudge(index, 1)
     "ArrowDown" => bench.nudge(index, -1)
     "ArrowLeft" => focus_letter(max(index - 1, 0))
-    "ArrowRight" => focus_letter(min(index + 1, bench.sign.word.size - 1))
+    "ArrowRight" => focus_letter(min(index + 1, wall.sign.word.size - 1))
     else => return
   }
 

@@ -9,6 +9,7 @@ import ./show
 import ./solo { Phrase }
 import ./street { Street }
 import ./verdict { tubes }
+import ./wall
 
 // The style sheets lay out a phone on its side under this same query.
 const sideways = "(min-width: 560px) and (max-height: 520px)"
@@ -35,19 +36,19 @@ pub view Stage() {
     <svg
       viewBox="0 0 {scene_width} {scene_height}"
       role="img"
-      aria-label="The sign {bench.sign.word}, {@state}, in {tubes(bench.sign.tubes.size)}"
+      aria-label="The sign {wall.sign.word}, {@state}, in {tubes(wall.sign.tubes.size)}"
     >
       <NeonFilters/>
       <Street is_open={show.power is :on} is_playing={show.power is :playing}/>
-      <g transform={place(bench.sign.word).transform()} key={bench.sign.word}>
+      <g transform={place(wall.sign.word).transform()} key={wall.sign.word}>
         match show.power {
           :off if hand.work is some(work) => <Handiwork work={work} news={hand.news}/>
-          :off => <Workings sign={bench.sign} aid={bench.aid}/>
+          :off => <Workings sign={wall.sign} aid={bench.aid}/>
           :playing => <Neon
-            sign={bench.sign}
+            sign={wall.sign}
             shares={show.phrases.map(it => it.lit_share(show.time))}
           />
-          :on => <Neon sign={bench.sign} shares={bench.sign.tubes.map(_ => 1.0)}/>
+          :on => <Neon sign={wall.sign} shares={wall.sign.tubes.map(_ => 1.0)}/>
         }
       </g>
       if show.power is :playing {
