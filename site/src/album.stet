@@ -47,20 +47,7 @@ pub fn entry_of(night: NightNumber, sign: Sign, is_lit: Bool) -> Entry {
   entry
 }
 
-pub fn Entry.is_for(self, night: NightNumber, word: Str) -> Bool {
-  @night == night and @word == word
-}
-
-// The fewest tubes that any of this work takes, if that's fewer than the entry's sign does.
-pub fn Entry.beaten_by(self, work: [Sign]) -> Int? {
-  claim (result is none) == every sign in work { sign.tubes.size >= tubes_of(self) }
-  claim if result is some(count) {
-    work.any(sign => sign.tubes.size == count) and work.all(sign => sign.tubes.size >= count)
-  }
-
-  best = try work.min_by(sign => sign.tubes.size)
-  if best.tubes.size < @sign().tubes.size { best.tubes.size } else { none }
-}
+fn Entry.is_for(self, night: NightNumber, word: Str) -> Bool { @night == night and @word == word }
 
 // The newest entry is last.
 pub data Album { entries: List<Entry> = [] }

@@ -5,6 +5,7 @@ import widgets/shortcuts
 import widgets/toasts
 import widgets/tooltips
 import ./bench
+import ./consent
 import ./desk { Desk }
 import ./gallery { Gallery }
 import ./glass { mood }
@@ -29,16 +30,13 @@ with Copier = BrowserCopier {}
 claim before show.play(played) { Night.accepts(_, played) returned true }
 claim before show.switch_on() { Night.accepts(_, _) returned true }
 
-// No handler puts a gallery's sign on the wall unless it has looked for better work on that word
-// and found none, or has asked and been told yes.
-claim before bench.revisit(entry) {
-  bench.better_work(entry) returned none or dialog.confirm returned true
+// No handler puts a card's or a link's sign on the wall unless it has looked for better work on that
+// word and found none, or has asked and been told yes.
+claim before bench.put_up(offer) {
+  consent.better_work(offer) returned none or dialog.confirm returned true
 }
 
-// The same goes for a link's sign.
-claim before bench.receive(entry) {
-  bench.better_work(entry) returned none or dialog.confirm returned true
-}
+claim never uses wall.hang_offer except [bench.put_up]
 
 // No handler ends a word's work because its sign is in the gallery, or drops its bending because
 // its letters have moved, unless it has asked whether a save failed and heard that it didn't.

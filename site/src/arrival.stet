@@ -1,9 +1,9 @@
 // Opens the link that a friend has sent.
 import widgets/toasts
-import ./album { entry_of }
 import ./bench
 import ./consent { may_replace_work }
 import ./link { Link }
+import ./offer { Offer }
 import ./saves
 import ./stage
 import ./wall
@@ -20,7 +20,7 @@ pub action open_link(link: Link, has_night: Bool) {
   ]
 
   // Nothing is saved unless the link's sign goes on the wall, or choosing its word ends a drag.
-  claim never uses Storage.set except [bench.receive, bench.let_all_go]
+  claim never uses Storage.set except [bench.put_up, bench.let_all_go]
 
   sign = (if has_night { link.sign(wall.night) } else { none }) else {
     toasts.show("The link’s sign can’t be shown.", kind: :warning, duration: 0s)
@@ -30,6 +30,6 @@ pub action open_link(link: Link, has_night: Bool) {
   // Any question is asked over the work that it's about.
   _ = bench.choose_word(sign.word)
   stage.bring_into_sight()
-  entry = entry_of(wall.night.number, sign, is_lit: true)
-  if await may_replace_work(entry, "the link") { bench.receive(entry) }
+  offer = Offer { source: :link, night: wall.night.number, sign }
+  if await may_replace_work(offer) { bench.put_up(offer) }
 }

@@ -1,12 +1,12 @@
 // Tonight's order, and the signs that are being worked on for it.
 import router
 import ./address { link_in_address, link_to, night_in_address }
-import ./album { Entry }
 import ./arrival
 import ./bender { Aid, hint_for }
 import ./bending { Move }
 import ./hand
 import ./night { NightNumber }
+import ./offer { Offer }
 import ./saves
 import ./show
 import ./sign { Height, Sign }
@@ -68,27 +68,16 @@ fn open(number: NightNumber) {
   present()
 }
 
-// The count of the work that `revisit` or `receive` would replace, if that takes fewer tubes than
-// the entry.
-pub fn better_work(entry: Entry) -> Int? {
-  on_bench = copy wall.drafts.first_where(draft => entry.is_for(wall.night.number, draft.word))
-  entry.beaten_by(saves.work_at_stake(entry.night, entry.word, on_bench))
-}
+// Puts a card's or a link's sign on the wall, in place of any work on its word.
+pub fn put_up(offer: Offer) {
+  // A link has already opened its night.
+  if offer.source is :gallery and offer.night != wall.night.number {
+    router.push(link_to(offer.night))
+    open(offer.night)
+  }
 
-// Puts a sign from the album back on the wall, in place of any work on its word.
-pub fn revisit(entry: Entry) {
-  if entry.night != wall.night.number { router.push(link_to(entry.night)) }
-  open(entry.night)
-  if not choose_word(entry.word) { return }
-  wall.hang_from_gallery(entry.sign())
-  wall.come_to_rest(is_lit: true)
-  present()
-}
-
-// Puts a link's sign for tonight on the wall, in place of any work on its word.
-pub fn receive(entry: Entry) {
-  if not choose_word(entry.word) { return }
-  wall.hang_from_link(entry.sign())
+  if not choose_word(offer.sign.word) { return }
+  wall.hang_offer(offer)
   wall.come_to_rest(is_lit: wall.was_lit)
   present()
 }

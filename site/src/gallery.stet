@@ -3,6 +3,7 @@ import ./album { Entry }
 import ./bench
 import ./consent { may_replace_work }
 import ./glass { Portrait, mood }
+import ./offer { Offer }
 import ./saves
 import ./stage
 import ./verdict { tubes }
@@ -56,8 +57,9 @@ view Card(entry: Entry) {
 action put_on_wall(entry: Entry) {
   skip if running
 
-  if not await may_replace_work(entry, "the gallery") { return }
-  bench.revisit(entry)
+  offer = Offer { source: :gallery, night: entry.night, sign: entry.sign() }
+  if not await may_replace_work(offer) { return }
+  bench.put_up(offer)
   Window.scroll_to("club")
   stage.bring_into_sight()
 }

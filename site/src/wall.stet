@@ -4,6 +4,7 @@ import ./album { Entry }
 import ./alphabet { Word }
 import ./night { Night, NightNumber }
 import ./notation { Route, replay, route_of }
+import ./offer { Offer }
 import ./saves
 import ./sign { Height, Sign }
 import ./verdict { judge }
@@ -65,6 +66,11 @@ fn opening_choice(for_night: Night) -> Size {
   for_night.choices.find_where(choice => choice.word == latest.word) else 0
 }
 
+// Only tonight's words have one.
+pub fn draft_of(number: NightNumber, word: Str) -> Sign? {
+  if number == @night.number { @drafts.first_where(it => it.word == word) } else { none }
+}
+
 pub fn turn_to_night(number: NightNumber) {
   @from_link = none
   @night = Night(number)
@@ -80,15 +86,18 @@ pub fn turn_to_word(index: Size) {
 // A link's tubes outlast this until the letters come to rest, since a drag may yet be undone.
 pub fn move_letters(moved: Sign) { @drafts[@chosen] = moved }
 
-pub fn hang_from_gallery(kept: Sign) {
-  @drafts[@chosen] = kept
-  @from_link = none
-}
-
-// The draft gets the bender's tubes, which are what's left when the link's give way.
-pub fn hang_from_link(sent: Sign) {
-  @drafts[@chosen] = Sign(sent.word, sent.heights)
-  @from_link = sent
+pub fn hang_offer(offer: Offer) {
+  match offer.source {
+    :gallery => {
+      @drafts[@chosen] = offer.sign
+      @from_link = none
+    }
+    // The draft gets the bender's tubes, which are what's left when the link's give way.
+    :link => {
+      @drafts[@chosen] = Sign(offer.sign.word, offer.sign.heights)
+      @from_link = offer.sign
+    }
+  }
 }
 
 // Saves the sign in place of any work on its word.
