@@ -1,12 +1,15 @@
 import icons { Icon }
+import router
 import site
 import widgets/dialog
 import widgets/shortcuts
 import widgets/toasts
 import widgets/tooltips
+import ./arrival
 import ./bench
 import ./consent
 import ./desk { Desk }
+import ./display
 import ./gallery { Gallery }
 import ./glass { mood }
 import ./hand
@@ -30,8 +33,8 @@ with Copier = BrowserCopier {}
 claim before show.play(played) { Night.accepts(_, played) returned true }
 claim before show.switch_on() { Night.accepts(_, _) returned true }
 
-// No handler puts a card's or a link's sign on the wall unless it has looked for better work on that
-// word and found none, or has asked and been told yes.
+// No handler puts a card's or a link's sign on the wall unless it has looked for better work on
+// that word and found none, or has asked and been told yes.
 claim before bench.put_up(offer) {
   consent.better_work(offer) returned none or dialog.confirm returned true
 }
@@ -61,12 +64,18 @@ const commands = [
 var listener = shortcuts.Listener()
 var is_helping = false
 
+task follow_address {
+  restart on router.url
+
+  arrival.open_address()
+}
+
 fn run(shortcut: Shortcut) {
   match shortcut {
     :light => bench.light()
     :bend => jig.begin()
     :undo => jig.undo()
-    :hint => if hand.work is none { bench.ask_for_hint() } else { jig.hint() }
+    :hint => if hand.work is none { display.ask_for_hint() } else { jig.hint() }
     :help => @is_helping = true
   }
 }

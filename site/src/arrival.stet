@@ -1,15 +1,27 @@
-// Opens the link that a friend has sent.
+// Opens the night that the address names, and any link that a friend has sent.
+import router
 import widgets/toasts
+import ./address { link_in_address, link_to, night_in_address }
 import ./bench
 import ./consent { may_replace_work }
+import ./letters
 import ./link { Link }
 import ./offer { Offer }
 import ./saves
 import ./stage
 import ./wall
 
+// The address always names the night, so that it can be reloaded or sent to a friend. A sign's link
+// is taken out of it, so that it's only opened once.
+pub fn open_address() {
+  (named, link) = (night_in_address(), link_in_address())
+  if named is some(number) { bench.open_night(number) }
+  if named is none or link is not none { router.replace(link_to(wall.night.number)) }
+  if link is some(sent) { open_link(sent, has_night: named is not none) }
+}
+
 // The link's night is already open, if it names one.
-pub action open_link(link: Link, has_night: Bool) {
+action open_link(link: Link, has_night: Bool) {
   restart if running
 
   // Opening a link never changes the gallery. These three only save unfinished work.
@@ -20,7 +32,7 @@ pub action open_link(link: Link, has_night: Bool) {
   ]
 
   // Nothing is saved unless the link's sign goes on the wall, or choosing its word ends a drag.
-  claim never uses Storage.set except [bench.put_up, bench.let_all_go]
+  claim never uses Storage.set except [bench.put_up, letters.let_all_go]
 
   sign = (if has_night { link.sign(wall.night) } else { none }) else {
     toasts.show("The link’s sign can’t be shown.", kind: :warning, duration: 0s)

@@ -3,9 +3,11 @@ import icons { Icon }
 import ./bench
 import ./bending { Bending }
 import ./directions { count_runs, name_tube, prompt, recount }
+import ./display
 import ./glass { gas }
 import ./hand
 import ./jig
+import ./letters
 import ./share { Share }
 import ./show
 import ./verdict { advice, applause, describe_hint, describe_tube, tubes }
@@ -13,7 +15,7 @@ import ./wall
 
 pub view Desk() {
   live message = match show.power {
-    :off => match bench.aid {
+    :off => match display.aid {
       :nothing => advice(wall.verdict, wall.sign, wall.night.budget())
       :hint(hint) => describe_hint(hint, wall.sign)
       :tracing(tube) => describe_tube(tube, wall.sign)
@@ -48,12 +50,12 @@ view Buttons() {
     <button
       class="ghost"
       disabled={wall.verdict is :hopeless | :perfect}
-      on.click={bench.ask_for_hint()}
+      on.click={display.ask_for_hint()}
     >
       <Icon name={icons.lightbulb}/>
       "Hint"
     </button>
-    <button class="ghost" disabled={wall.sign.is_level()} on.click={bench.level()}>
+    <button class="ghost" disabled={wall.sign.is_level()} on.click={letters.level()}>
       <Icon name={icons.rotate_ccw}/>
       "Level"
     </button>
@@ -120,7 +122,7 @@ view Rod(index: Int) {
     class="plain rod {gas(index)}"
     aria-label="Trace tube {index + 1}"
     data-tip="Trace tube {index + 1}"
-    aria-pressed={bench.aid == :tracing(index)}
-    on.click={bench.toggle_tracing(index)}
+    aria-pressed={display.aid == :tracing(index)}
+    on.click={display.toggle_tracing(index)}
   ></button>
 }

@@ -2,7 +2,7 @@
 import browser
 import icons { Icon }
 import ./alphabet { Word }
-import ./bench
+import ./letters
 import ./picture {
   Spot, frame_height, frame_top, letter_left, notch_height, place, scene_height, scene_width,
 }
@@ -57,7 +57,7 @@ view Nudge(label: Str, index: Size, notches: Int, is_stuck: Bool) {
     disabled={is_stuck}
     on.click={
       if event.click_count > 0 and stage.is_bending_press { return }
-      bench.nudge(index, notches)
+      letters.nudge(index, notches)
 
       // Scrolling to the letter would take this button out from under the pointer.
       document.get_element_by_id("letter-{index}")?.focus(prevent_scroll: true)
@@ -74,23 +74,23 @@ view Slider(label: Str, index: Size, height: Height) {
   fn take_hold(event: PointerEvent) {
     if event.button != 0 or (@grip is some(held) and held.pointer != event.id) { return }
     @grip = Grip { pointer: event.id, y: event.y, height }
-    bench.take_hold(index)
+    letters.take_hold(index)
   }
 
   fn follow(event: PointerEvent) {
     held = @grip else return
     if held.pointer != event.id { return }
     notches = (held.y - event.y) / event.height * frame_height / notch_height
-    bench.slide(index, held.height + notches.round().to_int_clamped(-2 * reach, 2 * reach))
+    letters.slide(index, held.height + notches.round().to_int_clamped(-2 * reach, 2 * reach))
   }
 
   fn let_go() {
     @grip = none
-    bench.let_go(index)
+    letters.let_go(index)
   }
 
   fn put_back() {
-    if @grip is some(held) { bench.undo_drag(index, held.height) }
+    if @grip is some(held) { letters.undo_drag(index, held.height) }
     @grip = none
   }
 
@@ -119,8 +119,8 @@ view Slider(label: Str, index: Size, height: Height) {
 fn press(index: Size, event: KeyEvent) {
   if event.alt or event.ctrl or event.meta { return }
   match event.key {
-    "ArrowUp" => bench.nudge(index, 1)
-    "ArrowDown" => bench.nudge(index, -1)
+    "ArrowUp" => letters.nudge(index, 1)
+    "ArrowDown" => letters.nudge(index, -1)
     "ArrowLeft" => focus_letter(max(index - 1, 0))
     "ArrowRight" => focus_letter(min(index + 1, wall.sign.word.size - 1))
     else => return

@@ -1,5 +1,5 @@
 // The picture of the club, with the sign on its wall.
-import ./bench
+import ./display
 import ./glass { Handiwork, Neon, NeonFilters, Workings }
 import ./hand
 import ./jig { Jig }
@@ -43,7 +43,7 @@ pub view Stage() {
       <g transform={place(wall.sign.word).transform()} key={wall.sign.word}>
         match show.power {
           :off if hand.work is some(work) => <Handiwork work={work} news={hand.news}/>
-          :off => <Workings sign={wall.sign} aid={bench.aid}/>
+          :off => <Workings sign={wall.sign} aid={display.aid}/>
           :playing => <Neon
             sign={wall.sign}
             shares={show.phrases.map(it => it.lit_share(show.time))}

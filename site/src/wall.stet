@@ -62,7 +62,8 @@ fn opening_drafts(for_night: Night) -> List<Sign> {
 
 // The word that was lit most recently, or else the first.
 fn opening_choice(for_night: Night) -> Size {
-  latest = saves.album.entries.last_where(it => it.is_lit and it.night == for_night.number) else return 0
+  latest =
+    saves.album.entries.last_where(it => it.is_lit and it.night == for_night.number) else return 0
   for_night.choices.find_where(choice => choice.word == latest.word) else 0
 }
 
@@ -114,7 +115,9 @@ pub fn hang_hand_bent(bent: Sign) {
 
 pub fn remember_lit(lit: Sign) {
   @ever_lit.add(arrangement_of(@night.number, lit))
-  if lit.is_by_hand { @own_routes[arrangement_of(@night.number, lit)] = route_of(lit.tubes) }
+  if lit.is_by_hand {
+    @own_routes[arrangement_of(@night.number, lit)] = route_of(lit.tubes)
+  }
 }
 
 pub fn remember_album() {
