@@ -10,6 +10,7 @@ import ./glass { gas }
 import ./hand
 import ./knobs { Knob, desktop_radius, knobs_for, phone_radius }
 import ./picture { Spot, scene_height, scene_width }
+import ./press
 import ./pull { Pull }
 import ./runs { Run }
 import ./stage
@@ -129,7 +130,7 @@ pub view Jig(work: Bending) {
 
   // A tap waits for its click, which the browser only sends if it takes the touch for a tap too.
   fn tap(event: PointerEvent) {
-    if event.click_count == 0 or @grip?.is_down != false { return }
+    if not press.is_by_pointer(event) or @grip?.is_down != false { return }
     if @grip.take()?.tapped is some(way) { make(:lay(way)) }
   }
 
@@ -152,7 +153,8 @@ pub view Jig(work: Bending) {
       }
     </svg>
 
-    // A knob only acts on a click that no pointer made, such as a key's or a screen reader's.
+    // The picture answers a pointer's press, so a knob only acts on a click that it hasn't
+    // followed.
     <div role="group" aria-label="Glass to bend">
       for index, knob in @offered key name_move(work.sign, knob.move) {
         <button
@@ -165,8 +167,8 @@ pub view Jig(work: Bending) {
           style.left="{100.0 * knob.spot.x / scene_width}%"
           style.top="{100.0 * knob.spot.y / scene_height}%"
           style.width="{200.0 * @radius / scene_width}%"
-          on.click={if event.click_count == 0 or @grip is none { make(knob.move) }}
-          on.keydown={press(index, @offered.size, event)}
+          on.click={if not press.is_by_pointer(event) or @grip is none { make(knob.move) }}
+          on.keydown={answer_key(index, @offered.size, event)}
         >
           <span
             class="mount"
@@ -195,7 +197,7 @@ view Face(knob: Knob) {
   }
 }
 
-fn press(index: Size, count: Size, event: KeyEvent) {
+fn answer_key(index: Size, count: Size, event: KeyEvent) {
   if event.alt or event.ctrl or event.meta { return }
   step = list_keys.move_for(event.key, :row) else list_keys.move_for(event.key, :column) else return
   if list_keys.item_after(step, index, count, :wrap, _ => true) is some(next) {

@@ -6,9 +6,9 @@ import ./letters
 import ./picture {
   Spot, frame_height, frame_top, letter_left, notch_height, place, scene_height, scene_width,
 }
+import ./press
 import ./show
 import ./sign { Height, reach }
-import ./stage
 import ./wall
 
 // A pointer that's holding a letter, and where the two were when it took hold.
@@ -56,7 +56,7 @@ view Nudge(label: Str, index: Size, notches: Int, is_stuck: Bool) {
     aria-label={label}
     disabled={is_stuck}
     on.click={
-      if event.click_count > 0 and stage.is_bending_press { return }
+      if press.is_left_from_bending(event) { return }
       letters.nudge(index, notches)
 
       // Scrolling to the letter would take this button out from under the pointer.
@@ -112,11 +112,11 @@ view Slider(label: Str, index: Size, height: Height) {
     on.lostpointercapture={if @grip?.pointer == event.id { let_go() }}
     on.pointercancel={if @grip?.pointer == event.id { put_back() }}
     on.keydown.escape={put_back()}
-    on.keydown={press(index, event)}
+    on.keydown={answer_key(index, event)}
   ></div>
 }
 
-fn press(index: Size, event: KeyEvent) {
+fn answer_key(index: Size, event: KeyEvent) {
   if event.alt or event.ctrl or event.meta { return }
   match event.key {
     "ArrowUp" => letters.nudge(index, 1)

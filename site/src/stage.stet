@@ -4,6 +4,7 @@ import ./glass { Handiwork, Neon, NeonFilters, Workings }
 import ./hand
 import ./jig { Jig }
 import ./picture { place, scene_height, scene_width }
+import ./press
 import ./rails { Rails }
 import ./show
 import ./solo { Phrase }
@@ -19,19 +20,15 @@ pub fn bring_into_sight() {
   if Window.matches_media(sideways) { Window.scroll_into_view("workshop") }
 }
 
-// Whether the latest press on the picture came down on the glass to bend, and hasn't had its click.
-// A finger's comes after it lifts, and by then the last run may have put the rails under it.
-pub var is_bending_press = false
-
 pub view Stage() {
   live state = if show.power is :on { "lit" } else { "unlit" }
 
   <div
     class="stage"
     role="presentation"
-    on.pointerdown={@is_bending_press = hand.work is not none}
-    on.mousedown={if @is_bending_press { event.prevent_default() }}
-    on.click={if event.click_count > 0 { @is_bending_press = false }}
+    on.pointerdown={press.begin()}
+    on.mousedown={press.keep_focus(event)}
+    on.click={press.end(event)}
   >
     <svg
       viewBox="0 0 {scene_width} {scene_height}"
