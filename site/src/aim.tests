@@ -5,15 +5,13 @@ import ./samples {
 }
 import ./subjects { subjects }
 
-// A knob's radius and a pixel's size. The picture is 300 pixels wide on a small phone, and at least
-// 520 on a larger screen.
-const phone = (phone_radius, 800.0 / 300.0)
-const desktop = (desktop_radius, 800.0 / 520.0)
+// The picture is 300 pixels wide on a small phone, and at least 520 on a larger screen.
+const phone = Screen { knob_radius: phone_radius, pixel: 800.0 / 300.0 }
+const desktop = Screen { knob_radius: desktop_radius, pixel: 800.0 / 520.0 }
 
 fn press(bending: Bending, place: Str) -> Move? {
   spot = spot_in_scene(bending.sign.word, points(place)[0])
-  (radius, pixel) = each(phone, desktop)
-  move_at(bending, radius, pixel, spot)
+  move_at(bending, each(phone, desktop), spot)
 }
 
 test "a press on laid glass, on a run that's away from the tip, on the tip or on the wall is no move" {
@@ -36,7 +34,8 @@ fn starts_of(bending: Bending) -> List<Point> {
 
 test "every move is picked by a press anywhere on its knob, or right on its glass" {
   set_time_limit(120s)
-  (radius, pixel) = each(phone, desktop)
+  screen = each(phone, desktop)
+  (radius, pixel) = (screen.knob_radius, screen.pixel)
   for index, bending in positions(each(0..subjects.size)) {
     moves = bending.moves()
     knob = knobs_for(bending, radius)[index % moves.size]
@@ -57,7 +56,7 @@ test "every move is picked by a press anywhere on its knob, or right on its glas
     })
 
     for spot in [on_glass, knob.face, if gives_way { knob.spot } else { near_edge }] {
-      expect move_at(bending, radius, pixel, spot) == knob.move
+      expect move_at(bending, screen, spot) == knob.move
     }
   }
 }
@@ -82,7 +81,8 @@ fn taps_near(joints: [Spot], index: Size, knobs: [Knob], radius: F64, reach: F64
 
 test "a tap within 6 pixels of a start picks the nearest start, unless it lays a run" {
   set_time_limit(240s)
-  (radius, pixel) = each(phone, desktop)
+  screen = each(phone, desktop)
+  (radius, pixel) = (screen.knob_radius, screen.pixel)
   for index, bending in positions(each(0..subjects.size)) {
     word = bending.sign.word
     joints = starts_of(bending)
@@ -93,7 +93,7 @@ test "a tap within 6 pixels of a start picks the nearest start, unless it lays a
       closest = spots.map(spot => spot.distance_to(tap)).min_by(gap => gap) else panic("no joint")
       meant = joints.filter(joint => spot_in_scene(word, joint).distance_to(tap) == closest)
       is_picked = meant.any(joint => joint == bending.start)
-      match move_at(bending, radius, pixel, tap) {
+      match move_at(bending, screen, tap) {
         some(:start(joint)) => expect meant.has(joint)
         some(:lay(way)) => expect distance(track_of(word, way), tap) <= closest
           or knobs.any(knob => knob.move == :lay(way) and knob.spot.distance_to(tap) <= radius)

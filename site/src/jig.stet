@@ -2,7 +2,7 @@
 import browser
 import icons { Icon }
 import widgets/list_keys
-import ./aim { move_at }
+import ./aim { Screen, move_at }
 import ./bench
 import ./bending { Bending, Move }
 import ./directions { name_move }
@@ -97,7 +97,8 @@ pub view Jig(work: Bending) {
     if event.button != 0 or is_taken { return }
     from = spot_under(event)
     var tapped: Run? = none
-    match move_at(work, @radius, scene_width / event.width, from) {
+    screen = Screen { knob_radius: @radius, pixel: scene_width / event.width }
+    match move_at(work, screen, from) {
       some(:start(joint)) => make(:start(joint))
       some(:lay(way)) => tapped = way
       none => {}
