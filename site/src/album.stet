@@ -14,7 +14,8 @@ pub data Entry {
   heights: List<Height>,
   is_lit: Bool,
   route: Route? = none,
-  // A friend's route has its own field, so that an older page can't take it for the player's.
+  // A friend's route has its own field, so that a version of the game from before sharing can't
+  // take it for the player's.
   sent_route: Route? = none,
 } where heights.size == word.size
 

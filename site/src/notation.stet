@@ -1,4 +1,4 @@
-// How a route that was bent by hand is written down, and read back.
+// How a route is written down, and read back onto a sign. It may be the player's, or a link's.
 import ./bending { Bending }
 import ./sign { Sign }
 import ./strokes { Point }
