@@ -2,9 +2,9 @@ import random
 import test_tabs { BrowserTab, css, open_tab, wait }
 import ./alphabet { Word }
 import ./drawn { center_of, dot, dots, drawn_tubes, fewest_by_euler, strokes_in, strokes_of }
-import ./helpers { hang, heights }
+import ./helpers { hang, heights, open_quiet_tab }
 import ./sign { Height }
-import ./hands
+import ./bending_helpers
 import ./samples
 
 with test_tabs
@@ -93,15 +93,8 @@ test "a letter follows a drag, and stays where it's let go" {
   expect heights(tab) == [0, -2, 0, 0, 0]
 }
 
-fn open_touch_tab() -> BrowserTab {
-  tab = test_tabs.open_blank_tab()
-  tab.add_touch_screen()
-  tab.visit("/")
-  tab
-}
-
 test "two fingers move two letters, and a canceled touch puts its letter back" {
-  tab = open_touch_tab()
+  tab = open_quiet_tab(has_touch: true)
   (left, right) = ("Height of letter 1, B", "Height of letter 4, E")
   notch = tab.bounding_box(left).height / 8.0
   tab.finger_down(left, 20.0, 4.0 * notch)
@@ -115,7 +108,7 @@ test "two fingers move two letters, and a canceled touch puts its letter back" {
 }
 
 test "a second finger that brushes a held letter doesn't end the drag" {
-  tab = open_touch_tab()
+  tab = open_quiet_tab(has_touch: true)
   rail = "Height of letter 1, B"
   notch = tab.bounding_box(rail).height / 8.0
   tab.finger_down(rail, 20.0, 4.0 * notch)
@@ -129,7 +122,7 @@ test "a letter obeys only the finger that took hold of it, whatever another does
   set_time_limit(120s)
   (lands_at, lifts_at) = each((0, 0), (0, 2), (1, 1), (1, 9), (2, 9))
   is_canceled = each(false, true)
-  tab = open_touch_tab()
+  tab = open_quiet_tab(has_touch: true)
   rail = "Height of letter 1, B"
   notch = tab.bounding_box(rail).height / 8.0
   tab.finger_down(rail, 20.0, 4.0 * notch)
@@ -226,14 +219,14 @@ test "each rail lies over its letter, and the page fits the screen" {
 
 test "no run of clicks and reloads breaks the page" {
   set_time_limit(300s)
-  tab = helpers.open_quiet_tab()
+  tab = open_quiet_tab()
   helpers.light_word(tab, "JAZZ", [0, 2, 1, -1])
   tab.run_random_steps(150)
 }
 
 test "no run of clicks and reloads breaks the bending" {
   set_time_limit(300s)
-  tab = hands.open_to_bend(each(samples.jazz, samples.croon))
+  tab = bending_helpers.open_to_bend(each(samples.jazz, samples.croon))
   for _ in 0..6 {
     tab.run_random_steps(10)
     tab.press("b")

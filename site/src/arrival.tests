@@ -1,6 +1,6 @@
 import test_tabs { BrowserTab, css, wait }
 import ./drawn { drawn_tubes, glowing_tubes, portrait_tubes }
-import ./hands {
+import ./bending_helpers {
   bend_by_hand, cards, drawing_of, expect_solo_along, hang_sign, progress, traced_sizes,
 }
 import ./helpers { all_saved, choose, hang, heights, is_glowing, light_word, open_quiet_tab }

@@ -1,7 +1,7 @@
 import json
 import test_tabs { BrowserTab, css }
 import ./drawn { laid_tubes }
-import ./hands { bend_by_hand, drawing_of, is_tip_at, press_knobs, progress }
+import ./bending_helpers { bend_by_hand, drawing_of, is_tip_at, press_knobs, progress }
 import ./helpers { choose, heights, light_word, open_quiet_tab }
 import ./samples {
   jazz, jazz_in_three_moves, jazz_moves, left_crossing, left_foot, murmur, skipping_a_bowl,

@@ -2,7 +2,7 @@ import test_tabs { css, wait }
 import ./drawn { drawn_tubes, portrait_tubes, strokes_in, strokes_of }
 import ./helpers { choose, hang, open_quiet_tab }
 import ./sign { Height }
-import ./hands
+import ./bending_helpers
 import ./samples
 
 with test_tabs
@@ -74,7 +74,7 @@ test "the shortcuts work, but can't light a sign that's over the budget" {
 }
 
 test "the help explains bending, and closing it by Escape doesn't leave the bending" {
-  tab = hands.open_to_bend(samples.jazz)
+  tab = bending_helpers.open_to_bend(samples.jazz)
   tab.press("?")
   expect tab.is_visible("Bending by hand") and tab.has_text(css(".help"), "press Bend it")
   tab.press("escape")

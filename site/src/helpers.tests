@@ -2,12 +2,14 @@
 import test_tabs { BrowserTab, css, open_blank_tab }
 
 // With no sound and few frames, a solo can be played in the simulated browser, which is far
-// quicker.
-pub fn open_quiet_tab(address: Str = "/") -> BrowserTab {
-  tab = open_blank_tab()
+// quicker. Tabs share their storage unless they're in different browsers.
+pub fn open_quiet_tab(address: Str = "/", browser: Str = "tab", size: (Int, Int)? = none, has_touch: Bool = false) -> BrowserTab {
+  tab = open_blank_tab(browser: browser)
+  if has_touch { tab.add_touch_screen() }
   tab.store(:local, "muted", "true")
   tab.visit(address)
   tab.set_frame_rate(10)
+  if size is some((width, height)) { tab.resize(width, height) }
   tab
 }
 
@@ -38,6 +40,11 @@ pub fn light_word(tab: BrowserTab, word: Str, wanted: [Int]) {
 // Whether the sign on the wall is lit, with no solo still playing.
 pub fn is_glowing(tab: BrowserTab) -> Bool {
   tab.count(css(".stage .neon")) == 1 and tab.count(css(".open")) == 1
+}
+
+// Whether it's shown on the bench, with no light and no solo.
+pub fn is_dark(tab: BrowserTab) -> Bool {
+  tab.count(css(".stage .neon, .breath, .open")) == 0 and tab.count(css(".route")) == 1
 }
 
 pub type Undoing = escape | interrupted_touch

@@ -1,6 +1,6 @@
 import test_tabs { BrowserTab, css, wait }
 import ./drawn { glowing_tubes, laid_tubes }
-import ./hands {
+import ./bending_helpers {
   drawing_of, hang_sign, is_tip_at, labels, open_to_bend, press_knobs, progress, prompt,
   traced_sizes,
 }

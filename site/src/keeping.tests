@@ -2,7 +2,9 @@
 import json
 import test_tabs { BrowserTab, css, wait }
 import ./drawn { drawn_tubes, glowing_tubes, portrait_tubes }
-import ./hands { bend_by_hand, cards, drawing_of, expect_solo_along, hang_sign, traced_sizes }
+import ./bending_helpers {
+  bend_by_hand, cards, drawing_of, expect_solo_along, hang_sign, traced_sizes,
+}
 import ./helpers { hang, heights, is_glowing, light_word, open_quiet_tab }
 import ./samples {
   back, bar, croon, croon_moves, from_hook, from_tail, jazz, jazz_in_three_moves, jazz_moves,

@@ -1,7 +1,7 @@
 // What an older page does to work that was saved after it loaded.
 import json
 import test_tabs { BrowserTab, css, wait }
-import ./hands { cards, press_knobs, progress }
+import ./bending_helpers { cards, press_knobs, progress }
 import ./helpers {
   Undoing, all_saved, choose, drag, hang, heights, is_glowing, light_word, open_quiet_tab, undo,
 }

@@ -1,7 +1,7 @@
 // Bending with a mouse or a finger.
 import test_tabs { BrowserTab, css, wait }
 import ./drawn { glowing_tubes, laid_tubes }
-import ./hands {
+import ./bending_helpers {
   cards, drawing_of, hang_sign, is_tip_at, labels, open_to_bend, press_knobs, progress,
 }
 import ./helpers { all_saved, heights, open_quiet_tab }
@@ -15,18 +15,6 @@ import ./sign { Sign }
 with test_tabs
 
 fn picture() -> Text { css(".jig > svg") }
-
-fn open_phone(sign: Sign, width: Int, height: Int, night: Int = 1) -> BrowserTab {
-  tab = test_tabs.open_blank_tab()
-  tab.add_touch_screen()
-  tab.store(:local, "muted", "true")
-  tab.visit("/?night={night}")
-  tab.set_frame_rate(10)
-  tab.resize(width, height)
-  hang_sign(tab, sign)
-  tab.tap("Bend it")
-  tab
-}
 
 // From the scene's units to pixels from the picture's corner.
 fn pixels(tab: BrowserTab, spot: Spot) -> (F64, F64) {
@@ -79,7 +67,7 @@ test "a sign can be bent with a drag for each tube" {
   set_time_limit(240s)
   pointer = each(Pointer.mouse, Pointer.finger)
   (sign, moves) = each((jazz, jazz_moves), (croon, croon_moves(pointer is :finger)))
-  tab = if pointer is :finger { open_phone(sign, 390, 844) } else { open_to_bend(sign) }
+  tab = if pointer is :finger { open_to_bend(sign, phone: (390, 844)) } else { open_to_bend(sign) }
   for tube in tubes_laid_by(moves) {
     spots = tube.map(corner => spot_in_scene(sign.word, corner))
     pointer.down(tab, spots[0])
@@ -93,7 +81,7 @@ test "a sign can be bent with a drag for each tube" {
 test "a sign can be bent by taps on a phone, on its glass or on its knobs" {
   set_time_limit(240s)
   (width, height) = each((390, 844), (667, 375))
-  tab = open_phone(jazz, width, height)
+  tab = open_to_bend(jazz, phone: (width, height))
   if each(true, false) {
     for move in jazz_moves { Pointer.finger.press_glass(tab, jazz, move) }
   } else {
@@ -125,7 +113,7 @@ test "a click on laid glass, or on a run that's away from the tip, changes nothi
 
 test "a drag ignores a second finger, and keeps its whole runs if it's interrupted" {
   set_time_limit(120s)
-  tab = open_phone(jazz, 390, 844)
+  tab = open_to_bend(jazz, phone: (390, 844))
   spots = spots_of(jazz, "{from_hook} 16,-4")
   Pointer.finger.down(tab, spots[0])
   (x, y) = pixels(tab, spots_of(jazz, samples.tail)[0])
@@ -159,7 +147,7 @@ test "the tap that lays the last run lights the sign, even if the finger slips" 
   set_time_limit(240s)
   (width, height) = each((390, 844), (667, 375))
   slip = each(0.0, 6.0, 8.0, 14.0)
-  tab = open_phone(duo, width, height, night: 83)
+  tab = open_to_bend(duo, night: 83, phone: (width, height))
   press_knobs(tab, duo, duo_moves[..5])
   (x, y) = middle_of(tab, css(".knob .arrow"))
   tab.finger_down(css(".stage"), x, y)
@@ -179,7 +167,7 @@ test "the tap that lays the last run lights the sign, even if the finger slips" 
 test "a touch that came down on the glass does nothing to what's under it once the bending ends" {
   set_time_limit(240s)
   is_finished = each(true, false)
-  tab = open_phone(duo, 390, 844, night: 83)
+  tab = open_to_bend(duo, night: 83, phone: (390, 844))
   tab.press("escape")
   controls = [
     "Raise letter 1, D",
@@ -203,7 +191,7 @@ test "a touch that came down on the glass does nothing to what's under it once t
 test "a tap by a joint starts there, and one on a ring that stands aside starts at the ring's" {
   set_time_limit(120s)
   bossa = Sign("BOSSA", [-1, -2, -2, 0, 1])
-  tab = open_phone(bossa, 390, 844, night: 6)
+  tab = open_to_bend(bossa, night: 6, phone: (390, 844))
   foot = pixels(tab, spots_of(bossa, "53,6")[0])
   taps =
     [(0.0, 0.0), (2.0, -2.0), (5.0, 0.0), (0.0, -5.0)].map(((x, y)) => (foot.0 + x, foot.1 + y))

@@ -1,12 +1,11 @@
 import test_tabs { BrowserTab, css, wait }
-import ./hands { progress }
+import ./bending_helpers { progress }
 import ./helpers {
-  Undoing, advice, choose, drag, hang, heights, is_glowing, light_word, open_quiet_tab, undo,
+  Undoing, advice, choose, drag, hang, heights, is_dark, is_glowing, light_word, open_quiet_tab,
+  undo,
 }
 
 with test_tabs
-
-fn is_dark(tab: BrowserTab) -> Bool { tab.count(css(".stage .neon, .open")) == 0 }
 
 const best = [0, 2, 1, -1]
 

@@ -1,6 +1,6 @@
 import test_tabs { BrowserTab, css, wait }
 import ./drawn { drawn_tubes, glowing_tubes }
-import ./hands { bend_by_hand, cards, drawing_of, hang_sign, traced_sizes }
+import ./bending_helpers { bend_by_hand, cards, drawing_of, hang_sign, traced_sizes }
 import ./helpers { heights, is_glowing, light_word, open_quiet_tab }
 import ./samples { jazz, jazz_in_three_moves, jazz_moves }
 
@@ -14,12 +14,8 @@ fn share(tab: BrowserTab) -> Text {
 }
 
 // Each of a test's browsers has a host of its own under page.test.
-fn open_elsewhere(link: Str, browser: Str) -> BrowserTab {
-  tab = test_tabs.open_blank_tab(browser: browser)
-  tab.store(:local, "muted", "true")
-  tab.visit(link.cut_text("page.test").1 else panic("{link} isn't the page's whole address"))
-  tab.set_frame_rate(10)
-  tab
+fn path_of(link: Str) -> Text {
+  link.cut_text("page.test").1 else panic("{link} isn't the page's whole address")
 }
 
 test "only a glowing sign offers Share, whose link opens that sign in a new browser" {
@@ -39,7 +35,7 @@ test "only a glowing sign offers Share, whose link opens that sign in a new brow
   tab.click("Back to the sign")
   tab.click("Raise letter 1, J")
   expect not tab.is_visible("Share")
-  friend = open_elsewhere(link, "friend")
+  friend = open_quiet_tab(path_of(link), browser: "friend")
   expect heights(friend) == [0, 2, 1, -1]
     and not is_glowing(friend)
     and not friend.is_visible("Share")
@@ -51,12 +47,13 @@ test "my route reaches a friend, and from them another" {
   tab = open_quiet_tab("/?night=25")
   bend_by_hand(tab, jazz, jazz_moves)
   wait(10s)
-  friend = open_elsewhere(share(tab), "friend")
+  friend = open_quiet_tab(path_of(share(tab)), browser: "friend")
   expect friend.is_visible("Night 25") and traced_sizes(friend) == [15, 7]
   friend.click("Light it")
   wait(10s)
   if each(false, true) { friend.reload() }
-  expect drawn_tubes(open_elsewhere(share(friend), "another")) == drawing_of(jazz_moves)
+  expect drawn_tubes(open_quiet_tab(path_of(share(friend)), browser: "another"))
+    == drawing_of(jazz_moves)
 }
 
 test "the link has the sign on my wall, even if the gallery has a better one" {
@@ -64,7 +61,7 @@ test "the link has the sign on my wall, even if the gallery has a better one" {
   light_word(tab, "JAZZ", [0, 2, 1, -1])
   bend_by_hand(tab, Sign("JAZZ", [-1, 1, 0, 0]), jazz_in_three_moves)
   wait(10s)
-  friend = open_elsewhere(share(tab), "friend")
+  friend = open_quiet_tab(path_of(share(tab)), browser: "friend")
   expect drawn_tubes(friend) == drawing_of(jazz_in_three_moves)
 }
 

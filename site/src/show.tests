@@ -1,6 +1,6 @@
 import test_tabs { BrowserTab, css, open_tab, wait }
 import ./drawn { Dot, distance, drawn_tubes, glowing_tubes, head_of_breath }
-import ./helpers { advice, choose, hang, open_quiet_tab }
+import ./helpers { advice, choose, hang, is_dark, open_quiet_tab }
 
 with test_tabs
 
@@ -9,10 +9,6 @@ fn start_lighting_blues() -> BrowserTab {
   hang(tab, [0, 1, -2, 0, -1])
   tab.click("Light it")
   tab
-}
-
-fn is_dark(tab: BrowserTab) -> Bool {
-  tab.count(css(".stage .neon, .breath, .open")) == 0 and tab.count(css(".route")) == 1
 }
 
 test "a sign can't be lit while it's a tube over the budget" {

@@ -1,6 +1,6 @@
 // The page on a short, wide screen, such as a phone on its side.
 import test_tabs { BrowserTab, css, wait }
-import ./hands { bend_by_hand, hang_sign, press_knobs }
+import ./bending_helpers { bend_by_hand, hang_sign, press_knobs }
 import ./helpers { choose, hang, light_word, open_quiet_tab }
 import ./samples { first_bowl, murmur, skipping_a_bowl }
 
@@ -8,10 +8,12 @@ with test_tabs
 
 type Phone { tab: BrowserTab, width: F64, height: F64 }
 
-fn open_phone(width: Int, height: Int, address: Str = "/") -> Phone {
-  tab = open_quiet_tab(address)
-  tab.resize(width, height)
-  Phone { tab, width: F64(width), height: F64(height) }
+fn Phone.new(width: Int, height: Int, address: Str = "/") -> Phone {
+  Phone {
+    tab: open_quiet_tab(address, size: (width, height)),
+    width: F64(width),
+    height: F64(height),
+  }
 }
 
 const saxophonist = "g:has(> .swaying)"
@@ -50,7 +52,7 @@ fn Phone.letter_height(self) -> F64 { @tab.bounding_boxes(css(".letter"))[0].hei
 
 // Tabs share a window, so this has to come before another phone is opened.
 fn upright_letter_height(address: Str, word: Str) -> F64 {
-  phone = open_phone(390, 844, address)
+  phone = Phone(390, 844, address)
   choose(phone.tab, word)
   phone.letter_height()
 }
@@ -58,7 +60,7 @@ fn upright_letter_height(address: Str, word: Str) -> F64 {
 test "the sign and the desk fit on a phone on its side, and stay in sight through the solo" {
   set_time_limit(120s)
   (width, height) = each((667, 375), (844, 390), (932, 430))
-  phone = open_phone(width, height)
+  phone = Phone(width, height)
   tab = phone.tab
   choose(tab, "JAZZ")
   hang(tab, [0, 2, 1, -1])
@@ -78,7 +80,7 @@ test "the sign and the desk fit on a phone on its side, and stay in sight throug
 test "choosing a word on a phone on its side brings its sign into sight, at its upright size" {
   set_time_limit(120s)
   upright = upright_letter_height("/", "ENCORE")
-  phone = open_phone(667, 375)
+  phone = Phone(667, 375)
   tab = phone.tab
   phone.scroll_to(".words")
   choose(tab, "ENCORE")
@@ -105,7 +107,7 @@ test "on any short, wide screen, all that play needs is in sight, whatever the d
   (width, height) =
     each((568, 320), (640, 360), (667, 300), (740, 360), (861, 412), (915, 480), (1280, 500))
   upright = upright_letter_height("/?night=43", "CUMULUS")
-  phone = open_phone(width, height, "/?night=92")
+  phone = Phone(width, height, "/?night=92")
   tab = phone.tab
   phone.scroll_to(".words")
   choose(tab, "SHAKER")
@@ -127,7 +129,7 @@ test "on any short, wide screen, all that play needs is in sight, whatever the d
 test "on a short, wide screen, each way of choosing a sign leaves it in sight" {
   set_time_limit(120s)
   (width, height) = each((568, 320), (844, 390))
-  phone = open_phone(width, height)
+  phone = Phone(width, height)
   tab = phone.tab
   light_word(tab, "JAZZ", [0, 2, 1, -1])
 
@@ -143,7 +145,7 @@ test "on a short, wide screen, each way of choosing a sign leaves it in sight" {
 
 test "on a phone on its side, a card's question fits, and a yes brings the sign into sight" {
   set_time_limit(120s)
-  phone = open_phone(667, 375)
+  phone = Phone(667, 375)
   tab = phone.tab
   light_word(tab, "JAZZ", [-1, 1, 0, 0])
   hang(tab, [-1, 1, 0, -2])
@@ -164,7 +166,7 @@ test "on a phone on its side, a card's question fits, and a yes brings the sign 
 test "on a taller screen, the desk is under the sign, and choosing a word scrolls nothing" {
   set_time_limit(120s)
   (width, height) = each((320, 480), (390, 844), (800, 600), (1366, 600))
-  phone = open_phone(width, height)
+  phone = Phone(width, height)
   stage = phone.tab.bounding_box(css(".stage"))
   expect phone.top_of(".desk") > stage.y + stage.height
   phone.scroll_to(".words")
@@ -177,7 +179,7 @@ test "on a taller screen, the desk is under the sign, and choosing a word scroll
 test "on a phone, the sign and all the controls for bending are in sight together" {
   set_time_limit(120s)
   (width, height) = each((667, 375), (568, 320), (667, 300), (932, 430), (390, 844), (320, 640))
-  phone = open_phone(width, height)
+  phone = Phone(width, height)
   tab = phone.tab
   hang_sign(tab, murmur)
   phone.expect_playable()
@@ -211,7 +213,7 @@ test "a glowing sign, Share and the desk are in sight together, and a finger can
     (385, 700),
     (920, 700),
   )
-  phone = open_phone(width, height, "/?night=1&word=MURMUR&hang=2,-2,2,2,-2,2")
+  phone = Phone(width, height, "/?night=1&word=MURMUR&hang=2,-2,2,2,-2,2")
   tab = phone.tab
   light_word(tab, "MURMUR", [2, -2, 2, 2, -2, 2])
   before = tab.bounding_box(css(".tally"))
@@ -227,7 +229,7 @@ test "a glowing sign, Share and the desk are in sight together, and a finger can
 }
 
 test "on a short, wide screen, a link's sign opens in sight" {
-  phone = open_phone(568, 320)
+  phone = Phone(568, 320)
   phone.tab.visit("/?night=1&word=MURMUR&hang=2,-2,2,2,-2,2")
   wait(1s)
   phone.expect_playable()

@@ -11,10 +11,11 @@ pub fn hang_sign(tab: BrowserTab, sign: Sign) {
   hang(tab, sign.heights.map(height => Int(height)))
 }
 
-pub fn open_to_bend(sign: Sign) -> BrowserTab {
-  tab = open_quiet_tab()
+// `phone` is the size of a touch screen.
+pub fn open_to_bend(sign: Sign, night: Int = 1, phone: (Int, Int)? = none) -> BrowserTab {
+  tab = open_quiet_tab("/?night={night}", size: phone, has_touch: phone is not none)
   hang_sign(tab, sign)
-  tab.click("Bend it")
+  if phone is none { tab.click("Bend it") } else { tab.tap("Bend it") }
   tab
 }
 
