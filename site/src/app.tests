@@ -1,5 +1,5 @@
 import random
-import test_tabs { BrowserTab, css, open_tab, wait }
+import test_tabs { css, open_tab, wait }
 import ./alphabet { Word }
 import ./drawn { center_of, dot, dots, drawn_tubes, fewest_by_euler, strokes_in, strokes_of }
 import ./helpers { hang, heights, open_quiet_tab }
@@ -79,65 +79,6 @@ test "on each subject's night, the page draws each stroke once, with the tubes t
   expect tab.is_enabled("Light it") == (tubes.size <= tab.count(css(".rack .rod")))
 }
 
-test "a letter follows a drag, and stays where it's let go" {
-  tab = open_tab("/")
-  rail = "Height of letter 2, L"
-  notch = tab.bounding_box(rail).height / 8.0
-  tab.point_at(rail, 20.0, 4.0 * notch)
-  tab.pointer_down()
-  tab.point_at(rail, 20.0, 3.1 * notch)
-  expect heights(tab) == [0, 1, 0, 0, 0]
-  tab.point_at(rail, 20.0, 9.0 * notch)
-  tab.pointer_up()
-  tab.point_at(rail, 20.0, notch)
-  expect heights(tab) == [0, -2, 0, 0, 0]
-}
-
-test "two fingers move two letters, and a canceled touch puts its letter back" {
-  tab = open_quiet_tab(has_touch: true)
-  (left, right) = ("Height of letter 1, B", "Height of letter 4, E")
-  notch = tab.bounding_box(left).height / 8.0
-  tab.finger_down(left, 20.0, 4.0 * notch)
-  tab.finger_down(right, 20.0, 4.0 * notch, finger: 2)
-  tab.finger_move(left, 20.0, 2.0 * notch)
-  tab.finger_move(right, 20.0, 5.0 * notch, finger: 2)
-  expect heights(tab) == [2, 0, 0, -1, 0]
-  tab.finger_up(finger: 2)
-  tab.cancel_touch()
-  expect heights(tab) == [0, 0, 0, -1, 0]
-}
-
-test "a second finger that brushes a held letter doesn't end the drag" {
-  tab = open_quiet_tab(has_touch: true)
-  rail = "Height of letter 1, B"
-  notch = tab.bounding_box(rail).height / 8.0
-  tab.finger_down(rail, 20.0, 4.0 * notch)
-  tab.finger_down(rail, 40.0, 7.0 * notch, finger: 2)
-  tab.finger_up(finger: 2)
-  tab.finger_move(rail, 20.0, 2.0 * notch)
-  expect heights(tab) == [2, 0, 0, 0, 0]
-}
-
-test "a letter obeys only the finger that took hold of it, whatever another does and when" {
-  set_time_limit(120s)
-  (lands_at, lifts_at) = each((0, 0), (0, 2), (1, 1), (1, 9), (2, 9))
-  is_canceled = each(false, true)
-  tab = open_quiet_tab(has_touch: true)
-  rail = "Height of letter 1, B"
-  notch = tab.bounding_box(rail).height / 8.0
-  tab.finger_down(rail, 20.0, 4.0 * notch)
-  for step, height in [1, -1, 2] {
-    if step == lands_at { tab.finger_down(rail, 60.0, 4.0 * notch, finger: 2) }
-    tab.finger_move(rail, 20.0, F64(4 - height) * notch)
-    if lands_at <= step <= lifts_at { tab.finger_move(rail, 60.0, 7.0 * notch, finger: 2) }
-    if step == lifts_at { tab.finger_up(finger: 2) }
-    expect heights(tab) == [height, 0, 0, 0, 0]
-  }
-
-  if is_canceled { tab.cancel_touch() } else { tab.finger_up() }
-  expect heights(tab) == [if is_canceled { 0 } else { 2 }, 0, 0, 0, 0]
-}
-
 test "a ring has no loose ends, and only letters that touch are marked as touching" {
   tab = open_tab("/")
   helpers.choose(tab, "CROON")
@@ -157,20 +98,6 @@ test "the dotted lines are where the letters can touch" {
 
   // B and L are 10 steps wide, U is 12 and E is 10.
   expect seams == ["50", "100", "160", "210"]
-}
-
-test "Escape gives up a drag, and the letter no longer follows" {
-  tab = open_tab("/")
-  rail = "Height of letter 2, L"
-  notch = tab.bounding_box(rail).height / 8.0
-  tab.point_at(rail, 20.0, 4.0 * notch)
-  tab.pointer_down()
-  tab.point_at(rail, 20.0, 2.0 * notch)
-  expect heights(tab) == [0, 2, 0, 0, 0]
-  tab.press("escape")
-  tab.point_at(rail, 20.0, 6.0 * notch)
-  tab.pointer_up()
-  expect heights(tab) == [0, 0, 0, 0, 0]
 }
 
 test "the arrow keys carry on from the letter that was last nudged" {

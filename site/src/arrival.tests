@@ -1,4 +1,5 @@
 import test_tabs { BrowserTab, css, wait }
+import ./drag_helpers { drag }
 import ./drawn { drawn_tubes, glowing_tubes, portrait_tubes }
 import ./bending_helpers {
   bend_by_hand, cards, drawing_of, expect_solo_along, hang_sign, progress, traced_sizes,
@@ -58,16 +59,6 @@ table Interlude     | keeps: Bool {
   a_reload          | false
 }
 
-fn drag_j(tab: BrowserTab, notches: F64, is_undone: Bool) {
-  rail = "Height of letter 1, J"
-  notch = tab.bounding_box(rail).height / 8.0
-  tab.point_at(rail, 20.0, 4.0 * notch)
-  tab.pointer_down()
-  tab.point_at(rail, 20.0, (4.0 - notches) * notch)
-  if is_undone { tab.press("escape") }
-  tab.pointer_up()
-}
-
 test "the sender's tubes are shown until I move a letter, change word or night, or reload" {
   set_time_limit(120s)
   interlude = Interlude.all[each(0..Interlude.all.size)]
@@ -76,9 +67,9 @@ test "the sender's tubes are shown until I move a letter, change word or night, 
   match interlude {
     :the_same_word => {}
     :a_look_at_bending => for control in ["Bend it", "Leave"] { tab.click(control) }
-    :an_undone_drag => drag_j(tab, 1.0, is_undone: true)
+    :an_undone_drag => drag(tab, :mouse, [1]).undo()
     :a_nudge => for control in ["Raise letter 1, J", "Lower letter 1, J"] { tab.click(control) }
-    :two_drags => for notches in [1.0, -1.0] { drag_j(tab, notches, is_undone: false) }
+    :two_drags => for rise in [1, -1] { drag(tab, :mouse, [rise]).let_go() }
     :another_word => choose(tab, "TUNE")
     :another_night => for control in ["The night after", "The night before"] { tab.click(control) }
     :a_reload => tab.reload()

@@ -1,5 +1,6 @@
 import json
 import test_tabs { BrowserTab, css }
+import ./drag_helpers { drag }
 import ./drawn { laid_tubes }
 import ./bending_helpers { bend_by_hand, drawing_of, is_tip_at, press_knobs, progress }
 import ./helpers { choose, heights, light_word, open_quiet_tab }
@@ -21,15 +22,6 @@ fn expect_found(tab: BrowserTab, is_kept: Bool) {
   }
 }
 
-const first_letter = "Height of letter 1, J"
-
-fn drag_first_letter(tab: BrowserTab, path: [Int]) {
-  notch = tab.bounding_box(first_letter).height / 8.0
-  tab.point_at(first_letter, 20.0, 4.0 * notch)
-  tab.pointer_down()
-  for rise in path { tab.point_at(first_letter, 20.0, F64(4 - rise) * notch) }
-}
-
 test "unfinished bending outlasts another night, a reload and an undone drag, but not a nudge" {
   set_time_limit(120s)
   tab = open_quiet_tab()
@@ -39,9 +31,7 @@ test "unfinished bending outlasts another night, a reload and an undone drag, bu
   tab.click("The night before")
   expect_found(tab, is_kept: true)
   tab.click("Leave")
-  drag_first_letter(tab, [1])
-  tab.press("escape")
-  tab.pointer_up()
+  drag(tab, :mouse, [1]).undo()
   expect_found(tab, is_kept: true)
   for control in ["Leave", "Raise letter 1, J", "Lower letter 1, J"] { tab.click(control) }
   expect_found(tab, is_kept: false)
@@ -77,25 +67,23 @@ test "unfinished bending is dropped just when the letters rest elsewhere, or it'
     :lighting => tab.click("Light it")
     :bending_another_word => bend_by_hand(tab, murmur, skipping_a_bowl)
     :the_same_signs_card | :another_signs_card => tab.click(css(".keepsake"))
-    :a_drag | :a_drag_there_and_back => {
-      drag_first_letter(tab, [1, if interlude is :a_drag { 2 } else { 0 }])
-      tab.pointer_up()
-    }
+    :a_drag => drag(tab, :mouse, [1, 2]).let_go()
+    :a_drag_there_and_back => drag(tab, :mouse, [1, 0]).let_go()
     :a_nudge_in_an_undone_drag | :another_tabs_undone_drag => {
       dragger = if interlude is :another_tabs_undone_drag { other } else { tab }
-      drag_first_letter(dragger, [1])
-      for key in ["up", "escape"] { dragger.press(key) }
-      dragger.pointer_up()
+      hold = drag(dragger, :mouse, [1])
+      dragger.press("up")
+      hold.undo()
     }
     :a_reload_in_a_drag | :another_word_in_a_drag => {
-      drag_first_letter(tab, [1])
+      hold = drag(tab, :mouse, [1])
       if interlude is :a_reload_in_a_drag {
         tab.reload()
       } else {
         tab.press_in("TUNE 6 tubes", "enter")
       }
 
-      tab.pointer_up()
+      hold.let_go()
     }
     :level => tab.click("Level")
     :another_tabs_nudge => other.click("Raise letter 1, J")

@@ -47,35 +47,6 @@ pub fn is_dark(tab: BrowserTab) -> Bool {
   tab.count(css(".stage .neon, .breath, .open")) == 0 and tab.count(css(".route")) == 1
 }
 
-pub type Undoing = escape | interrupted_touch
-
-// Takes hold of the first letter, and drags it through these distances from its place, in notches.
-pub fn drag(tab: BrowserTab, undoing: Undoing, path: [Int]) {
-  first_letter = css("#letter-0")
-  notch = tab.bounding_box(first_letter).height / 8.0
-  match undoing {
-    :escape => {
-      tab.point_at(first_letter, 20.0, 4.0 * notch)
-      tab.pointer_down()
-      for rise in path { tab.point_at(first_letter, 20.0, F64(4 - rise) * notch) }
-    }
-    :interrupted_touch => {
-      tab.finger_down(first_letter, 20.0, 4.0 * notch)
-      for rise in path { tab.finger_move(first_letter, 20.0, F64(4 - rise) * notch) }
-    }
-  }
-}
-
-pub fn undo(tab: BrowserTab, undoing: Undoing) {
-  match undoing {
-    :escape => {
-      tab.press("escape")
-      tab.pointer_up()
-    }
-    :interrupted_touch => tab.cancel_touch()
-  }
-}
-
 pub fn all_saved(tab: BrowserTab) -> List<Text?> {
   ["album", "sketches", "bendings"].map(key => tab.stored(:local, key))
 }

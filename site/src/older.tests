@@ -2,9 +2,8 @@
 import json
 import test_tabs { BrowserTab, css, wait }
 import ./bending_helpers { cards, press_knobs, progress }
-import ./helpers {
-  Undoing, all_saved, choose, drag, hang, heights, is_glowing, light_word, open_quiet_tab, undo,
-}
+import ./drag_helpers { Pointer, drag }
+import ./helpers { all_saved, choose, hang, heights, is_glowing, light_word, open_quiet_tab }
 import ./notation { Route }
 import ./samples { jazz, jazz_moves, left_foot, tubes_laid_by }
 import ./sign { Height }
@@ -51,13 +50,13 @@ fn expect_bare_runs(tab: BrowserTab, bare: Int) {
 
 test "a drag that's undone leaves the sign and the bending that another tab saved" {
   set_time_limit(120s)
-  undoing = each(Undoing.escape, Undoing.interrupted_touch)
+  pointer = each(Pointer.mouse, Pointer.finger)
   tab = open_quiet_tab()
   choose(tab, "JAZZ")
   lay_three_runs_in_another_tab()
-  drag(tab, undoing, [1])
+  hold = drag(tab, pointer, [1])
   expect heights(tab) == [1, 0, 0, 0]
-  undo(tab, undoing)
+  hold.undo()
   expect_bare_runs(tab, 3)
 }
 
@@ -66,8 +65,7 @@ test "a letter that's let go somewhere new replaces what another tab saved" {
   tab = open_quiet_tab()
   choose(tab, "JAZZ")
   lay_three_runs_in_another_tab()
-  drag(tab, :escape, [1])
-  tab.pointer_up()
+  drag(tab, :mouse, [1]).let_go()
   reopen_jazz(tab)
   expect heights(tab) == [1, 0, 0, 0]
 }
@@ -147,18 +145,12 @@ type Idling =
 fn idle(tab: BrowserTab, idling: Idling) {
   match idling {
     :an_undone_drag | :a_nudge_in_an_undone_drag => {
-      drag(tab, :escape, [2, -1])
+      hold = drag(tab, :mouse, [2, -1])
       if idling is :a_nudge_in_an_undone_drag { tab.press("down") }
-      undo(tab, :escape)
+      hold.undo()
     }
-    :an_interrupted_drag => {
-      drag(tab, :interrupted_touch, [1])
-      undo(tab, :interrupted_touch)
-    }
-    :a_drag_there_and_back => {
-      drag(tab, :escape, [1, 0])
-      tab.pointer_up()
-    }
+    :an_interrupted_drag => drag(tab, :finger, [1]).undo()
+    :a_drag_there_and_back => drag(tab, :mouse, [1, 0]).let_go()
     :each_disabled_button => press_disabled_buttons(tab)
     :a_look_at_bending => {
       for key in ["b", "h"] { tab.press(key) }

@@ -1,5 +1,6 @@
 // Bending with a mouse or a finger.
 import test_tabs { BrowserTab, css, wait }
+import ./drag_helpers { Pointer }
 import ./drawn { glowing_tubes, laid_tubes }
 import ./bending_helpers {
   cards, drawing_of, hang_sign, is_tip_at, labels, open_to_bend, press_knobs, progress,
@@ -22,27 +23,14 @@ fn pixels(tab: BrowserTab, spot: Spot) -> (F64, F64) {
   (spot.x * scale, spot.y * scale)
 }
 
-type Pointer = mouse | finger
-
-fn Pointer.down(self, tab: BrowserTab, spot: Spot) {
+fn put_down(tab: BrowserTab, pointer: Pointer, spot: Spot) {
   (x, y) = pixels(tab, spot)
-  if self is :finger { return tab.finger_down(css(".jig"), x, y) }
-  tab.point_at(css(".jig"), x, y)
-  tab.pointer_down()
+  pointer.down(tab, css(".jig"), x, y)
 }
 
-fn Pointer.slide(self, tab: BrowserTab, spots: [Spot]) {
-  for spot in spots {
-    if self is :finger {
-      tab.finger_move(picture(), spot.x, spot.y)
-    } else {
-      tab.point_at(picture(), spot.x, spot.y)
-    }
-  }
-}
-
-fn Pointer.up(self, tab: BrowserTab) {
-  if self is :finger { tab.finger_up() } else { tab.pointer_up() }
+// The picture takes its points in the scene's own units.
+fn slide(tab: BrowserTab, pointer: Pointer, spots: [Spot]) {
+  for spot in spots { pointer.move_to(tab, picture(), spot.x, spot.y) }
 }
 
 fn spots_of(sign: Sign, move: Str) -> List<Spot> {
@@ -50,11 +38,11 @@ fn spots_of(sign: Sign, move: Str) -> List<Spot> {
 }
 
 // Presses a start's joint, or the middle of one of a run's early strokes.
-fn Pointer.press_glass(self, tab: BrowserTab, sign: Sign, move: Str) {
+fn press_glass(tab: BrowserTab, pointer: Pointer, sign: Sign, move: Str) {
   spots = spots_of(sign, move)
   at = (spots.size - 1) / 3
-  @down(tab, spots[at].toward(spots[min(at + 1, spots.size - 1)], 0.5))
-  @up(tab)
+  put_down(tab, pointer, spots[at].toward(spots[min(at + 1, spots.size - 1)], 0.5))
+  pointer.up(tab)
 }
 
 fn expect_lit(tab: BrowserTab, sign: Sign, moves: [Text]) {
@@ -70,8 +58,8 @@ test "a sign can be bent with a drag for each tube" {
   tab = if pointer is :finger { open_to_bend(sign, phone: (390, 844)) } else { open_to_bend(sign) }
   for tube in tubes_laid_by(moves) {
     spots = tube.map(corner => spot_in_scene(sign.word, corner))
-    pointer.down(tab, spots[0])
-    pointer.slide(tab, spots[1..])
+    put_down(tab, pointer, spots[0])
+    slide(tab, pointer, spots[1..])
     pointer.up(tab)
   }
 
@@ -83,7 +71,7 @@ test "a sign can be bent by taps on a phone, on its glass or on its knobs" {
   (width, height) = each((390, 844), (667, 375))
   tab = open_to_bend(jazz, phone: (width, height))
   if each(true, false) {
-    for move in jazz_moves { Pointer.finger.press_glass(tab, jazz, move) }
+    for move in jazz_moves { press_glass(tab, :finger, jazz, move) }
   } else {
     for label in labels(jazz, jazz_moves) {
       expect tab.bounding_boxes(css(".knob")).all(box => min(box.width, box.height) >= 38.0)
@@ -98,7 +86,7 @@ test "a click on either side of a loop goes round it that way" {
   set_time_limit(240s)
   moves = croon_moves(each(false, true))
   tab = open_to_bend(croon)
-  for move in moves { Pointer.mouse.press_glass(tab, croon, move) }
+  for move in moves { press_glass(tab, :mouse, croon, move) }
   expect_lit(tab, croon, moves)
 }
 
@@ -107,7 +95,7 @@ test "a click on laid glass, or on a run that's away from the tip, changes nothi
   tab = open_to_bend(jazz)
   press_knobs(tab, jazz, [left_crossing, bar])
   before = tab.screen()
-  for move in [bar, from_hook] { Pointer.mouse.press_glass(tab, jazz, move) }
+  for move in [bar, from_hook] { press_glass(tab, :mouse, jazz, move) }
   expect tab.screen() == before and laid_tubes(tab) == drawing_of([left_crossing, bar])
 }
 
@@ -115,11 +103,10 @@ test "a drag ignores a second finger, and keeps its whole runs if it's interrupt
   set_time_limit(120s)
   tab = open_to_bend(jazz, phone: (390, 844))
   spots = spots_of(jazz, "{from_hook} 16,-4")
-  Pointer.finger.down(tab, spots[0])
-  (x, y) = pixels(tab, spots_of(jazz, samples.tail)[0])
-  tab.finger_down(css(".jig"), x, y, finger: 2)
-  tab.finger_up(finger: 2)
-  Pointer.finger.slide(tab, spots[1..])
+  put_down(tab, :finger, spots[0])
+  put_down(tab, :second_finger, spots_of(jazz, samples.tail)[0])
+  Pointer.second_finger.up(tab)
+  slide(tab, :finger, spots[1..])
   expect tab.count(css(".jig polyline")) == 1
   tab.cancel_touch()
   expect progress(tab) == "Tube 1 of 2, 5 runs bare" and tab.count(css(".jig polyline")) == 0

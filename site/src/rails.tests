@@ -1,23 +1,82 @@
-import test_tabs { BrowserTab, css, wait }
+// Dragging the letters, by mouse and by touch.
+import test_tabs { BrowserTab, css, open_tab, wait }
 import ./bending_helpers { progress }
-import ./helpers {
-  Undoing, advice, choose, drag, hang, heights, is_dark, is_glowing, light_word, open_quiet_tab,
-  undo,
-}
+import ./drag_helpers { Hold, Pointer, drag, hold_letter }
+import ./helpers { advice, choose, hang, heights, is_dark, is_glowing, light_word, open_quiet_tab }
 
 with test_tabs
 
 const best = [0, 2, 1, -1]
 
+test "a letter follows a drag, and stays where it's let go" {
+  tab = open_tab("/")
+  hold = hold_letter(tab, :mouse, rail: "Height of letter 2, L")
+  hold.pull_to(0.9)
+  expect heights(tab) == [0, 1, 0, 0, 0]
+  hold.pull_to(-5.0)
+  hold.let_go()
+  hold.pull_to(3.0)
+  expect heights(tab) == [0, -2, 0, 0, 0]
+}
+
+test "two fingers move two letters, and a canceled touch puts its letter back" {
+  tab = open_quiet_tab(has_touch: true)
+  left = hold_letter(tab, :finger, rail: "Height of letter 1, B")
+  right = hold_letter(tab, :second_finger, rail: "Height of letter 4, E")
+  left.pull_to(2.0)
+  right.pull_to(-1.0)
+  expect heights(tab) == [2, 0, 0, -1, 0]
+  right.let_go()
+  left.undo()
+  expect heights(tab) == [0, 0, 0, -1, 0]
+}
+
+test "a second finger that brushes a held letter doesn't end the drag" {
+  tab = open_quiet_tab(has_touch: true)
+  hold = hold_letter(tab, :finger)
+  hold_letter(tab, :second_finger, x: 40.0, rise: -3.0).let_go()
+  hold.pull_to(2.0)
+  expect heights(tab) == [2, 0, 0, 0, 0]
+}
+
+test "a letter obeys only the finger that took hold of it, whatever another does and when" {
+  set_time_limit(120s)
+  (lands_at, lifts_at) = each((0, 0), (0, 2), (1, 1), (1, 9), (2, 9))
+  is_canceled = each(false, true)
+  tab = open_quiet_tab(has_touch: true)
+  hold = hold_letter(tab, :finger)
+  var other: Hold? = none
+  for step, height in [1, -1, 2] {
+    if step == lands_at { other = hold_letter(tab, :second_finger, x: 60.0) }
+    hold.pull_to(F64(height))
+    if other is some(brushing) { brushing.pull_to(-3.0) }
+    if step == lifts_at and other.take() is some(brushing) { brushing.let_go() }
+    expect heights(tab) == [height, 0, 0, 0, 0]
+  }
+
+  if is_canceled { hold.undo() } else { hold.let_go() }
+  expect heights(tab) == [if is_canceled { 0 } else { 2 }, 0, 0, 0, 0]
+}
+
+test "Escape gives up a drag, and the letter no longer follows" {
+  tab = open_tab("/")
+  hold = drag(tab, :mouse, [2], rail: "Height of letter 2, L")
+  expect heights(tab) == [0, 2, 0, 0, 0]
+  tab.press("escape")
+  hold.pull_to(-2.0)
+  hold.let_go()
+  expect heights(tab) == [0, 0, 0, 0, 0]
+}
+
 test "undoing a drag makes a lit sign glow again at once, with no solo" {
   set_time_limit(120s)
-  undoing = each(Undoing.escape, Undoing.interrupted_touch)
+  pointer = each(Pointer.mouse, Pointer.finger)
   tab = open_quiet_tab()
   light_word(tab, "JAZZ", best)
   wait(10s)
-  drag(tab, undoing, [2])
+  hold = drag(tab, pointer, [2])
   expect is_dark(tab) and tab.texts(css(".count")) == ["3 tubes"]
-  undo(tab, undoing)
+  hold.undo()
   expect heights(tab) == best and is_glowing(tab) and tab.count(css(".breath")) == 0
   expect advice(tab) == "JAZZ is lit with 2 tubes, and 1 to spare. The club is open!"
 }
@@ -26,8 +85,7 @@ test "undoing a drag doesn't light a sign that was never lit" {
   tab = open_quiet_tab()
   choose(tab, "JAZZ")
   hang(tab, best)
-  drag(tab, :escape, [2])
-  undo(tab, :escape)
+  drag(tab, :mouse, [2]).undo()
   expect heights(tab) == best and is_dark(tab) and tab.is_enabled("Light it")
   expect tab.is_visible("Each sign that you light will hang here.")
 }
@@ -86,11 +144,11 @@ test "after a drag is undone, a sign glows just if it has been lit for this nigh
   past = Past.all[each(0..Past.all.size)]
 
   // The touch has wandered back to where it began, so undoing it moves nothing.
-  (undoing, path) = each((Undoing.escape, [-1, 2]), (Undoing.interrupted_touch, [1, 0]))
+  (pointer, path) = each((Pointer.mouse, [-1, 2]), (Pointer.finger, [1, 0]))
   tab = open_after(past)
-  drag(tab, undoing, path)
+  hold = drag(tab, pointer, path)
   expect is_dark(tab)
-  undo(tab, undoing)
+  hold.undo()
   expect heights(tab) == best and tab.count(css(".breath")) == 0
   expect if past.was_lit { is_glowing(tab) } else { is_dark(tab) }
 }
@@ -98,8 +156,7 @@ test "after a drag is undone, a sign glows just if it has been lit for this nigh
 test "a letter that's slid back by hand leaves its sign dark, even after an Escape" {
   tab = open_quiet_tab()
   light_word(tab, "JAZZ", best)
-  drag(tab, :escape, [2, 0])
-  tab.pointer_up()
+  drag(tab, :mouse, [2, 0]).let_go()
   tab.press("escape")
   expect heights(tab) == best and is_dark(tab) and tab.is_enabled("Light it")
 }
@@ -107,8 +164,7 @@ test "a letter that's slid back by hand leaves its sign dark, even after an Esca
 test "undoing a press that moved nothing doesn't cut the solo short" {
   tab = open_quiet_tab()
   light_word(tab, "JAZZ", best)
-  drag(tab, :escape, [])
-  undo(tab, :escape)
+  drag(tab, :mouse, []).undo()
   expect tab.count(css(".breath")) == 1
 }
 
@@ -117,13 +173,10 @@ test "an interrupted touch with two letters held relights the sign, unless one w
   is_let_go = each(false, true)
   tab = open_quiet_tab()
   light_word(tab, "JAZZ", best)
-  drag(tab, :interrupted_touch, [2])
-  last = "Height of letter 4, Z"
-  notch = tab.bounding_box(last).height / 8.0
-  tab.finger_down(last, 20.0, 4.0 * notch, finger: 2)
-  tab.finger_move(last, 20.0, 2.0 * notch, finger: 2)
-  if is_let_go { tab.finger_up(finger: 2) }
-  tab.cancel_touch()
+  first = drag(tab, :finger, [2])
+  last = drag(tab, :second_finger, [2], rail: "Height of letter 4, Z")
+  if is_let_go { last.let_go() }
+  first.undo()
   expect heights(tab) == if is_let_go { [0, 2, 1, 1] } else { best }
   expect if is_let_go { is_dark(tab) } else { is_glowing(tab) }
 }
@@ -131,7 +184,7 @@ test "an interrupted touch with two letters held relights the sign, unless one w
 test "a reload in the middle of a drag leaves the letters where they are" {
   set_time_limit(120s)
   tab = open_quiet_tab()
-  drag(tab, :escape, [2])
+  drag(tab, :mouse, [2])
   tab.reload()
   expect heights(tab) == [2, 0, 0, 0, 0]
 }
@@ -140,8 +193,7 @@ test "a drag that finds a hopeless word's best crosses it off, and can still be 
   set_time_limit(120s)
   tab = open_quiet_tab()
   choose(tab, "SWING")
-  drag(tab, :escape, [1])
-  undo(tab, :escape)
+  drag(tab, :mouse, [1]).undo()
   tab.reload()
   choose(tab, "SWING")
   expect heights(tab) == [0, 0, 0, 0, 0] and tab.texts(css(".hopeless")) == ["SWING needs 4"]
@@ -151,9 +203,9 @@ test "a sign that's lit in the middle of a drag is finished with once it's let g
   set_time_limit(120s)
   tab = open_quiet_tab()
   light_word(tab, "JAZZ", best)
-  drag(tab, :escape, [2])
+  hold = drag(tab, :mouse, [2])
   tab.press("l")
-  tab.pointer_up()
+  hold.let_go()
   expect heights(tab) == [2, 2, 1, -1] and tab.count(css(".breath")) == 1
   tab.reload()
   expect heights(tab) == best
@@ -162,10 +214,10 @@ test "a sign that's lit in the middle of a drag is finished with once it's let g
 test "bending that's begun in the middle of a drag leaves the letter where it's held, and saves it" {
   set_time_limit(120s)
   tab = open_quiet_tab("/?night=1&word=JAZZ&hang=0,2,1,-1")
-  drag(tab, :escape, [1])
+  hold = drag(tab, :mouse, [1])
   tab.press("b")
   expect progress(tab).starts_with("Tube 1 of 3,")
-  tab.pointer_up()
+  hold.let_go()
   tab.press("escape")
   expect heights(tab) == [1, 2, 1, -1]
   other = open_quiet_tab()
