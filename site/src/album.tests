@@ -1,4 +1,5 @@
 import ./samples { jazz_in_three_moves, jazz_moves, tubes_laid_by }
+import ./save_helpers { entry_text, save_text }
 
 fn jazz(night: NightNumber, heights: [Height]) -> Entry {
   Entry { night, word: "JAZZ", heights, is_lit: true }
@@ -59,8 +60,8 @@ test "fewer tubes win, then a sign that's bent by hand, and then the newer" {
 
 test "a sign outlasts a route that can't be read, and so does its neighbor's route" {
   damaged = each(`"tail"`, "7", "[7]", `[[{"x":1}]]`, `[[{"x":1e99,"y":0}]]`, `{}`, "null")
-  entry = `{"night":1,"word":"JAZZ","heights":[0,2,1,-1],"is_lit":true,"route":` + "{damaged}}"
-  album = read_album(`{"entries":[` + "{entry},{json.encode(three_by_hand())}]}")
+  entry = entry_text(1, "JAZZ", [0, 2, 1, -1], more: `,"route":` + damaged)
+  album = read_album(save_text([entry, json.encode(three_by_hand())]))
   expect album == Album { entries: [with_two, three_by_hand()] }
 }
 
@@ -73,6 +74,6 @@ test "a sign is read back with its route, and is only by hand if it was saved so
 
 test "a friend's route that's damaged, or is another sign's, is dropped and the sign is kept" {
   damaged = each(`"tail"`, "[7]", "[[]]", "[]", json.encode(tubes_laid_by(jazz_in_three_moves)))
-  entry = `{"night":1,"word":"JAZZ","heights":[0,2,1,-1],"is_lit":true,"sent_route":` + "{damaged}}"
-  expect read_album(`{"entries":[` + "{entry}]}")?.find(1, "JAZZ")?.sign() == samples.jazz
+  entry = entry_text(1, "JAZZ", [0, 2, 1, -1], more: `,"sent_route":` + damaged)
+  expect read_album(save_text([entry]))?.find(1, "JAZZ")?.sign() == samples.jazz
 }

@@ -4,9 +4,10 @@ import ./drawn { drawn_tubes, glowing_tubes, portrait_tubes }
 import ./bending_helpers {
   bend_by_hand, cards, drawing_of, expect_solo_along, hang_sign, progress, traced_sizes,
 }
-import ./helpers { all_saved, choose, hang, heights, is_glowing, light_word, open_quiet_tab }
+import ./helpers { choose, hang, heights, is_glowing, light_word, open_quiet_tab }
 import ./link { link_for }
 import ./samples { bend, jazz, jazz_moves, other_moves }
+import ./save_helpers { all_saved }
 
 with test_tabs
 

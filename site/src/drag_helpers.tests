@@ -9,7 +9,10 @@ fn Pointer.finger_number(self) -> Int {
 
 // `x` and `y` are in pixels from the target's corner, or in an SVG's own units.
 pub fn Pointer.down(self, tab: BrowserTab, target: Str, x: F64, y: F64) {
-  if self is not :mouse { return tab.finger_down(target, x, y, finger: @finger_number()) }
+  if self is not :mouse {
+    return tab.finger_down(target, x, y, finger: @finger_number())
+  }
+
   tab.point_at(target, x, y)
   tab.pointer_down()
 }
@@ -27,7 +30,13 @@ pub fn Pointer.up(self, tab: BrowserTab) {
 pub type Hold { tab: BrowserTab, pointer: Pointer, rail: Text, x: F64, notch: F64 }
 
 // A rise is in notches above the middle of the rail. With no rail, this takes the first letter's.
-pub fn hold_letter(tab: BrowserTab, pointer: Pointer, rail: Str? = none, x: F64 = 20.0, rise: F64 = 0.0) -> Hold {
+pub fn hold_letter(
+  tab: BrowserTab,
+  pointer: Pointer,
+  rail: Str? = none,
+  x: F64 = 20.0,
+  rise: F64 = 0.0,
+) -> Hold {
   target: Text = rail else css("#letter-0")
   hold = Hold { tab, pointer, rail: target, x, notch: tab.bounding_box(target).height / 8.0 }
   pointer.down(tab, target, x, hold.y_of(rise))

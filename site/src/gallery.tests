@@ -2,6 +2,7 @@ import test_tabs { BrowserTab, css, wait }
 import ./album { read_album }
 import ./drawn { drawn_tubes, glowing_tubes, portrait_tubes, strokes_in, strokes_of }
 import ./helpers { choose, hang, heights, is_glowing, light_word, open_quiet_tab }
+import ./save_helpers { entry_text, save_text, sketch_text, store_album, store_sketches }
 
 with test_tabs
 
@@ -49,28 +50,29 @@ test "a sign in the gallery goes back on the wall, from any night and whatever w
 }
 
 // The bender's own signs for the first thirteen nights.
-const house_signs = [
-  ("BLUES", "0,1,-2,0,-1"), ("STARS", "0,0,1,1,0"), ("LEMUR", "1,0,2,-2,2"), ("NEON", "-2,0,0,0"),
-  ("CORN", "0,-1,0,0"), ("BOSSA", "0,-1,-2,0,1"), ("STORM", "0,0,1,0,0"), ("GLASS", "0,-1,0,-1,1"),
-  ("SUGAR", "0,-1,-1,0,0"), ("SURF", "-1,-2,2,0"), ("REED", "0,-2,0,0"), ("JEWEL", "-2,0,-2,0,0"),
-  ("VAMP", "-2,0,0,0"),
+const house_signs: List<(Text, List<Int>)> = [
+  ("BLUES", [0, 1, -2, 0, -1]),
+  ("STARS", [0, 0, 1, 1, 0]),
+  ("LEMUR", [1, 0, 2, -2, 2]),
+  ("NEON", [-2, 0, 0, 0]),
+  ("CORN", [0, -1, 0, 0]),
+  ("BOSSA", [0, -1, -2, 0, 1]),
+  ("STORM", [0, 0, 1, 0, 0]),
+  ("GLASS", [0, -1, 0, -1, 1]),
+  ("SUGAR", [0, -1, -1, 0, 0]),
+  ("SURF", [-1, -2, 2, 0]),
+  ("REED", [0, -2, 0, 0]),
+  ("JEWEL", [-2, 0, -2, 0, 0]),
+  ("VAMP", [-2, 0, 0, 0]),
 ]
 
-fn lit_entry(night: Int, word: Str, heights: Str) -> Text {
-  `{"is_lit":true,` + "\"night\":{night},\"word\":\"{word}\",\"heights\":[{heights}]}"
-}
-
 fn house_entries(count: Size) -> List<Text> {
-  List.filled_by(count, i => lit_entry(i + 1, house_signs[i].0, house_signs[i].1))
+  List.filled_by(count, i => entry_text(i + 1, house_signs[i].0, house_signs[i].1))
 }
-
-fn album_text(entries: [Text]) -> Text { `{"entries":[` + entries.join(",") + "]}" }
-
-fn store_album(tab: BrowserTab, entries: [Text]) { tab.store(:local, "album", album_text(entries)) }
 
 test "a long gallery shows its older signs when asked" {
   tab = open_quiet_tab()
-  store_album(tab, [lit_entry(1, "JAZZ", "0,2,1,-1")] + house_entries(13))
+  store_album(tab, [entry_text(1, "JAZZ", [0, 2, 1, -1])] + house_entries(13))
   expect tab.count(css(".keepsake")) == 12
   expect tab.texts(css(".caption")).first() == "VAMP Night 13 · 2 tubes"
   tab.click("Show older signs")
@@ -84,9 +86,9 @@ test "a saved sign that its night wouldn't accept takes no place in the gallery"
 
   // JAZZ takes 5 tubes. CRANE takes 3, on a night that has 2. OWL takes 2, but isn't on the list.
   refused = each(
-    lit_entry(1, "JAZZ", "0,0,0,0"),
-    lit_entry(3, "CRANE", "-1,0,0,0,2"),
-    lit_entry(1, "OWL", "0,0,0"),
+    entry_text(1, "JAZZ", [0, 0, 0, 0]),
+    entry_text(3, "CRANE", [-1, 0, 0, 0, 2]),
+    entry_text(1, "OWL", [0, 0, 0]),
   )
   store_album(tab, [refused] + house_entries(12) + [refused])
   expect tab.texts(css(".caption b")) == house_signs[..12].reversed().map(((word, _)) => "{word}")
@@ -111,7 +113,7 @@ test "just the sound signs are read, whatever is saved between them" (damages: [
     if damages[i] is none { sound.push(house_signs[i].0) }
   }
 
-  album = read_album(album_text(entries)) else panic("unreadable")
+  album = read_album(save_text(entries)) else panic("unreadable")
   expect album.entries.map(entry => "{entry.word}") == sound
 }
 
@@ -193,18 +195,9 @@ type Whereabouts =
   | unsaved
   | saved_over_by_another_tab
 
-fn sketch_text(word: Str, hung: [Int]) -> Text {
-  `{"entries":[{"night":1,` + "\"word\":\"{word}\",\"heights\":{hung}}]}"
-}
-
 fn leave_work(tab: BrowserTab, work: [Int], whereabouts: Whereabouts) {
   if whereabouts is :from_another_tab | :from_an_unheard_tab {
-    tab.store(
-      :local,
-      "sketches",
-      sketch_text("JAZZ", work),
-      is_heard: whereabouts is :from_another_tab,
-    )
+    store_sketches(tab, [sketch_text(1, "JAZZ", work)], is_heard: whereabouts is :from_another_tab)
     return
   }
 
@@ -214,7 +207,7 @@ fn leave_work(tab: BrowserTab, work: [Int], whereabouts: Whereabouts) {
     :behind_another_word => choose(tab, "TUNE")
     :before_a_reload => tab.reload()
     :on_another_night => tab.click("The night after")
-    :saved_over_by_another_tab => tab.store(:local, "sketches", sketch_text("JAZZ", [0, 0, 0, 0]))
+    :saved_over_by_another_tab => store_sketches(tab, [sketch_text(1, "JAZZ", [0, 0, 0, 0])])
     else => {}
   }
 }
@@ -272,7 +265,7 @@ test "a yes isn't taken to cover better work that another tab has saved since th
   hang(tab, [2, -2, 2, 2, -2, 1])
   tab.click(css(".keepsake"))
   expect tab.count(css("dialog", showing: "takes 2 tubes")) == 1
-  tab.store(:local, "sketches", sketch_text("MURMUR", [2, -2, 2, 2, -2, 2]))
+  store_sketches(tab, [sketch_text(1, "MURMUR", [2, -2, 2, 2, -2, 2])])
   tab.click("Replace it")
   expect tab.count(css("dialog", showing: "takes 1 tube,")) == 1
   tab.press("escape")

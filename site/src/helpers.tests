@@ -3,7 +3,12 @@ import test_tabs { BrowserTab, css, open_blank_tab }
 
 // With no sound and few frames, a solo can be played in the simulated browser, which is far
 // quicker. Tabs share their storage unless they're in different browsers.
-pub fn open_quiet_tab(address: Str = "/", browser: Str = "tab", size: (Int, Int)? = none, has_touch: Bool = false) -> BrowserTab {
+pub fn open_quiet_tab(
+  address: Str = "/",
+  browser: Str = "tab",
+  size: (Int, Int)? = none,
+  has_touch: Bool = false,
+) -> BrowserTab {
   tab = open_blank_tab(browser: browser)
   if has_touch { tab.add_touch_screen() }
   tab.store(:local, "muted", "true")
@@ -45,8 +50,4 @@ pub fn is_glowing(tab: BrowserTab) -> Bool {
 // Whether it's shown on the bench, with no light and no solo.
 pub fn is_dark(tab: BrowserTab) -> Bool {
   tab.count(css(".stage .neon, .breath, .open")) == 0 and tab.count(css(".route")) == 1
-}
-
-pub fn all_saved(tab: BrowserTab) -> List<Text?> {
-  ["album", "sketches", "bendings"].map(key => tab.stored(:local, key))
 }

@@ -10,6 +10,7 @@ import ./samples {
   back, bar, croon, croon_moves, from_hook, from_tail, jazz, jazz_in_three_moves, jazz_moves,
   left_crossing, other_moves, peak, tail, tubes_laid_by,
 }
+import ./save_helpers { entry_text, store_album }
 import ./sign { Sign }
 
 with test_tabs
@@ -121,8 +122,7 @@ fn route_field(moves: [Text]) -> Text { `,"route":` + json.encode(tubes_laid_by(
 test "a friend's route in the gallery is on its card and on the wall, and isn't by hand" {
   tab = open_quiet_tab()
   sent = route_field(jazz_moves).replace("route", "sent_route")
-  entry = `{"night":1,"word":"JAZZ","heights":[0,2,1,-1],"is_lit":true` + "{sent}}"
-  tab.store(:local, "album", `{"entries":[` + "{entry}]}")
+  store_album(tab, [entry_text(1, "JAZZ", [0, 2, 1, -1], more: sent)])
   tab.reload()
   expect glowing_tubes(tab, ".stage") == drawing_of(jazz_moves)
   for control in ["Level", "Hint"] { tab.click(control) }

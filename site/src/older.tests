@@ -3,9 +3,10 @@ import json
 import test_tabs { BrowserTab, css, wait }
 import ./bending_helpers { cards, press_knobs, progress }
 import ./drag_helpers { Pointer, drag }
-import ./helpers { all_saved, choose, hang, heights, is_glowing, light_word, open_quiet_tab }
+import ./helpers { choose, hang, heights, is_glowing, light_word, open_quiet_tab }
 import ./notation { Route }
 import ./samples { jazz, jazz_moves, left_foot, tubes_laid_by }
+import ./save_helpers { all_saved }
 import ./sign { Height }
 import ./sketchbook { Sketch, Sketchbook }
 

@@ -1,5 +1,6 @@
 import test_tabs { css, open_tab, wait }
 import ./helpers { advice, choose, hang, heights, light_word, open_quiet_tab }
+import ./save_helpers { entry_text, store_album }
 
 with test_tabs
 
@@ -110,11 +111,7 @@ test "the page deals an address the same words, under their own subject" {
 
 test "an address with no usable night opens the one where the player left off" {
   tab = open_quiet_tab()
-  tab.store(
-    :local,
-    "album",
-    `{"entries":[{"night":4,"word":"CAB","is_lit":true,"heights":[0,0,0]}]}`,
-  )
+  store_album(tab, [entry_text(4, "CAB", [0, 0, 0])])
   tab.visit(each("/", "/?night=0", "/?night=10000", "/?night=soon"))
   expect tab.is_visible("The big city") and tab.address() == "/?night=4"
 }

@@ -5,12 +5,13 @@ import ./drawn { glowing_tubes, laid_tubes }
 import ./bending_helpers {
   cards, drawing_of, hang_sign, is_tip_at, labels, open_to_bend, press_knobs, progress,
 }
-import ./helpers { all_saved, heights, open_quiet_tab }
+import ./helpers { heights, open_quiet_tab }
 import ./knobs { spot_in_scene }
 import ./picture { Spot }
 import ./samples {
   bar, croon, croon_moves, from_hook, jazz, jazz_moves, left_crossing, points, tubes_laid_by,
 }
+import ./save_helpers { all_saved }
 import ./sign { Sign }
 
 with test_tabs

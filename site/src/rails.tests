@@ -3,6 +3,7 @@ import test_tabs { BrowserTab, css, open_tab, wait }
 import ./bending_helpers { progress }
 import ./drag_helpers { Hold, Pointer, drag, hold_letter }
 import ./helpers { advice, choose, hang, heights, is_dark, is_glowing, light_word, open_quiet_tab }
+import ./save_helpers { entry_text, store_album }
 
 with test_tabs
 
@@ -105,7 +106,6 @@ table Past              | was_lit: Bool {
 }
 
 const as_good = [-1, 1, 0, -2]
-const unlit_album = `{"entries":[{"night":1,"word":"JAZZ","heights":[0,2,1,-1],"is_lit":false}]}`
 
 fn open_after(past: Past) -> BrowserTab {
   tab = open_quiet_tab(if past is :lit_for_another_night { "/?night=25" } else { "/?night=1" })
@@ -115,7 +115,7 @@ fn open_after(past: Past) -> BrowserTab {
       light_word(other, "JAZZ", best)
       other.close()
     }
-    :saved_as_unlit => tab.store(:local, "album", unlit_album)
+    :saved_as_unlit => store_album(tab, [entry_text(1, "JAZZ", best, is_lit: false)])
     :only_another_sign_lit => light_word(tab, "JAZZ", as_good)
     else => light_word(tab, "JAZZ", best)
   }

@@ -1,5 +1,6 @@
 import test_tabs { css, wait }
 import ./helpers { advice, heights, light_word, open_quiet_tab }
+import ./save_helpers { entry_text, save_text, sketch_text, store_album, store_sketches }
 
 with test_tabs
 
@@ -93,12 +94,8 @@ test "two tabs take turns to work on a word each, and neither's work is lost" {
 
 test "a saved sign that's damaged, or over the budget, isn't shown as lit" {
   tab = open_quiet_tab()
-  damaged = each("[0,0]", "[0,9,0,0,0]", "[0,0,0,0,0]")
-  tab.store(
-    :local,
-    "album",
-    `{"entries":[{"night":1,"word":"BLUES","is_lit":true,"heights":` + damaged + "}]}",
-  )
+  damaged = each([0, 0][..], [0, 9, 0, 0, 0][..], [0, 0, 0, 0, 0][..])
+  store_album(tab, [entry_text(1, "BLUES", damaged)])
   tab.reload()
   expect tab.count(css(".word.lit, .open")) == 0 and advice(tab).starts_with("3 tubes too many.")
   expect tab.count(css(".neon")) == 0 and tab.is_visible("Each sign that you light will hang here.")
@@ -106,10 +103,8 @@ test "a saved sign that's damaged, or over the budget, isn't shown as lit" {
 
 test "one damaged sign doesn't take the others with it" {
   tab = open_quiet_tab()
-  jazz = `{"night":1,"word":"JAZZ","is_lit":true,"heights":[0,2,1,-1]}`
-  damaged = `{"night":1,"word":"CROON","is_lit":true,"heights":[0,9,-1,-1,0]}`
-  text = `{"entries":[` + "{jazz},{damaged}]}"
-  tab.store(:local, "album", text)
+  entries = [entry_text(1, "JAZZ", [0, 2, 1, -1]), entry_text(1, "CROON", [0, 9, -1, -1, 0])]
+  store_album(tab, entries)
   tab.reload()
   expect tab.texts(css(".word.lit")) == ["JAZZ lit with 2"]
   light_word(tab, "BLUES", [0, 1, -2, 0, -1])
@@ -117,14 +112,12 @@ test "one damaged sign doesn't take the others with it" {
   expect tab.texts(css(".word.lit")) == ["BLUES lit with 3", "JAZZ lit with 2"]
 
   // The damaged sign could still be mended by hand.
-  expect tab.stored(:local, "album.replaced") == text
+  expect tab.stored(:local, "album.replaced") == save_text(entries)
 }
 
 test "one damaged sketch doesn't take the others with it" {
   tab = open_quiet_tab()
-  blues = `{"night":1,"word":"BLUES","heights":[0,1,-2,0,0]}`
-  damaged = `{"night":1,"word":"JAZZ","heights":[0,2]}`
-  tab.store(:local, "sketches", `{"entries":[` + "{blues},{damaged}]}")
+  store_sketches(tab, [sketch_text(1, "BLUES", [0, 1, -2, 0, 0]), sketch_text(1, "JAZZ", [0, 2])])
   tab.reload()
   expect heights(tab) == [0, 1, -2, 0, 0] and tab.texts(css(".word")).has("JAZZ 5 tubes")
 }
