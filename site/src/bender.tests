@@ -1,13 +1,5 @@
+import ./samples { Letter, sign_of }
 import ./subjects { subjects }
-
-type Letter = u8 where 'A' <= it <= 'Z'
-
-fn sign_of(letters: [(Letter, Height)]) -> Sign {
-  Sign(
-    letters.map(((letter, _)) => "{Char(letter)}").join(""),
-    letters.map(((_, height)) => height),
-  )
-}
 
 fn every_arrangement(size: Int) -> List<List<Height>> {
   if size == 0 { return [[]] }

@@ -1,7 +1,7 @@
 import ./bender { best_near }
 import ./samples {
-  back, bar, bend, first_bowl, from_hook, from_tail, hook, jazz, left_crossing, left_foot, move_of,
-  murmur, right_foot, skipping_a_bowl, tail, up_left_leg, up_right_leg,
+  Letter, back, bar, bend, first_bowl, from_hook, from_tail, hook, jazz, left_crossing, left_foot,
+  move_of, murmur, right_foot, sign_of, skipping_a_bowl, tail, up_left_leg, up_right_leg,
 }
 import ./sign { Height, Sign }
 import ./strokes { Point }
@@ -147,11 +147,9 @@ test "wherever play can get to on a listed word's best sign, the moves and the h
   }
 }
 
-type Letter = u8 where 'A' <= it <= 'Z'
-
 test "so they are for any two letters" (letters: [(Letter, Height); 2]) {
   set_time_limit(120s)
-  sign = Sign(letters.map(it => "{Char(it.0)}").join(""), letters.map(it => it.1))
+  sign = sign_of(letters)
 
   // No night's budget is more.
   if sign.tubes.size <= 3 { compare_with_model(sign) }

@@ -2,6 +2,7 @@ import test_tabs { BrowserTab, css, wait }
 import ./album { read_album }
 import ./drawn { drawn_tubes, glowing_tubes, portrait_tubes, strokes_in, strokes_of }
 import ./helpers { choose, hang, heights, is_glowing, light_word, open_quiet_tab }
+import ./samples { also_in_three, also_in_two, in_three, in_two, jazz }
 import ./save_helpers { entry_text, save_text, sketch_text, store_album, store_sketches }
 
 with test_tabs
@@ -9,7 +10,7 @@ with test_tabs
 test "the gallery has the lit signs, newest first, and no crossed-off ones" {
   tab = open_quiet_tab()
   expect tab.is_visible("Each sign that you light will hang here.")
-  light_word(tab, "JAZZ", [0, 2, 1, -1])
+  light_word(tab, "JAZZ", in_two)
   choose(tab, "TUNE")
   hang(tab, [0, -1, -2, 0])
   light_word(tab, "MURMUR", [2, -2, 2, 2, -2, 2])
@@ -37,16 +38,16 @@ test "each sign in the gallery glows from end to end, along the route that was o
 
 test "a sign in the gallery goes back on the wall, from any night and whatever was done to it" {
   tab = open_quiet_tab()
-  light_word(tab, "JAZZ", [0, 2, 1, -1])
+  light_word(tab, "JAZZ", in_two)
   light_word(tab, "BLUES", [0, 1, -2, 0, -1])
   choose(tab, "JAZZ")
   tab.click("Level")
   if each(true, false) { tab.click("The night after") }
   tab.click(css(".caption b", text: "JAZZ"))
   wait(1s)
-  expect tab.address() == "/?night=1" and heights(tab) == [0, 2, 1, -1]
+  expect tab.address() == "/?night=1" and heights(tab) == in_two
   expect tab.count(css(".open")) == 1
-  expect strokes_in(glowing_tubes(tab, ".stage")) == strokes_of("JAZZ", [0, 2, 1, -1])
+  expect strokes_in(glowing_tubes(tab, ".stage")) == strokes_of("JAZZ", jazz.heights)
 }
 
 // The bender's own signs for the first thirteen nights.
@@ -72,7 +73,7 @@ fn house_entries(count: Size) -> List<Text> {
 
 test "a long gallery shows its older signs when asked" {
   tab = open_quiet_tab()
-  store_album(tab, [entry_text(1, "JAZZ", [0, 2, 1, -1])] + house_entries(13))
+  store_album(tab, [entry_text(1, "JAZZ", in_two)] + house_entries(13))
   expect tab.count(css(".keepsake")) == 12
   expect tab.texts(css(".caption")).first() == "VAMP Night 13 · 2 tubes"
   tab.click("Show older signs")
@@ -123,7 +124,7 @@ test "the sound signs are shown and kept beside each kind of damaged one" {
   tab = open_quiet_tab("/?night=1")
   store_album(tab, [damaged, sound[0], damaged, sound[1], damaged])
   expect tab.texts(css(".caption b")) == ["STARS", "BLUES"]
-  light_word(tab, "JAZZ", [0, 2, 1, -1])
+  light_word(tab, "JAZZ", in_two)
   tab.reload()
   expect tab.texts(css(".caption b")) == ["JAZZ", "STARS", "BLUES"]
 }
@@ -133,9 +134,6 @@ test "the gallery says so when nothing in the album can be read" {
   tab.store(:local, "album", each(`{"entries":[{"night":1,"wo`, `{"entries":7}`, "[]"))
   expect tab.texts(css(".gallery p")) == ["The signs that this browser had saved can’t be read."]
 }
-
-const in_three = [-1, 1, 0, 0]
-const in_two = [-1, 1, 0, -2]
 
 fn light_jazz_and_then_hang(wanted: [Int]) -> BrowserTab {
   tab = open_quiet_tab()
@@ -147,7 +145,7 @@ fn light_jazz_and_then_hang(wanted: [Int]) -> BrowserTab {
 fn press_jazz_card(tab: BrowserTab) { tab.click(css(".caption b", text: "JAZZ")) }
 
 test "a card asks before it replaces work that takes fewer tubes" {
-  tab = light_jazz_and_then_hang(in_two)
+  tab = light_jazz_and_then_hang(also_in_two)
   press_jazz_card(tab)
   expect tab.count(css("dialog")) == 1
   expect tab.has_text(
@@ -155,9 +153,9 @@ test "a card asks before it replaces work that takes fewer tubes" {
     "Your unfinished JAZZ takes 2 tubes, and the one in the gallery takes 3 tubes.",
   )
   tab.click("Keep my work")
-  expect heights(tab) == in_two and not is_glowing(tab)
+  expect heights(tab) == also_in_two and not is_glowing(tab)
   tab.reload()
-  expect heights(tab) == in_two and not is_glowing(tab)
+  expect heights(tab) == also_in_two and not is_glowing(tab)
   press_jazz_card(tab)
   tab.click("Replace it")
   expect heights(tab) == in_three and is_glowing(tab)
@@ -166,7 +164,7 @@ test "a card asks before it replaces work that takes fewer tubes" {
 }
 
 test "a card asks about work on another night from before a reload, and Escape declines" {
-  tab = light_jazz_and_then_hang(in_two)
+  tab = light_jazz_and_then_hang(also_in_two)
   tab.click("The night after")
   tab.reload()
   press_jazz_card(tab)
@@ -174,11 +172,11 @@ test "a card asks about work on another night from before a reload, and Escape d
   tab.press("escape")
   expect tab.count(css("dialog")) == 0 and tab.address() == "/?night=2"
   tab.click("The night before")
-  expect heights(tab) == in_two
+  expect heights(tab) == also_in_two
 }
 
 test "a card doesn't ask about work that takes as many tubes" {
-  tab = light_jazz_and_then_hang([-1, 1, 0, 1])
+  tab = light_jazz_and_then_hang(also_in_three)
   expect tab.texts(css(".count")) == ["3 tubes"]
   press_jazz_card(tab)
   expect tab.count(css("dialog")) == 0 and heights(tab) == in_three and is_glowing(tab)
@@ -225,7 +223,7 @@ fn state_of(tab: BrowserTab) -> List<Text?> {
 
 test "a card asks just when its word's work is better, wherever that is, and a no changes nothing" {
   whereabouts = Whereabouts.all[each(0..Whereabouts.all.size)]
-  (work, count) = each((in_two, 2), ([-1, 1, 0, 1], 3), ([0, 0, 0, 0], 5))
+  (work, count) = each((also_in_two, 2), (also_in_three, 3), ([0, 0, 0, 0], 5))
   tab = open_quiet_tab()
   light_word(tab, "JAZZ", in_three)
   wait(10s)

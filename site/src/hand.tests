@@ -5,8 +5,8 @@ import ./drawn { laid_tubes }
 import ./bending_helpers { bend_by_hand, drawing_of, is_tip_at, press_knobs, progress }
 import ./helpers { choose, heights, light_word, open_quiet_tab }
 import ./samples {
-  jazz, jazz_in_three_moves, jazz_moves, left_crossing, left_foot, murmur, skipping_a_bowl,
-  tubes_laid_by,
+  jazz, jazz_in_three, jazz_in_three_moves, jazz_moves, left_crossing, left_foot, murmur,
+  skipping_a_bowl, tubes_laid_by,
 }
 
 with test_tabs
@@ -97,7 +97,7 @@ test "unfinished bending is dropped just when the letters rest elsewhere, or it'
 test "unfinished bending opens with its word, even if a better sign is saved" {
   tab = open_quiet_tab()
   light_word(tab, "JAZZ", [0, 2, 1, -1])
-  bend_by_hand(tab, Sign("JAZZ", [-1, 1, 0, 0]), jazz_in_three_moves[..3])
+  bend_by_hand(tab, jazz_in_three, jazz_in_three_moves[..3])
   for control in ["Leave", "Light it"] { tab.click(control) }
   tab.reload()
   expect heights(tab) == [-1, 1, 0, 0]

@@ -7,15 +7,12 @@ import ./bending_helpers {
 }
 import ./helpers { hang, heights, is_glowing, light_word, open_quiet_tab }
 import ./samples {
-  back, bar, croon, croon_moves, from_hook, from_tail, jazz, jazz_in_three_moves, jazz_moves,
-  left_crossing, other_moves, peak, tail, tubes_laid_by,
+  back, bar, croon, croon_moves, from_hook, from_tail, jazz, jazz_in_three, jazz_in_three_moves,
+  jazz_moves, left_crossing, other_moves, peak, tail, tubes_laid_by,
 }
 import ./save_helpers { entry_text, store_album }
-import ./sign { Sign }
 
 with test_tabs
-
-const in_three: Sign = Sign("JAZZ", [-1, 1, 0, 0])
 
 test "the breath, the wall, the rack, the card and Play again all keep my route" {
   set_time_limit(120s)
@@ -44,7 +41,7 @@ test "the breath goes round each loop by my route" {
 test "my route wins a tie with the bender's, and loses to fewer tubes" {
   set_time_limit(120s)
   tab = open_quiet_tab()
-  bend_by_hand(tab, in_three, jazz_in_three_moves)
+  bend_by_hand(tab, jazz_in_three, jazz_in_three_moves)
   light_word(tab, "JAZZ", [-1, 1, 0, 1])
   expect cards(tab) == ["JAZZ Night 1 · 3 tubes · by hand"]
   tab.click("Level")
@@ -56,7 +53,7 @@ test "my route wins a tie with the bender's, and loses to fewer tubes" {
   expect portrait_tubes(tab, ".gallery") == drawing_of(jazz_in_three_moves)
   light_word(tab, "JAZZ", [0, 2, 1, -1])
   expect cards(tab) == ["JAZZ Night 1 · 2 tubes"]
-  bend_by_hand(tab, in_three, jazz_in_three_moves)
+  bend_by_hand(tab, jazz_in_three, jazz_in_three_moves)
   expect_solo_along(tab, jazz_in_three_moves)
   expect cards(tab) == ["JAZZ Night 1 · 2 tubes"]
     and tab.texts(css(".word.lit")) == ["JAZZ lit with 2"]
@@ -137,9 +134,9 @@ test "my route that the gallery didn't take lasts through Level and another nigh
   set_time_limit(120s)
   tab = open_quiet_tab()
   light_word(tab, "JAZZ", [0, 2, 1, -1])
-  bend_by_hand(tab, in_three, jazz_in_three_moves)
+  bend_by_hand(tab, jazz_in_three, jazz_in_three_moves)
   for control in ["Level", "The night after", "The night before"] { tab.click(control) }
-  hang_sign(tab, in_three)
+  hang_sign(tab, jazz_in_three)
   expect traced_sizes(tab) == [5, 10, 7]
   tab.reload()
   expect heights(tab) == [-1, 1, 0, 0] and traced_sizes(tab) == [4, 13, 5]

@@ -2,7 +2,7 @@ import random
 import ./bender { best_near }
 import ./bending { Bending }
 import ./coach { cue_for }
-import ./samples { bend, croon, croon_moves, jazz, jazz_in_three_moves, jazz_moves }
+import ./samples { bend, croon, croon_moves, jazz, jazz_in_three, jazz_in_three_moves, jazz_moves }
 
 const first_night: Night = Night(1)
 
@@ -71,7 +71,7 @@ test "a link is refused for its word, its heights or its count" {
 
 test "a route that's cut short anywhere, or is another sign's, gives way to the bender's" {
   link = link_for(by_hand(jazz, jazz_moves))
-  other = link_for(by_hand(Sign("JAZZ", [-1, 1, 0, 0]), jazz_in_three_moves))
+  other = link_for(by_hand(jazz_in_three, jazz_in_three_moves))
   cut_short = List.filled_by(link.route.size, size => "{link.route.first_bytes(size)}")
   for route in cut_short + [other.route, "nonsense", "{link.route}_", "{link.route}_{link.route}"] {
     expect Link { ..link, route }.sign(first_night) == jazz

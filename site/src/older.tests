@@ -5,15 +5,13 @@ import ./bending_helpers { cards, press_knobs, progress }
 import ./drag_helpers { Pointer, drag }
 import ./helpers { choose, hang, heights, is_glowing, light_word, open_quiet_tab }
 import ./notation { Route }
-import ./samples { jazz, jazz_moves, left_foot, tubes_laid_by }
+import ./samples { also_in_three, in_three, in_two, jazz, jazz_moves, left_foot, tubes_laid_by }
 import ./save_helpers { all_saved }
 import ./sign { Height }
 import ./sketchbook { Sketch, Sketchbook }
 
 with test_tabs
 
-const in_two = [0, 2, 1, -1]
-const in_three = [-1, 1, 0, 0]
 const link_to_two = "/?night=1&word=JAZZ&hang=0,2,1,-1"
 
 fn reopen_jazz(tab: BrowserTab) {
@@ -111,7 +109,7 @@ fn save_newer(tab: BrowserTab, newer: Newer, hung: [Int], is_heard: Bool) {
 
 test "lighting a sign ends the unfinished work at its very heights, and no other" {
   set_time_limit(120s)
-  hung = each(in_three, in_two, [-1, 1, 0, 1], [0, 0, 0, 0])
+  hung = each(in_three, in_two, also_in_three, [0, 0, 0, 0])
   newer = Newer.all[each(0..Newer.all.size)]
   tab = open_quiet_tab()
   choose(tab, "JAZZ")

@@ -1,4 +1,5 @@
 import ./drawn { Dot, corners_of, fewest_by_euler, strokes_in, strokes_of }
+import ./samples { Letter, sign_of }
 import ./sign { Height, Sign }
 import ./subjects { subjects }
 
@@ -16,16 +17,12 @@ test "every tube of every letter is drawn unbroken, through its own corners" {
   }
 }
 
-type Letter = u8 where 'A' <= it <= 'Z'
-
 test "any sign's paths cover each stroke once, and are as many as Euler's rule gives" (
   letters: [(Letter, Height); 7],
 ) {
-  word: Word = letters.map(((letter, _)) => "{Char(letter)}").join("")
-  heights = letters.map(((_, height)) => height)
-  lines =
-    Sign(word, heights).tubes.map(tube => corners_of(tube_path(tube)) else panic("a broken tube"))
-  expect strokes_in(lines) == strokes_of(word, heights)
+  sign = sign_of(letters)
+  lines = sign.tubes.map(tube => corners_of(tube_path(tube)) else panic("a broken tube"))
+  expect strokes_in(lines) == strokes_of(sign.word, sign.heights)
   expect lines.size == fewest_by_euler(strokes_in(lines))
 }
 

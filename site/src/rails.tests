@@ -3,11 +3,10 @@ import test_tabs { BrowserTab, css, open_tab, wait }
 import ./bending_helpers { progress }
 import ./drag_helpers { Hold, Pointer, drag, hold_letter }
 import ./helpers { advice, choose, hang, heights, is_dark, is_glowing, light_word, open_quiet_tab }
+import ./samples { also_in_two, in_two }
 import ./save_helpers { entry_text, store_album }
 
 with test_tabs
-
-const best = [0, 2, 1, -1]
 
 test "a letter follows a drag, and stays where it's let go" {
   tab = open_tab("/")
@@ -73,21 +72,21 @@ test "undoing a drag makes a lit sign glow again at once, with no solo" {
   set_time_limit(120s)
   pointer = each(Pointer.mouse, Pointer.finger)
   tab = open_quiet_tab()
-  light_word(tab, "JAZZ", best)
+  light_word(tab, "JAZZ", in_two)
   wait(10s)
   hold = drag(tab, pointer, [2])
   expect is_dark(tab) and tab.texts(css(".count")) == ["3 tubes"]
   hold.undo()
-  expect heights(tab) == best and is_glowing(tab) and tab.count(css(".breath")) == 0
+  expect heights(tab) == in_two and is_glowing(tab) and tab.count(css(".breath")) == 0
   expect advice(tab) == "JAZZ is lit with 2 tubes, and 1 to spare. The club is open!"
 }
 
 test "undoing a drag doesn't light a sign that was never lit" {
   tab = open_quiet_tab()
   choose(tab, "JAZZ")
-  hang(tab, best)
+  hang(tab, in_two)
   drag(tab, :mouse, [2]).undo()
-  expect heights(tab) == best and is_dark(tab) and tab.is_enabled("Light it")
+  expect heights(tab) == in_two and is_dark(tab) and tab.is_enabled("Light it")
   expect tab.is_visible("Each sign that you light will hang here.")
 }
 
@@ -105,28 +104,26 @@ table Past              | was_lit: Bool {
   lit_for_another_night | false
 }
 
-const as_good = [-1, 1, 0, -2]
-
 fn open_after(past: Past) -> BrowserTab {
   tab = open_quiet_tab(if past is :lit_for_another_night { "/?night=25" } else { "/?night=1" })
   match past {
     :lit_in_another_tab => {
       other = open_quiet_tab()
-      light_word(other, "JAZZ", best)
+      light_word(other, "JAZZ", in_two)
       other.close()
     }
-    :saved_as_unlit => store_album(tab, [entry_text(1, "JAZZ", best, is_lit: false)])
-    :only_another_sign_lit => light_word(tab, "JAZZ", as_good)
-    else => light_word(tab, "JAZZ", best)
+    :saved_as_unlit => store_album(tab, [entry_text(1, "JAZZ", in_two, is_lit: false)])
+    :only_another_sign_lit => light_word(tab, "JAZZ", also_in_two)
+    else => light_word(tab, "JAZZ", in_two)
   }
 
   match past {
     :lit_before_a_reload | :saved_as_unlit => tab.reload()
     :slid_back_by_hand => tab.click("Level")
     :being_traced => tab.click("Trace tube 1")
-    :tied_by_a_later_sign => light_word(tab, "JAZZ", as_good)
+    :tied_by_a_later_sign => light_word(tab, "JAZZ", also_in_two)
     :tied_before_a_trip => {
-      light_word(tab, "JAZZ", as_good)
+      light_word(tab, "JAZZ", also_in_two)
       tab.click("The night after")
       tab.back()
     }
@@ -135,7 +132,7 @@ fn open_after(past: Past) -> BrowserTab {
   }
 
   choose(tab, "JAZZ")
-  hang(tab, best)
+  hang(tab, in_two)
   tab
 }
 
@@ -149,21 +146,21 @@ test "after a drag is undone, a sign glows just if it has been lit for this nigh
   hold = drag(tab, pointer, path)
   expect is_dark(tab)
   hold.undo()
-  expect heights(tab) == best and tab.count(css(".breath")) == 0
+  expect heights(tab) == in_two and tab.count(css(".breath")) == 0
   expect if past.was_lit { is_glowing(tab) } else { is_dark(tab) }
 }
 
 test "a letter that's slid back by hand leaves its sign dark, even after an Escape" {
   tab = open_quiet_tab()
-  light_word(tab, "JAZZ", best)
+  light_word(tab, "JAZZ", in_two)
   drag(tab, :mouse, [2, 0]).let_go()
   tab.press("escape")
-  expect heights(tab) == best and is_dark(tab) and tab.is_enabled("Light it")
+  expect heights(tab) == in_two and is_dark(tab) and tab.is_enabled("Light it")
 }
 
 test "undoing a press that moved nothing doesn't cut the solo short" {
   tab = open_quiet_tab()
-  light_word(tab, "JAZZ", best)
+  light_word(tab, "JAZZ", in_two)
   drag(tab, :mouse, []).undo()
   expect tab.count(css(".breath")) == 1
 }
@@ -172,12 +169,12 @@ test "an interrupted touch with two letters held relights the sign, unless one w
   set_time_limit(120s)
   is_let_go = each(false, true)
   tab = open_quiet_tab()
-  light_word(tab, "JAZZ", best)
+  light_word(tab, "JAZZ", in_two)
   first = drag(tab, :finger, [2])
   last = drag(tab, :second_finger, [2], rail: "Height of letter 4, Z")
   if is_let_go { last.let_go() }
   first.undo()
-  expect heights(tab) == if is_let_go { [0, 2, 1, 1] } else { best }
+  expect heights(tab) == if is_let_go { [0, 2, 1, 1] } else { in_two }
   expect if is_let_go { is_dark(tab) } else { is_glowing(tab) }
 }
 
@@ -202,13 +199,13 @@ test "a drag that finds a hopeless word's best crosses it off, and can still be 
 test "a sign that's lit in the middle of a drag is finished with once it's let go" {
   set_time_limit(120s)
   tab = open_quiet_tab()
-  light_word(tab, "JAZZ", best)
+  light_word(tab, "JAZZ", in_two)
   hold = drag(tab, :mouse, [2])
   tab.press("l")
   hold.let_go()
   expect heights(tab) == [2, 2, 1, -1] and tab.count(css(".breath")) == 1
   tab.reload()
-  expect heights(tab) == best
+  expect heights(tab) == in_two
 }
 
 test "bending that's begun in the middle of a drag leaves the letter where it's held, and saves it" {

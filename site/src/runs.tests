@@ -1,3 +1,4 @@
+import ./samples { Letter, sign_of }
 import ./sign { Height }
 
 fn places(points: [Point]) -> List<(Int, Int)> { points.map(point => (point.x, point.y)) }
@@ -19,10 +20,8 @@ test "a ring has a joint at its leftmost point, but only if it has no other" {
   expect places(joints_of(Sign("OO", [0, 1]))) == [(0, 4), (11, 2)]
 }
 
-type Letter = u8 where 'A' <= it <= 'Z'
-
 test "each run goes from a joint to a joint, and passes none" (letters: [(Letter, Height); 4]) {
-  sign = Sign(letters.map(it => "{Char(it.0)}").join(""), letters.map(it => it.1))
+  sign = sign_of(letters)
   joints = joints_of(sign)
   for run in runs_of(sign) {
     expect run.corners().filter(corner => joints.has(corner)) == [run.start(), run.end()]

@@ -1,14 +1,31 @@
-// The signs that the tests of bending share, and names for their glass.
+// The signs that tests share, and names for their glass.
 import random
 import ./bender { best_near }
 import ./bending { Bending, Move }
-import ./sign { Sign }
+import ./sign { Height, Sign }
 import ./strokes { Point }
 import ./subjects { subjects }
 
+// Heights for JAZZ, named by the tubes that it then takes.
+pub const in_two = [0, 2, 1, -1]
+pub const also_in_two = [-1, 1, 0, -2]
+pub const in_three = [-1, 1, 0, 0]
+pub const also_in_three = [-1, 1, 0, 1]
+
 pub const jazz: Sign = Sign("JAZZ", [0, 2, 1, -1])
+pub const jazz_in_three: Sign = Sign("JAZZ", [-1, 1, 0, 0])
 pub const murmur: Sign = Sign("MURMUR", [2, -2, 2, 2, -2, 2])
 pub const croon: Sign = Sign("CROON", [0, 1, -1, 0, 0])
+
+// For tests that generate their signs.
+pub type Letter = u8 where 'A' <= it <= 'Z'
+
+pub fn sign_of(letters: [(Letter, Height)]) -> Sign {
+  Sign(
+    letters.map(((letter, _)) => "{Char(letter)}").join(""),
+    letters.map(((_, height)) => height),
+  )
+}
 
 // A move is written as the corners that it passes, which were worked out by hand. One corner alone
 // is a start.
@@ -50,7 +67,7 @@ pub const other_moves: List<Text> = [
   back(from_tail),
 ]
 
-// The same word at [-1, 1, 0, 0], where the last Z touches nothing.
+// The same word in three tubes, where the last Z touches nothing.
 pub const jazz_in_three_moves: List<Text> = [
   "42,6", "42,6 41,8 32,8 42,0 33,0 32,2", "32,6", "32,6 31,8 22,8 32,0 23,0 22,2 19,2",
   "19,2 13,2", "13,2 16,-2 19,2", "19,2 22,6", "10,6", "10,6 13,2",

@@ -2,7 +2,7 @@ import test_tabs { BrowserTab, css, wait }
 import ./drawn { drawn_tubes, glowing_tubes }
 import ./bending_helpers { bend_by_hand, cards, drawing_of, hang_sign, traced_sizes }
 import ./helpers { heights, is_glowing, light_word, open_quiet_tab }
-import ./samples { jazz, jazz_in_three_moves, jazz_moves }
+import ./samples { jazz, jazz_in_three, jazz_in_three_moves, jazz_moves }
 
 with test_tabs
 
@@ -59,7 +59,7 @@ test "my route reaches a friend, and from them another" {
 test "the link has the sign on my wall, even if the gallery has a better one" {
   tab = open_quiet_tab()
   light_word(tab, "JAZZ", [0, 2, 1, -1])
-  bend_by_hand(tab, Sign("JAZZ", [-1, 1, 0, 0]), jazz_in_three_moves)
+  bend_by_hand(tab, jazz_in_three, jazz_in_three_moves)
   wait(10s)
   friend = open_quiet_tab(path_of(share(tab)), browser: "friend")
   expect drawn_tubes(friend) == drawing_of(jazz_in_three_moves)
