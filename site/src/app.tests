@@ -9,6 +9,24 @@ import ./samples
 
 with test_tabs
 
+test "README.md's first sign lights as it says" {
+  tab = open_quiet_tab("/?night=1")
+  expect tab.texts(css(".budget")) == ["The bender has 3 tubes."]
+  helpers.choose(tab, "JAZZ")
+  expect tab.texts(css(".count")) == ["5 tubes"]
+  for arrow in [
+    "Raise letter 2, A", "Raise letter 2, A", "Raise letter 3, Z", "Lower letter 4, Z",
+  ] {
+    tab.click(arrow)
+  }
+
+  expect tab.texts(css(".count")) == ["2 tubes"]
+  tab.click("Light it")
+  wait(10s)
+  expect helpers.advice(tab) == "JAZZ is lit with 2 tubes, and 1 to spare. The club is open!"
+  expect tab.is_visible("Your signs") and bending_helpers.cards(tab) == ["JAZZ Night 1 · 2 tubes"]
+}
+
 test "the count follows the letters as they're nudged" {
   tab = open_tab("/")
   expect tab.texts(css(".count")) == ["6 tubes"] and tab.is_disabled("Level")
