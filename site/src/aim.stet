@@ -1,5 +1,4 @@
-// What a press on the picture means. Distances are in the scene's units, unless they're named as
-// pixels.
+// What a press on the picture means. All but `miss_in_pixels` is in the scene's units.
 import ./bending { Bending, Move }
 import ./knobs { knobs_for, spacing, spot_in_scene, track_of }
 import ./picture { Spot }
@@ -15,7 +14,7 @@ const joint_size = 20.0
 // A finger can miss a joint by 6 pixels, and the browser may round where it was.
 const miss_in_pixels = 6.5
 
-// How large a knob and a pixel are, on the screen that's being pressed.
+// How much of the scene a knob and one pixel take, on the screen that's being pressed.
 pub data Screen { knob_radius: F64, pixel: F64 }
 
 // The run that a press is on. `way` leaves from the joint that's nearer along it, and `to_lay` is

@@ -154,8 +154,7 @@ pub view Jig(work: Bending) {
       }
     </svg>
 
-    // The picture answers a pointer's press, so a knob only acts on a click that it hasn't
-    // followed.
+    // A knob only acts on a click whose press the picture didn't follow, such as a key's.
     <div role="group" aria-label="Glass to bend">
       for index, knob in @offered key name_move(work.sign, knob.move) {
         <button
