@@ -200,11 +200,17 @@ test "the last run replaces the heights that another tab saved, and ends the ben
   tab = open_quiet_tab("/?night=1&word=JAZZ&hang=-1,1,0,0")
   tab.click("Bend it")
   while not progress(tab).ends_with(" 1 run bare") { follow_hint(tab) }
+
+  // The last tube's start saves these heights again, unless it's picked before the other tab's
+  // move.
+  is_started_first = each(false, true)
+  if is_started_first { follow_hint(tab) }
   other = open_quiet_tab()
   choose(other, "JAZZ")
   other.click("Level")
   other.close()
-  while progress(tab) != "" { follow_hint(tab) }
+  if not is_started_first { follow_hint(tab) }
+  follow_hint(tab)
   reopen_jazz(tab)
   expect heights(tab) == in_three and is_glowing(tab)
   expect cards(tab) == ["JAZZ Night 1 · 3 tubes · by hand"]
