@@ -131,7 +131,7 @@ pub view Jig(work: Bending) {
 
   // A tap waits for its click, which the browser only sends if it takes the touch for a tap too.
   fn tap(event: PointerEvent) {
-    if not press.is_by_pointer(event) or @grip?.is_down != false { return }
+    if not press.is_by_pointer(event.click_count) or @grip?.is_down != false { return }
     if @grip.take()?.tapped is some(way) { make(:lay(way)) }
   }
 
@@ -167,7 +167,9 @@ pub view Jig(work: Bending) {
           style.left="{100.0 * knob.spot.x / scene_width}%"
           style.top="{100.0 * knob.spot.y / scene_height}%"
           style.width="{200.0 * @radius / scene_width}%"
-          on.click={if not press.is_by_pointer(event) or @grip is none { make(knob.move) }}
+          on.click={
+            if not press.is_by_pointer(event.click_count) or @grip is none { make(knob.move) }
+          }
           on.keydown={answer_key(index, @offered.size, event)}
         >
           <span

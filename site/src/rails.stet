@@ -56,7 +56,7 @@ view Nudge(label: Str, index: Size, notches: Int, is_stuck: Bool) {
     aria-label={label}
     disabled={is_stuck}
     on.click={
-      if press.is_left_from_bending(event) { return }
+      if press.is_left_from_bending(event.click_count) { return }
       letters.nudge(index, notches)
 
       // Scrolling to the letter would take this button out from under the pointer.

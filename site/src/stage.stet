@@ -23,12 +23,13 @@ pub fn bring_into_sight() {
 pub view Stage() {
   live state = if show.power is :on { "lit" } else { "unlit" }
 
+  // The bending moves the focus itself, so its press mustn't take that to whatever is under it.
   <div
     class="stage"
     role="presentation"
     on.pointerdown={press.begin()}
-    on.mousedown={press.keep_focus(event)}
-    on.click={press.end(event)}
+    on.mousedown={if press.is_for_bending { event.prevent_default() }}
+    on.click={press.end(event.click_count)}
   >
     <svg
       viewBox="0 0 {scene_width} {scene_height}"
